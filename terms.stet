@@ -1,0 +1,75 @@
+// Turns texts into vectors of terms, which is all that the ranking knows about them.
+import math
+import unicode
+
+// How prominent a term is in one text. Terms are numbered from 0.
+pub data Feature { term: u32, strength: F32 }
+
+// Has a vector for each text. A vector's length is 1, unless its text has no terms, so that a long
+// text doesn't outweigh a short one.
+pub type Vectors { pub readonly rows: List<List<Feature>>, pub readonly term_count: Size }
+
+// A term's strength grows with its count in the text and its rarity in the pile (TF-IDF).
+pub fn Vectors.new(texts: [Text]) -> Vectors {
+  claim result.rows.size == texts.size
+
+  // A term's number is its position in this map.
+  var texts_with_term = Map<Text, Int>()
+  var counts = List<List<(u32, Int)>>()
+  for text in texts {
+    var in_text = Map<u32, Int>()
+    each_term(text, term => in_text.increment(u32(texts_with_term.position_or_insert(term, 0))))
+    for term, _ in in_text { texts_with_term.value_at(term) += 1 }
+    counts.push(in_text.into_list())
+  }
+
+  rarities = texts_with_term.map((_, count) => 1.0 + (F64(texts.size) / F64(count)).ln())
+  Vectors { rows: counts.map(row => unit_vector(row, rarities)), term_count: rarities.size }
+}
+
+fn unit_vector(counts: [(u32, Int)], rarities: [F64]) -> List<Feature> {
+  strengths = counts.map(((term, count)) => (1.0 + F64(count).ln()) * rarities[term])
+  length = math.dot(strengths, strengths).sqrt()
+  List.filled_by(counts.size, i => Feature {
+    term: counts[i].0,
+    strength: F32(strengths[i] / length),
+  })
+}
+
+// Visits each run of letters and digits, with its case folded and its ligatures spelled out.
+fn each_term(text: Str, visit: fn(Str)) {
+  folded = if text.is_ascii() { text.lower_ascii() } else { unicode.fold_full(unicode.nfkc(text)) }
+  var term = ""
+  for c in folded.chars {
+    role = role_of(c)
+    if role is not :in_term and not term.is_empty() {
+      visit(term)
+      term.clear()
+    }
+
+    match role {
+      :in_term => term.push_char(c)
+      :whole_term => visit("{c}")
+      :separator => {}
+    }
+  }
+
+  if not term.is_empty() { visit(term) }
+}
+
+type Role = in_term | whole_term | separator
+
+fn role_of(c: Char) -> Role {
+  if Int(c) < 128 {
+    return if c is 'a'..='z' | '0'..='9' { :in_term } else { :separator }
+  }
+
+  is_mark = unicode.category(c) is :nonspacing_mark | :spacing_mark
+  if not (unicode.is_letter(c) or unicode.is_digit(c) or is_mark) { return :separator }
+
+  // These scripts have no spaces, so a run would be a whole phrase that no other text shares.
+  match unicode.script(c) {
+    :han | :hiragana | :katakana | :thai | :lao | :khmer | :myanmar => :whole_term
+    else => :in_term
+  }
+}

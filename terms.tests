@@ -1,0 +1,33 @@
+fn terms_of(text: Str) -> Text {
+  var terms = List<Text>()
+  each_term(text, term => terms.push(term))
+  terms.join(" ")
+}
+
+test terms_of {
+  ""                        => ""
+  " -- "                    => ""
+  "COVID-19: a Trial."      => "covid 19 a trial"
+  "Eﬃcacy of β-blockers"    => "efficacy of β blockers"
+  "CAFE\u{301}\u{a0}Straße" => "café strasse"
+  "हिन्दी शोध"               => "हिन्दी शोध"
+  "mRNA疫苗。trial"         => "mrna 疫 苗 trial"
+}
+
+test "a rare term is stronger than a common one, and a repeated one than a single one" {
+  vectors = Vectors(["the aspirin", "the", "cat cat dog"])
+  expect vectors.term_count == 4
+  expect vectors.rows[0][0].term == vectors.rows[1][0].term
+  expect vectors.rows[0][1].strength > vectors.rows[0][0].strength
+  expect vectors.rows[2][0].strength > vectors.rows[2][1].strength
+}
+
+test "a vector has length 1, unless its text has no terms" (texts: List<Text>) {
+  vectors = Vectors(texts)
+  for item, row in vectors.rows {
+    squares = math.sum_of(row, feature => F64(feature.strength).powi(2))
+    expected = if terms_of(texts[item]).is_empty() { 0.0 } else { 1.0 }
+    expect (squares - expected).abs() < 0.00001
+    expect row.all(feature => feature.term < vectors.term_count)
+  }
+}
