@@ -1,0 +1,80 @@
+// Bounds how many relevant items are left, given what a random sample found.
+//
+// A reviewer looks at the bounds after every batch and stops at the first that pleases them, which
+// would make an ordinary confidence interval far too hopeful. So the risk is rationed: each number
+// of finds gets its own part, and the parts add up to the whole. One part covers every look that
+// sees that number of finds. If any of those looks is wrong, then so is the last (for an upper
+// bound) or the first (for a lower one), and that's a single exact hypergeometric test.
+
+// `drawn` of the `frozen` items were drawn at random and judged, and `found` of those are relevant.
+pub data Tally { frozen: Size, drawn: Size, found: Size } where found <= drawn <= frozen
+
+// Returns an upper bound on the relevant items that haven't been drawn. The chance that it's ever
+// too low, as the sample grows, is at most `risk`.
+pub fn Tally.most_left(self, risk: F64) -> Size {
+  claim result <= @frozen - @drawn
+
+  most_undrawn(self, ration(risk, @found))
+}
+
+// Returns the matching lower bound. There are few relevant items only if there are many others.
+pub fn Tally.fewest_left(self, risk: F64) -> Size {
+  others = Tally { ..self, found: @drawn - @found }
+  @frozen - @drawn - most_undrawn(others, ration(risk, @found))
+}
+
+// Splits a risk among any number of turns, which count from 0. They get 1/2, 1/6, 1/12 and so on.
+pub fn ration(risk: F64, turn: Size) -> F64 { risk / (F64(turn + 1) * F64(turn + 2)) }
+
+// Far more than the rounding error in a chance, so that rounding can only widen a bound.
+const rounding_margin = 1e-9
+
+// Returns the most finds that could be undrawn, if so few drawn ones are to have a chance of
+// `risk`.
+fn most_undrawn(tally: Tally, risk: F64) -> Size {
+  claim result <= tally.frozen - tally.drawn
+
+  var low = 0, high = tally.frozen - tally.drawn
+  while low < high {
+    decreases high - low
+
+    middle = high - (high - low) / 2
+    if chance_of_so_few(tally, tally.found + middle) >= risk * (1.0 - rounding_margin) {
+      low = middle
+    } else {
+      high = middle - 1
+    }
+  }
+
+  low
+}
+
+// Returns the chance of no more finds than the tally has, if `relevant` frozen items are relevant.
+//
+// Each number of finds is weighed against the likeliest one, so nothing overflows in a large pile.
+fn chance_of_so_few(tally: Tally, relevant: Int) -> F64 {
+  Tally { frozen, drawn, found } = tally
+  likeliest = Int(i128(drawn + 1) * i128(relevant + 1) / i128(frozen + 2))
+  var at_most = if likeliest <= found { 1.0 } else { 0.0 }, total = 1.0
+  var weight = 1.0
+  for finds in likeliest..min(drawn, relevant) {
+    weight *= odds_of_one_more(tally, relevant, finds)
+    total += weight
+    if finds + 1 <= found { at_most += weight }
+  }
+
+  weight = 1.0
+  for finds in reverse max(0, drawn + relevant - frozen)..likeliest {
+    weight /= odds_of_one_more(tally, relevant, finds)
+    total += weight
+    if finds <= found { at_most += weight }
+  }
+
+  at_most / total
+}
+
+// Returns how many times as likely it is to draw `finds + 1` relevant items as to draw `finds`.
+fn odds_of_one_more(tally: Tally, relevant: Int, finds: Int) -> F64 {
+  undrawn_others = tally.frozen - tally.drawn - (relevant - finds)
+  F64(relevant - finds) * F64(tally.drawn - finds) / (F64(finds + 1) * F64(undrawn_others + 1))
+}

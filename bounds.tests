@@ -1,0 +1,90 @@
+import math
+
+fn bounds_of(frozen: Size, drawn: Size, found: Size) -> (Int, Int) {
+  tally = Tally { frozen, drawn, found }
+  (tally.fewest_left(0.05), tally.most_left(0.05))
+}
+
+// These were worked out separately, with exact fractions.
+test bounds_of {
+  0, 0, 0            => (0, 0)
+  18_000, 0, 0       => (0, 18_000)
+  18_000, 500, 0     => (0, 130)
+  18_000, 5000, 0    => (0, 11)
+  18_000, 9000, 3    => (0, 15)
+  18_000, 2000, 60   => (251, 807)
+  20_000, 19_999, 7  => (0, 0)
+  1_000_000, 3000, 2 => (30, 3156)
+}
+
+fn choose(n: Int, k: Int) -> Int {
+  if k < 0 or k > n { return 0 }
+  var ways = 1
+  for i in 0..k { ways = ways * (n - i) / (i + 1) }
+  ways
+}
+
+test "every small tally has the bounds that counting the samples gives" {
+  for frozen in 0..=24 {
+    for drawn in 0..=frozen {
+      for found in 0..=drawn {
+        var not_too_many = List<Int>(), not_too_few = List<Int>()
+        for left in 0..=frozen - drawn {
+          relevant = found + left
+          samples = List.filled_by(drawn + 1, finds => {
+            choose(relevant, finds) * choose(frozen - relevant, drawn - finds)
+          })
+
+          one_in = 20 * (found + 1) * (found + 2)
+          if samples[..found + 1].sum() * one_in >= samples.sum() { not_too_many.push(left) }
+          if samples[found..].sum() * one_in >= samples.sum() { not_too_few.push(left) }
+        }
+
+        (fewest, most) = bounds_of(frozen, drawn, found)
+        expect not_too_few.min() == fewest and not_too_many.max() == most
+      }
+    }
+  }
+}
+
+// Follows every order in which the items can be drawn, with a look after each draw. Returns the
+// chance that some look is wrong. `is_wrong` is given the numbers drawn and found.
+fn chance_of_a_wrong_look(frozen: Size, relevant: Size, is_wrong: fn(Int, Int) -> Bool) -> F64 {
+  // For each number of finds, the chance of getting there with no wrong look.
+  var chances: List<F64> = [1.0], wrong = 0.0
+  for drawn in 0..frozen {
+    var next = List.filled(drawn + 2, 0.0)
+    for found, chance in chances {
+      if is_wrong(drawn, found) {
+        wrong += chance
+      } else {
+        chance_of_a_find = F64(relevant - found) / F64(frozen - drawn)
+        next[found + 1] += chance * chance_of_a_find
+        next[found] += chance * (1.0 - chance_of_a_find)
+      }
+    }
+
+    chances = next
+  }
+
+  wrong
+}
+
+test "looking after every draw keeps within the risk, however many items are relevant" {
+  frozen = 80
+  risk = each(0.01, 0.05, 0.5)
+  tallies = List.filled_by(frozen, drawn => {
+    List.filled_by(drawn + 1, found => Tally { frozen, drawn, found })
+  })
+
+  most = tallies.map(row => row.map(tally => tally.found + tally.most_left(risk)))
+  fewest = tallies.map(row => row.map(tally => tally.found + tally.fewest_left(risk)))
+  for relevant in 0..=frozen {
+    expect chance_of_a_wrong_look(frozen, relevant, (n, k) => most[n][k] < relevant) <= risk
+    expect chance_of_a_wrong_look(frozen, relevant, (n, k) => fewest[n][k] > relevant) <= risk
+  }
+}
+
+test "the rations never add up to more than the risk" {
+  expect math.sum(List.filled_by(100_000, turn => ration(0.05, turn))) <= 0.05
+}
