@@ -6,7 +6,7 @@
 import math
 import random
 import ./terms { Feature, Vectors }
-import ./verdicts { Verdicts, unread_items }
+import ./verdicts { Verdicts, lists_the_unread, unread_items }
 
 // How many times each verdict is visited. More passes hardly change the order.
 const passes = 8
@@ -22,6 +22,8 @@ type Example { item: Int, sign: F64, slack: F64, pull: F64 = 0.0 }
 
 // Returns the unread items, the most promising first. Ties keep the pile's order.
 pub fn rank(vectors: Vectors, verdicts: Verdicts) -> List<Int> {
+  claim lists_the_unread(result, vectors.rows.size, verdicts)
+
   model = learn(vectors, verdicts)
   scores = vectors.rows.map(row => model.score(row))
   unread_items(vectors.rows.size, verdicts).sorted_by(item => -scores[item])

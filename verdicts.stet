@@ -9,5 +9,14 @@ pub type Verdicts = Map<Int, Verdict>
 
 // Returns the items that have no verdict, in the pile's order.
 pub fn unread_items(pile_size: Size, verdicts: Verdicts) -> List<Int> {
+  claim lists_the_unread(result, pile_size, verdicts)
+
   List.filled_by(pile_size, item => item).filter(item => not verdicts.has(item))
+}
+
+// Whether `items` has each unread item once, in any order, and nothing else.
+pub spec fn lists_the_unread(items: [Int], pile_size: Int, verdicts: Verdicts) -> Bool {
+  items.all_distinct(item => item)
+    and (every item in items { 0 <= item < pile_size and not verdicts.has(item) })
+    and every item in 0..pile_size { verdicts.has(item) or items.has(item) }
 }
