@@ -6,7 +6,7 @@
 import math
 import random
 import ./terms { Feature, Vectors }
-import ./verdicts { Verdicts, lists_the_unread, unread_items }
+import ./verdicts { Verdicts, count_relevant, lists_the_unread, unread_items }
 
 // How many times each verdict is visited. More passes hardly change the order.
 const passes = 8
@@ -50,7 +50,7 @@ fn learn(vectors: Vectors, verdicts: Verdicts) -> Model {
 
 fn examples_of(verdicts: Verdicts) -> List<Example> {
   // Finds are rare, so they're fitted more tightly, to count for as much as all the rejections.
-  found = verdicts.count((_, verdict) => verdict is :relevant)
+  found = count_relevant(verdicts)
   find_slack = slack * F64(found + 1) / F64(verdicts.size - found + 1)
   examples = verdicts.map((item, verdict) => match verdict {
     :relevant => Example { item, sign: 1.0, slack: find_slack }

@@ -6,10 +6,13 @@
 pub module
 
 import ./ranking
+import ./shares { share_range }
 import ./terms { Vectors }
-import ./verdicts { Verdicts }
+import ./verdicts { Verdicts, count_relevant }
 
 pub type Verdict = verdicts.Verdict
+pub type Share = shares.Share
+pub type ShareRange = shares.ShareRange
 
 pub data NoSuchItem { item: Int }
 
@@ -17,11 +20,20 @@ NoSuchItem is Shown {
   fn text(self) -> Text { "the pile has no item {@item}" }
 }
 
-// What to do next.
-pub data Step {
-  // The items to read, in order.
-  batch: List<Int>,
+pub type Advice = keep_reading | stop
+
+// How far a review has got.
+pub data Status {
+  unread: Size,
+  found: Size,
+
+  // A range for the share of the pile's relevant items that has been found.
+  share: ShareRange,
+  advice: Advice,
 }
+
+// The items to read next, in order, and whether there's any need to.
+pub data Step { batch: List<Int>, status: Status }
 
 pub type Review { vectors: Vectors, verdicts: Verdicts }
   claim every item, _ in @verdicts { 0 <= item < @vectors.rows.size }
@@ -68,5 +80,12 @@ pub fn Review.next(edit self, batch_size: Size) -> Step {
   claim result.batch.all_distinct(item => item)
 
   queue = ranking.rank(@vectors, @verdicts)
-  Step { batch: copy queue.first_items(batch_size) }
+  Step { batch: copy queue.first_items(batch_size), status: @status() }
+}
+
+pub fn Review.status(self) -> Status {
+  unread = @size() - @verdicts.size
+  found = count_relevant(@verdicts)
+  advice: Advice = if unread == 0 { :stop } else { :keep_reading }
+  Status { unread, found, share: share_range(found, 0, unread), advice }
 }

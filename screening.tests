@@ -38,3 +38,18 @@ test "an item outside the pile is refused" {
   expect review.judge(item, :relevant) fails NoSuchItem { .. }
   expect review.verdict(item) is none
 }
+
+test "without a sample, any unread item might be relevant" {
+  var review = Review(papers)
+  for item in [0, 2, 3] { review.judge(item, :irrelevant) }
+  review.judge(1, :relevant)
+  share = ShareRange { low: 0.5, high: 1 }
+  expect review.status() == Status { unread: 1, found: 1, share, advice: :keep_reading }
+}
+
+test "a pile that has been read is finished, even if nothing was found" {
+  var review = Review(papers[..each(0, 5)])
+  for item in 0..review.size() { review.judge(item, :irrelevant) }
+  step = review.next(10)
+  expect step.batch.is_empty() and step.status.advice is :stop and step.status.share.low == 1
+}

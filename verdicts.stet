@@ -7,6 +7,10 @@ pub type Verdict = relevant | irrelevant
 // is known by its position in the pile.
 pub type Verdicts = Map<Int, Verdict>
 
+pub fn count_relevant(verdicts: Verdicts) -> Size {
+  verdicts.count((_, verdict) => verdict is :relevant)
+}
+
 // Returns the items that have no verdict, in the pile's order.
 pub fn unread_items(pile_size: Size, verdicts: Verdicts) -> List<Int> {
   claim lists_the_unread(result, pile_size, verdicts)
