@@ -5,14 +5,34 @@
 
 pub module
 
+import ./pacing
 import ./ranking
-import ./shares { share_range }
+import ./samples { Sample }
+import ./shares { allowed_misses, meets_target, share_range }
 import ./terms { Vectors }
-import ./verdicts { Verdicts, count_relevant }
+import ./verdicts { Verdicts, count_relevant, lists_the_unread }
 
 pub type Verdict = verdicts.Verdict
 pub type Share = shares.Share
 pub type ShareRange = shares.ShareRange
+pub type Target = shares.Target
+pub type Patience = pacing.Patience
+pub type Confidence = Decimal(4) where 0 < it < 1
+
+pub data Settings {
+  // Decides the random draws. Choose it once: trying seeds until one says to stop voids the bound.
+  seed: Int,
+
+  // The share of the relevant items that has to be found.
+  target: Target = 0.95,
+
+  // The chance that the low end of the range is never too high, in the whole review. The same goes
+  // for the high end being too low.
+  confidence: Confidence = 0.95,
+
+  // How many rejections in a row freeze the remainder. By default it suits the pile and the target.
+  patience: Patience? = none,
+}
 
 pub data NoSuchItem { item: Int }
 
@@ -22,6 +42,13 @@ NoSuchItem is Shown {
 
 pub type Advice = keep_reading | stop
 
+// Whether a batch has the most promising items, or ones that were drawn at random.
+pub type Phase = ranking | sampling
+
+// `drawn` of the `frozen` items have been drawn and judged, and `found` of those are relevant. That
+// bounds the relevant items that are still to be found.
+pub data SampleReport { frozen: Size, drawn: Size, found: Size, fewest_left: Size, most_left: Size }
+
 // How far a review has got.
 pub data Status {
   unread: Size,
@@ -30,21 +57,30 @@ pub data Status {
   // A range for the share of the pile's relevant items that has been found.
   share: ShareRange,
   advice: Advice,
+
+  // This is none until the remainder has been frozen.
+  sample: SampleReport?,
 }
 
 // The items to read next, in order, and whether there's any need to.
-pub data Step { batch: List<Int>, status: Status }
+pub data Step { batch: List<Int>, phase: Phase, status: Status }
 
-pub type Review { vectors: Vectors, verdicts: Verdicts }
+pub type Review {
+  pub readonly settings: Settings,
+  vectors: Vectors,
+  verdicts: Verdicts,
+  sample: Sample? = none,
+}
   claim every item, _ in @verdicts { 0 <= item < @vectors.rows.size }
+  claim if @sample is some(sample) { sample.covers(@vectors.rows.size, @verdicts) }
 
 // Starts a review. Each text is what there is to know about an item, such as its title and
 // abstract.
-pub fn Review.new(texts: [Text]) -> Review {
+pub fn Review.new(texts: [Text], settings: Settings) -> Review {
   claim result.size() == texts.size
   claim every item: Int { result.verdict(item) is none }
 
-  Review { vectors: Vectors(texts), verdicts: Map() }
+  Review { settings, vectors: Vectors(texts), verdicts: Map() }
 }
 
 // Returns how many items the pile has.
@@ -73,19 +109,66 @@ pub fn Review.judge(edit self, item: Int, verdict: Verdict) fails NoSuchItem {
   @verdicts[item] = verdict
 }
 
-// Returns the next `batch_size` items to read, or all that are unread if there are fewer. An item
-// stays on offer until it's judged.
+// Returns the next `batch_size` items to read, or all that are unread if there are fewer. It first
+// freezes the remainder if finds have become scarce.
 pub fn Review.next(edit self, batch_size: Size) -> Step {
   claim every item in result.batch { 0 <= item < @size() and @verdict(item) is none }
   claim result.batch.all_distinct(item => item)
 
-  queue = ranking.rank(@vectors, @verdicts)
-  Step { batch: copy queue.first_items(batch_size), status: @status() }
+  if @sample is none and @finds_are_scarce() {
+    @sample = Sample.freeze(@size(), @verdicts, @settings.seed)
+  }
+
+  (phase, queue) = @queue()
+  Step { batch: copy queue.first_items(batch_size), phase, status: @status() }
 }
 
+// Returns all the unread items, in the order that they're offered.
+fn Review.queue(self) -> (Phase, List<Int>) {
+  claim lists_the_unread(result.1, @size(), @verdicts)
+
+  if @sample is some(sample) { return (:sampling, sample.unread(@verdicts)) }
+  (:ranking, ranking.rank(@vectors, @verdicts))
+}
+
+fn Review.finds_are_scarce(self) -> Bool {
+  allowed = allowed_misses(count_relevant(@verdicts), @settings.target)
+  patience = @settings.patience else pacing.default_patience(@unread(), allowed)
+  @unread() > 0 and pacing.rejections_in_a_row(@verdicts) >= patience
+}
+
+fn Review.unread(self) -> Size { @size() - @verdicts.size }
+
+// Says how far the review has got, without choosing a batch.
 pub fn Review.status(self) -> Status {
-  unread = @size() - @verdicts.size
+  claim (result.advice is :stop)
+    == (result.unread == 0
+      or (result.sample is some(report)
+        and meets_target(result.found, report.most_left, @settings.target)))
+  claim if result.advice is :stop { result.share.low >= @settings.target }
+
+  unread = @unread()
   found = count_relevant(@verdicts)
-  advice: Advice = if unread == 0 { :stop } else { :keep_reading }
-  Status { unread, found, share: share_range(found, 0, unread), advice }
+  sample = @sample.map(sample => @report(sample))
+  most_left = min(sample?.most_left else unread, unread)
+  fewest_left = min(sample?.fewest_left else 0, most_left)
+  is_enough = sample is some(report) and report.most_left <= allowed_misses(found, @settings.target)
+  advice: Advice = if is_enough or unread == 0 { :stop } else { :keep_reading }
+  Status { unread, found, share: share_range(found, fewest_left, most_left), advice, sample }
+}
+
+fn Review.report(self, sample: Sample) -> SampleReport {
+  tally = sample.tally(@verdicts)
+  risk = F64(10_000 - @settings.confidence.units) / 10_000.0
+
+  // A find that wasn't drawn is no evidence of how many there are, but it may be one of those that
+  // the sample shows must exist. So it widens the bounds, and never narrows them.
+  undrawn_finds = sample.count_accepted(@verdicts) - tally.found
+  SampleReport {
+    frozen: tally.frozen,
+    drawn: tally.drawn,
+    found: tally.found,
+    fewest_left: max(tally.fewest_left(risk) - undrawn_finds, 0),
+    most_left: tally.most_left(risk),
+  }
 }

@@ -7,7 +7,7 @@ const papers: List<Text> = [
 ]
 
 test "what resembles an accepted item is offered first" {
-  var review = Review(papers)
+  var review = Review(papers, Settings { seed: 1 })
   review.judge(1, :relevant)
   expect review.next(1).batch == [4]
   review.judge(0, :irrelevant)
@@ -15,14 +15,14 @@ test "what resembles an accepted item is offered first" {
 }
 
 test "an item stays on offer until it's judged" {
-  var review = Review(papers)
+  var review = Review(papers, Settings { seed: 1 })
   expect review.next(2).batch == [0, 1]
   expect review.next(2).batch == [0, 1]
   expect review.next(0).batch.is_empty()
 }
 
 test "a correction takes back what was learned" {
-  var review = Review(papers)
+  var review = Review(papers, Settings { seed: 1 })
   review.judge(0, :relevant)
   review.judge(1, :irrelevant)
   expect review.next(3).batch == [2, 3, 4]
@@ -33,23 +33,98 @@ test "a correction takes back what was learned" {
 }
 
 test "an item outside the pile is refused" {
-  var review = Review(papers)
+  var review = Review(papers, Settings { seed: 1 })
   item = each(-1, 5)
   expect review.judge(item, :relevant) fails NoSuchItem { .. }
   expect review.verdict(item) is none
 }
 
 test "without a sample, any unread item might be relevant" {
-  var review = Review(papers)
+  var review = Review(papers, Settings { seed: 1 })
   for item in [0, 2, 3] { review.judge(item, :irrelevant) }
   review.judge(1, :relevant)
   share = ShareRange { low: 0.5, high: 1 }
-  expect review.status() == Status { unread: 1, found: 1, share, advice: :keep_reading }
+  expect review.status()
+    == Status { unread: 1, found: 1, share, advice: :keep_reading, sample: none }
 }
 
 test "a pile that has been read is finished, even if nothing was found" {
-  var review = Review(papers[..each(0, 5)])
+  var review = Review(papers[..each(0, 5)], Settings { seed: 1 })
   for item in 0..review.size() { review.judge(item, :irrelevant) }
   step = review.next(10)
   expect step.batch.is_empty() and step.status.advice is :stop and step.status.share.low == 1
+}
+
+// Returns a review of 1000 like items, with 100 finds and then `rejections` rejections.
+fn review_after(rejections: Size, seed: Int = 1) -> Review {
+  var review = Review(List.filled(1000, "paper"), Settings { seed, patience: 10 })
+  for item in 0..100 { review.judge(item, :relevant) }
+  for item in 100..100 + rejections { review.judge(item, :irrelevant) }
+  review
+}
+
+fn Review.reject_next(edit self, count: Size) -> List<Int> {
+  batch = @next(count).batch
+  for item in batch { @judge(item, :irrelevant) }
+  batch
+}
+
+test "the remainder is frozen when finds have become scarce" {
+  var review = review_after(9)
+  expect review.next(1).phase is :ranking and review.status().sample is none
+  _ = review.reject_next(1)
+  step = review.next(1)
+  expect step.phase is :sampling
+  expect step.status.sample is some(SampleReport { frozen: 890, drawn: 0, most_left: 890, .. })
+}
+
+test "a rejection that's corrected in time doesn't freeze the remainder" {
+  var review = review_after(10)
+  review.judge(105, :relevant)
+  expect review.next(1).phase is :ranking
+}
+
+test "the seed decides the draws" {
+  var review = review_after(10), twin = review_after(10), other = review_after(10, seed: 2)
+  batch = review.next(20).batch
+  expect batch == twin.next(20).batch and batch != other.next(20).batch
+}
+
+test "it advises stopping as soon as the sample's bound meets the target" {
+  // 100 finds allow 5 misses. With 6 among 890, it takes 408 draws for the chance of finding none
+  // to fall below 1 in 40.
+  var review = review_after(10)
+  _ = review.reject_next(407)
+  expect review.status().advice is :keep_reading and review.status().share.low == 0.9433
+  _ = review.reject_next(1)
+  expect review.status().advice is :stop and review.status().share.low == 0.9523
+}
+
+test "items that the reviewer picks don't count toward the bound" {
+  var review = review_after(10)
+  draws = review.next(890).batch
+  for item in draws[1..] { review.judge(item, :irrelevant) }
+  expect review.status().sample is some(SampleReport { drawn: 0, most_left: 890, .. })
+  expect review.status().advice is :keep_reading
+  expect review.next(10).batch == draws[..1]
+}
+
+test "a corrected draw changes the bound, and correcting it back restores it" {
+  var review = review_after(10)
+  draws = review.reject_next(600)[..3]
+  before = review.status()
+  expect before.advice is :stop
+  for item in draws { review.judge(item, :relevant) }
+  expect review.status().advice is :keep_reading and review.status().sample?.found == 3
+  for item in draws { review.judge(item, :irrelevant) }
+  expect review.status() == before
+}
+
+test "a sample with many finds shows that some are left, until those are found too" {
+  var review = review_after(10)
+  draws = review.next(890).batch
+  for item in draws[..3] { review.judge(item, :relevant) }
+  expect review.status().share.high < 0.6
+  for item in draws[500..] { review.judge(item, :relevant) }
+  expect review.status().share.high == 1
 }

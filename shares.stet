@@ -3,7 +3,7 @@
 pub type Share = Decimal(4) where 0 <= it <= 1
 
 // The share that a reviewer wants to find.
-pub type Target = Decimal(4) where 0 < it <= 1
+pub type Target = Share where it > 0
 
 pub data ShareRange { low: Share, high: Share }
 

@@ -1,0 +1,46 @@
+// A frozen remainder, and the random order in which its items are drawn.
+import random
+import ./bounds { Tally }
+import ./verdicts { Verdicts, lists_the_unread, unread_items }
+
+// `order` has the items that were unread at the freeze. It never changes, so an item that the
+// reviewer picks out early is still drawn in its turn.
+pub type Sample { pub readonly order: List<Int> }
+
+pub fn Sample.freeze(pile_size: Size, verdicts: Verdicts, seed: Int) -> Sample {
+  claim lists_the_unread(result.order, pile_size, verdicts)
+
+  var order = unread_items(pile_size, verdicts), rng = random.new(seed)
+  rng.shuffle(edit order)
+  Sample { order }
+}
+
+// Whether the order has every unread item, and has only items of the pile, once each.
+pub spec fn Sample.covers(self, pile_size: Int, verdicts: Verdicts) -> Bool {
+  @order.all_distinct(item => item)
+    and (every item in @order { 0 <= item < pile_size })
+    and every item in 0..pile_size { verdicts.has(item) or @order.has(item) }
+}
+
+// Counts the draws up to the first that has no verdict. Those after it have to wait, because a
+// reviewer who puts off the hard items would otherwise be choosing the sample.
+pub fn Sample.tally(self, verdicts: Verdicts) -> Tally {
+  claim result.frozen == @order.size
+  claim every item in @order[..result.drawn] { verdicts.has(item) }
+  claim result.drawn == @order.size or not verdicts.has(@order[result.drawn])
+  claim result.found == @order[..result.drawn].count(item => verdicts.get(item) == :relevant)
+
+  drawn = @order.find_where(item => not verdicts.has(item)) else @order.size
+  found = @order[..drawn].count(item => verdicts.get(item) == :relevant)
+  Tally { frozen: @order.size, drawn, found }
+}
+
+// Returns the frozen items that have no verdict, in the order that they're drawn.
+pub fn Sample.unread(self, verdicts: Verdicts) -> List<Int> {
+  @order.filter(item => not verdicts.has(item))
+}
+
+// Counts the frozen items that have been accepted, whether or not they've been drawn.
+pub fn Sample.count_accepted(self, verdicts: Verdicts) -> Size {
+  @order.count(item => verdicts.get(item) == :relevant)
+}

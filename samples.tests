@@ -1,0 +1,15 @@
+test "a skipped draw holds back the ones after it" {
+  sample = Sample { order: [3, 0, 2, 1] }
+  var verdicts: Verdicts = Map.of_pairs([(3, :relevant), (2, :relevant), (9, :relevant)])
+  expect sample.tally(verdicts) == Tally { frozen: 4, drawn: 1, found: 1 }
+  expect sample.unread(verdicts) == [0, 1]
+  verdicts[0] = :irrelevant
+  expect sample.tally(verdicts) == Tally { frozen: 4, drawn: 3, found: 2 }
+}
+
+test "every order of the remainder is about as likely" {
+  verdicts: Verdicts = Map.of_pairs([(1, :relevant)])
+  var times = Map<List<Int>, Int>()
+  for seed in 0..6000 { times.increment(Sample.freeze(4, verdicts, seed).order) }
+  expect times.size == 6 and times.all((_, count) => 900 <= count <= 1100)
+}
