@@ -1,5 +1,6 @@
-// Decides when to switch from ranking to sampling. A poor decision here costs reading, but can't
-// make a bound wrong.
+// Decides when to switch between ranking and sampling. A poor decision here costs reading, but
+// can't make a bound wrong.
+import ./bounds { Tally }
 import ./verdicts { Verdicts }
 
 // How many rejections in a row show that finds have become scarce.
@@ -16,4 +17,10 @@ pub fn default_patience(unread: Size, allowed_misses: Size) -> Patience {
 pub fn rejections_in_a_row(verdicts: Verdicts) -> Size {
   latest_find = verdicts.values().find_last(:relevant) else return verdicts.size
   verdicts.size - 1 - latest_find
+}
+
+// Whether a sample's rate of finds suggests that over twice the allowed misses are left. Ranking is
+// then the quicker way to find them. A smaller excess isn't worth starting a new sample for.
+pub fn suggests_many_left(tally: Tally, allowed_misses: Size) -> Bool {
+  i128(tally.found) * (tally.frozen - tally.drawn) > 2 * i128(allowed_misses) * tally.drawn
 }

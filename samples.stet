@@ -4,15 +4,15 @@ import ./bounds { Tally }
 import ./verdicts { Verdicts, lists_the_unread, unread_items }
 
 // `order` has the items that were unread at the freeze. It never changes, so an item that the
-// reviewer picks out early is still drawn in its turn.
-pub type Sample { pub readonly order: List<Int> }
+// reviewer picks out early is still drawn in its turn. `round` counts the earlier freezes.
+pub type Sample { pub readonly order: List<Int>, pub readonly round: Size }
 
-pub fn Sample.freeze(pile_size: Size, verdicts: Verdicts, seed: Int) -> Sample {
+pub fn Sample.freeze(pile_size: Size, verdicts: Verdicts, seed: Int, round: Size) -> Sample {
   claim lists_the_unread(result.order, pile_size, verdicts)
 
-  var order = unread_items(pile_size, verdicts), rng = random.new(seed)
+  var order = unread_items(pile_size, verdicts), rng = random.stream(seed, round)
   rng.shuffle(edit order)
-  Sample { order }
+  Sample { order, round }
 }
 
 // Whether the order has every unread item, and has only items of the pile, once each.

@@ -1,5 +1,5 @@
 test "a skipped draw holds back the ones after it" {
-  sample = Sample { order: [3, 0, 2, 1] }
+  sample = Sample { order: [3, 0, 2, 1], round: 0 }
   var verdicts: Verdicts = Map.of_pairs([(3, :relevant), (2, :relevant), (9, :relevant)])
   expect sample.tally(verdicts) == Tally { frozen: 4, drawn: 1, found: 1 }
   expect sample.unread(verdicts) == [0, 1]
@@ -10,6 +10,10 @@ test "a skipped draw holds back the ones after it" {
 test "every order of the remainder is about as likely" {
   verdicts: Verdicts = Map.of_pairs([(1, :relevant)])
   var times = Map<List<Int>, Int>()
-  for seed in 0..6000 { times.increment(Sample.freeze(4, verdicts, seed).order) }
+  for seed in 0..6000 { times.increment(Sample.freeze(4, verdicts, seed, 0).order) }
   expect times.size == 6 and times.all((_, count) => 900 <= count <= 1100)
+}
+
+test "each round has its own order" {
+  expect Sample.freeze(50, Map(), 7, 0).order != Sample.freeze(50, Map(), 7, 1).order
 }

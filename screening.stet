@@ -5,6 +5,7 @@
 
 pub module
 
+import ./bounds
 import ./pacing
 import ./ranking
 import ./samples { Sample }
@@ -46,8 +47,15 @@ pub type Advice = keep_reading | stop
 pub type Phase = ranking | sampling
 
 // `drawn` of the `frozen` items have been drawn and judged, and `found` of those are relevant. That
-// bounds the relevant items that are still to be found.
-pub data SampleReport { frozen: Size, drawn: Size, found: Size, fewest_left: Size, most_left: Size }
+// bounds the relevant items that are still to be found. `round` counts the earlier samples.
+pub data SampleReport {
+  round: Size,
+  frozen: Size,
+  drawn: Size,
+  found: Size,
+  fewest_left: Size,
+  most_left: Size,
+}
 
 // How far a review has got.
 pub data Status {
@@ -58,7 +66,7 @@ pub data Status {
   share: ShareRange,
   advice: Advice,
 
-  // This is none until the remainder has been frozen.
+  // The latest sample, which is none until the remainder has been frozen.
   sample: SampleReport?,
 }
 
@@ -69,6 +77,8 @@ pub type Review {
   pub readonly settings: Settings,
   vectors: Vectors,
   verdicts: Verdicts,
+
+  // The latest sample. Its bound still holds after the review has gone back to ranking.
   sample: Sample? = none,
 }
   claim every item, _ in @verdicts { 0 <= item < @vectors.rows.size }
@@ -115,8 +125,9 @@ pub fn Review.next(edit self, batch_size: Size) -> Step {
   claim every item in result.batch { 0 <= item < @size() and @verdict(item) is none }
   claim result.batch.all_distinct(item => item)
 
-  if @sample is none and @finds_are_scarce() {
-    @sample = Sample.freeze(@size(), @verdicts, @settings.seed)
+  if @should_freeze() {
+    round = if @sample is some(latest) { latest.round + 1 } else { 0 }
+    @sample = Sample.freeze(@size(), @verdicts, @settings.seed, round)
   }
 
   (phase, queue) = @queue()
@@ -127,14 +138,35 @@ pub fn Review.next(edit self, batch_size: Size) -> Step {
 fn Review.queue(self) -> (Phase, List<Int>) {
   claim lists_the_unread(result.1, @size(), @verdicts)
 
-  if @sample is some(sample) { return (:sampling, sample.unread(@verdicts)) }
+  if @sample is some(sample) and not @has_given_up(sample) {
+    return (:sampling, sample.unread(@verdicts))
+  }
+
   (:ranking, ranking.rank(@vectors, @verdicts))
 }
 
-fn Review.finds_are_scarce(self) -> Bool {
+// Whether a sample has found so much that the review has gone back to ranking. What the ranking
+// finds then is left out, or its success would send the review back to this sample.
+fn Review.has_given_up(self, sample: Sample) -> Bool {
+  tally = sample.tally(@verdicts)
+  found = count_relevant(@verdicts) - sample.count_accepted(@verdicts) + tally.found
+  pacing.suggests_many_left(tally, allowed_misses(found, @settings.target))
+}
+
+fn Review.should_freeze(self) -> Bool {
+  if @status().advice is :stop { return false }
+
+  var rejections = pacing.rejections_in_a_row(@verdicts)
+  if @sample is some(sample) {
+    if not @has_given_up(sample) { return false }
+
+    // Rejected draws don't show that the ranking has run dry.
+    tally = sample.tally(@verdicts)
+    rejections = min(rejections, tally.frozen - tally.drawn - @unread())
+  }
+
   allowed = allowed_misses(count_relevant(@verdicts), @settings.target)
-  patience = @settings.patience else pacing.default_patience(@unread(), allowed)
-  @unread() > 0 and pacing.rejections_in_a_row(@verdicts) >= patience
+  rejections >= (@settings.patience else pacing.default_patience(@unread(), allowed))
 }
 
 fn Review.unread(self) -> Size { @size() - @verdicts.size }
@@ -159,12 +191,15 @@ pub fn Review.status(self) -> Status {
 
 fn Review.report(self, sample: Sample) -> SampleReport {
   tally = sample.tally(@verdicts)
-  risk = F64(10_000 - @settings.confidence.units) / 10_000.0
+
+  // Each new sample is another chance to be wrong, so they share the review's risk.
+  risk = bounds.ration(F64(10_000 - @settings.confidence.units) / 10_000.0, sample.round)
 
   // A find that wasn't drawn is no evidence of how many there are, but it may be one of those that
   // the sample shows must exist. So it widens the bounds, and never narrows them.
   undrawn_finds = sample.count_accepted(@verdicts) - tally.found
   SampleReport {
+    round: sample.round,
     frozen: tally.frozen,
     drawn: tally.drawn,
     found: tally.found,

@@ -91,10 +91,10 @@ test "the seed decides the draws" {
 }
 
 test "it advises stopping as soon as the sample's bound meets the target" {
-  // 100 finds allow 5 misses. With 6 among 890, it takes 408 draws for the chance of finding none
-  // to fall below 1 in 40.
+  // 100 finds allow 5 misses. With 6 among 890, it takes 460 draws for the chance of finding none
+  // to fall below 1 in 80.
   var review = review_after(10)
-  _ = review.reject_next(407)
+  _ = review.reject_next(459)
   expect review.status().advice is :keep_reading and review.status().share.low == 0.9433
   _ = review.reject_next(1)
   expect review.status().advice is :stop and review.status().share.low == 0.9523
@@ -127,4 +127,41 @@ test "a sample with many finds shows that some are left, until those are found t
   expect review.status().share.high < 0.6
   for item in draws[500..] { review.judge(item, :relevant) }
   expect review.status().share.high == 1
+}
+
+test "a sample that suggests much is left goes back to ranking, and then a new one is drawn" {
+  var review = review_after(10)
+  _ = review.reject_next(20)
+  review.judge(review.next(1).batch[0], :relevant)
+  step = review.next(1)
+  expect step.phase is :ranking and step.status.sample?.drawn == 21
+
+  _ = review.reject_next(9)
+  expect review.next(1).phase is :ranking
+  _ = review.reject_next(1)
+  again = review.next(1)
+  expect again.phase is :sampling
+  expect again.status.sample is some(SampleReport { round: 1, frozen: 859, drawn: 0, .. })
+}
+
+test "a later sample has to be longer, since it has less of the risk" {
+  var review = review_after(10)
+  review.judge(review.next(1).batch[0], :relevant)
+  _ = review.reject_next(10)
+
+  // With 6 among 879, it takes 525 draws for the chance of finding none to fall below 1 in 240.
+  _ = review.reject_next(524)
+  expect review.status().advice is :keep_reading
+  _ = review.reject_next(1)
+  expect review.status().advice is :stop
+}
+
+test "correcting the find that ended a sample resumes it" {
+  var review = review_after(10)
+  draws = review.next(30).batch
+  _ = review.reject_next(20)
+  review.judge(draws[5], :relevant)
+  expect review.next(10).phase is :ranking
+  review.judge(draws[5], :irrelevant)
+  expect review.next(10).batch == draws[20..]
 }
