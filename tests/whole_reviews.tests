@@ -1,0 +1,126 @@
+// Runs whole reviews through the public calls, and checks the rules in NOTES.md against what a
+// bystander can see.
+import random
+import screening { Review, Settings, Verdict }
+
+const size = 12
+const words: List<Text> = ["aspirin", "stroke", "mice", "soil", ""]
+
+fn small_review(seed: Int) -> Review {
+  texts = List.filled_by(size, item => "{words[item % 5]} {words[item % 3]}")
+  Review(texts, Settings { seed, target: 0.6, confidence: 0.5, patience: 2 })
+}
+
+type Item = Int where 0 <= it < size
+type BatchSize = Int where 0 <= it <= 3
+
+// A reviewer may pick or correct any item, only look at a batch, or work through one.
+type Action = judge(Item, Verdict) | look(BatchSize) | reject_batch(BatchSize) | accept_next
+
+// What a bystander has seen. `draws` is the whole of the latest random order.
+type Seen { verdicts: List<Verdict?> = List.filled(size, none), draws: List<Int> = [] }
+
+fn Seen.look(edit self, edit review: Review, batch_size: Size) -> List<Int> {
+  round = review.status().sample?.round
+  step = review.next(batch_size)
+  if step.status.sample?.round != round { @draws = review.next(size).batch }
+
+  unread = @verdicts.count(verdict => verdict is none)
+  expect step.batch.size == min(batch_size, unread) and Set.of(step.batch).size == step.batch.size
+  expect step.batch.all(item => @verdicts[item] is none)
+  if step.phase is :sampling {
+    expect step.batch == @draws.filter(item => @verdicts[item] is none).first_items(batch_size)
+  }
+
+  step.batch
+}
+
+fn Seen.judge(edit self, edit review: Review, item: Int, verdict: Verdict) {
+  review.judge(item, verdict)
+  @verdicts[item] = verdict
+}
+
+fn Seen.act(edit self, edit review: Review, action: Action) {
+  match action {
+    :judge(item, verdict) => @judge(edit review, item, verdict)
+    :look(batch_size) => _ = @look(edit review, batch_size)
+    :reject_batch(batch_size) => for item in @look(edit review, batch_size) {
+      @judge(edit review, item, :irrelevant)
+    }
+    :accept_next => for item in @look(edit review, 1) { @judge(edit review, item, :relevant) }
+  }
+}
+
+test "the status agrees with what a bystander has seen" (seed: Int, actions: List<Action>) {
+  var review = small_review(seed), seen = Seen {}
+  for action in actions {
+    seen.act(edit review, action)
+    status = review.status()
+    expect status.unread == seen.verdicts.count(verdict => verdict is none)
+    expect status.found == seen.verdicts.count(verdict => verdict == :relevant)
+    expect review.accepted().size == status.found
+
+    var drawn = 0, found = 0, should_stop = status.unread == 0
+    for item in seen.draws {
+      verdict = seen.verdicts[item] else break
+      drawn += 1
+      found += Int(verdict is :relevant)
+    }
+
+    if status.sample is some(sample) {
+      expect (sample.frozen, sample.drawn, sample.found) == (seen.draws.size, drawn, found)
+      if status.found * 10 >= (status.found + sample.most_left) * 6 { should_stop = true }
+    }
+
+    expect (status.advice is :stop) == should_stop
+  }
+}
+
+test "a corrected slip leaves no trace" (seed: Int, actions: List<Action>, item: Item) {
+  var review = small_review(seed), seen = Seen {}
+  for action in actions { seen.act(edit review, action) }
+
+  var slipped = copy review
+  (wrong, right) = each((Verdict.relevant, Verdict.irrelevant), (:irrelevant, :relevant))
+  slipped.judge(item, wrong)
+  slipped.judge(item, right)
+  review.judge(item, right)
+  expect slipped.next(size) == review.next(size)
+}
+
+// The ranking is no help here, since the texts are alike. 40 finds come first, and `hidden` more
+// are strewn among the other items. The reviewer takes every chance to stop.
+test "the range is seldom wrong at any time in a review" {
+  set_time_limit(120s)
+  hidden = each(5, 7, 20)
+  reviews = 100
+  var rng = random.new(hidden), too_high = 0, too_low = 0, stopped_short = 0, stopped_early = 0
+  for seed in 0..reviews {
+    relevant = Set.of(rng.sample(List.filled_by(140, i => i + 40), hidden))
+    settings = Settings { seed, target: 0.9, confidence: 0.8, patience: 10 }
+    var review = Review(List.filled(180, ""), settings), was_too_high = false, was_too_low = false
+    for item in 0..40 { review.judge(item, :relevant) }
+
+    loop {
+      step = review.next(3)
+      status = step.status
+      if status.share.low.units * (40 + hidden) > status.found * 10_000 { was_too_high = true }
+      if status.share.high.units * (40 + hidden) < status.found * 10_000 { was_too_low = true }
+      if status.advice is :stop {
+        stopped_short += Int(status.found * 10 < (40 + hidden) * 9)
+        stopped_early += Int(status.unread > 0)
+        break
+      }
+
+      for item in step.batch {
+        review.judge(item, if relevant.has(item) { :relevant } else { :irrelevant })
+      }
+    }
+
+    too_high += Int(was_too_high)
+    too_low += Int(was_too_low)
+  }
+
+  expect stopped_short <= too_high <= reviews / 5 and too_low <= reviews / 5
+  expect stopped_early >= reviews / 2
+}
