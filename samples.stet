@@ -44,3 +44,22 @@ pub fn Sample.unread(self, verdicts: Verdicts) -> List<Int> {
 pub fn Sample.count_accepted(self, verdicts: Verdicts) -> Size {
   @order.count(item => verdicts.get(item) == :relevant)
 }
+
+// Whether the draws have come as far as an item: every item ahead of it in the order is judged.
+pub spec fn Sample.has_drawn(self, item: Int, verdicts: Verdicts) -> Bool {
+  any at, drawn in @order {
+    drawn == item and every earlier in @order[..at] { verdicts.has(earlier) }
+  }
+}
+
+pub proof fn undrawn_item_is_ignored(sample: Sample, item: Int, before: Verdicts, after: Verdicts) {
+  require not sample.has_drawn(item, before)
+  require every other: Int { other == item or after.get(other) == before.get(other) }
+
+  claim sample.tally(after) == sample.tally(before)
+
+  spec drawn = sample.tally(before).drawn
+  prove every at in 0..min(drawn + 1, sample.order.size) { sample.order[at] != item }
+  prove sample.tally(after).drawn == drawn
+  count_same(sample.order[..drawn], x => after.get(x) == :relevant, x => before.get(x) == :relevant)
+}

@@ -115,8 +115,20 @@ pub fn Review.judge(edit self, item: Int, verdict: Verdict) fails NoSuchItem {
 
   claim identical(self, Review { ..old self, verdicts: @verdicts })
 
+  // Only an item that was drawn at random can move the bound on what's left.
+  claim (old self).has_drawn(item)
+    or @status().sample?.most_left == (old self).status().sample?.most_left
+
   if not (0 <= item < @size()) { fail NoSuchItem { item } }
+  spec before = @verdicts
   @verdicts[item] = verdict
+  prove if @sample is some(sample) and not sample.has_drawn(item, before) {
+    sample.tally(@verdicts) == sample.tally(before)
+  } by {
+    if @sample is some(sample) {
+      samples.undrawn_item_is_ignored(sample, item, before, @verdicts)
+    }
+  }
 }
 
 // Returns the next `batch_size` items to read, or all that are unread if there are fewer. It first
@@ -124,6 +136,9 @@ pub fn Review.judge(edit self, item: Int, verdict: Verdict) fails NoSuchItem {
 pub fn Review.next(edit self, batch_size: Size) -> Step {
   claim every item in result.batch { 0 <= item < @size() and @verdict(item) is none }
   claim result.batch.all_distinct(item => item)
+  claim result.batch.size == min(batch_size, @unread())
+  claim result.status == @status()
+  claim identical(self, Review { ..old self, sample: @sample })
 
   if @should_freeze() {
     round = if @sample is some(latest) { latest.round + 1 } else { 0 }
@@ -131,6 +146,7 @@ pub fn Review.next(edit self, batch_size: Size) -> Step {
   }
 
   (phase, queue) = @queue()
+  proof verdicts.counts_the_unread(queue, @size(), @verdicts)
   Step { batch: copy queue.first_items(batch_size), phase, status: @status() }
 }
 
@@ -169,10 +185,20 @@ fn Review.should_freeze(self) -> Bool {
   rejections >= (@settings.patience else pacing.default_patience(@unread(), allowed))
 }
 
-fn Review.unread(self) -> Size { @size() - @verdicts.size }
+fn Review.unread(self) -> Size {
+  claim (result == 0) == every item in 0..@size() { @verdict(item) is not none }
+
+  proof pigeonhole_in_range(@verdicts.keys(), item => item, 0, @size())
+  prove if every item in 0..@size() { @verdicts.has(item) } { @verdicts.size >= @size() } by {
+    pigeonhole(range_list(0, @size()), item => item, @verdicts.keys())
+  }
+
+  @size() - @verdicts.size
+}
 
 // Says how far the review has got, without choosing a batch.
 pub fn Review.status(self) -> Status {
+  claim result.unread == @unread() and result.found == @accepted().size
   claim (result.advice is :stop)
     == (result.unread == 0
       or (result.sample is some(report)
@@ -206,4 +232,16 @@ fn Review.report(self, sample: Sample) -> SampleReport {
     fewest_left: max(tally.fewest_left(risk) - undrawn_finds, 0),
     most_left: tally.most_left(risk),
   }
+}
+
+// The claims are written in terms of these definitions.
+
+spec fn Review.has_drawn(self, item: Int) -> Bool {
+  @sample is some(sample) and sample.has_drawn(item, @verdicts)
+}
+
+// Whether two reviews hold just the same, down to the order of their verdicts.
+pub spec fn Review.is_same_as(self, other: Review) -> Bool {
+  identical(@verdicts.entry_list(), other.verdicts.entry_list())
+    and identical(self, Review { ..other, verdicts: @verdicts })
 }

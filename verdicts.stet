@@ -24,3 +24,14 @@ pub spec fn lists_the_unread(items: [Int], pile_size: Int, verdicts: Verdicts) -
     and (every item in items { 0 <= item < pile_size and not verdicts.has(item) })
     and every item in 0..pile_size { verdicts.has(item) or items.has(item) }
 }
+
+pub proof fn counts_the_unread(items: [Int], pile_size: Size, verdicts: Verdicts) {
+  require lists_the_unread(items, pile_size, verdicts)
+  require every item, _ in verdicts { 0 <= item < pile_size }
+
+  claim items.size + verdicts.size == pile_size
+
+  spec all = items + verdicts.keys()
+  pigeonhole_in_range(all, item => item, 0, pile_size)
+  pigeonhole(range_list(0, pile_size), item => item, all)
+}
