@@ -5,6 +5,8 @@
 
 pub module
 
+part saving
+
 import ./bounds
 import ./pacing
 import ./ranking
@@ -75,6 +77,7 @@ pub data Step { batch: List<Int>, phase: Phase, status: Status }
 
 pub type Review {
   pub readonly settings: Settings,
+  fingerprint: Text,
   vectors: Vectors,
   verdicts: Verdicts,
 
@@ -90,7 +93,7 @@ pub fn Review.new(texts: [Text], settings: Settings) -> Review {
   claim result.size() == texts.size
   claim every item: Int { result.verdict(item) is none }
 
-  Review { settings, vectors: Vectors(texts), verdicts: Map() }
+  Review { settings, fingerprint: fingerprint_of(texts), vectors: Vectors(texts), verdicts: Map() }
 }
 
 // Returns how many items the pile has.
@@ -141,13 +144,16 @@ pub fn Review.next(edit self, batch_size: Size) -> Step {
   claim identical(self, Review { ..old self, sample: @sample })
 
   if @should_freeze() {
-    round = if @sample is some(latest) { latest.round + 1 } else { 0 }
-    @sample = Sample.freeze(@size(), @verdicts, @settings.seed, round)
+    @freeze(if @sample is some(latest) { latest.round + 1 } else { 0 })
   }
 
   (phase, queue) = @queue()
   proof verdicts.counts_the_unread(queue, @size(), @verdicts)
   Step { batch: copy queue.first_items(batch_size), phase, status: @status() }
+}
+
+fn Review.freeze(edit self, round: Size) {
+  @sample = Sample.freeze(@size(), @verdicts, @settings.seed, round)
 }
 
 // Returns all the unread items, in the order that they're offered.

@@ -165,3 +165,46 @@ test "correcting the find that ended a sample resumes it" {
   review.judge(draws[5], :irrelevant)
   expect review.next(10).batch == draws[20..]
 }
+
+fn saved_mid_sample() -> Text {
+  var review = Review(papers, Settings { seed: 1, patience: 1 })
+  review.judge(1, :relevant)
+  _ = review.reject_next(1)
+  _ = review.reject_next(1)
+  review.save()
+}
+
+// A change that breaks this test would lose the samples of the reviews that are under way.
+test "a saved review resumes with the same draws" {
+  saved = `{"pile":"d4148c0fb2b2b5e6",`
+    + `"settings":{"seed":1,"target":0.9500,"confidence":0.9500,"patience":1},`
+    + `"verdicts":[[1,"relevant"],[4,"irrelevant"],[0,"irrelevant"]],`
+    + `"freeze":{"round":0,"judged":2}}`
+
+  expect saved_mid_sample() == saved
+  var review = Review.resume(papers, saved)
+  expect review.next(5).batch == [2, 3] and review.status().sample?.drawn == 1
+}
+
+test "a review can't be resumed on another pile" {
+  saved = saved_mid_sample()
+  expect Review.resume(papers.reversed(), saved) fails :other_pile
+  expect Review.resume(papers[..4], saved) fails :other_pile
+  expect Review.resume(
+    ["a", "bc"],
+    Review(["ab", "c"], Settings { seed: 1 }).save(),
+  ) fails :other_pile
+}
+
+test "a damaged review is refused" {
+  (good, bad) = each(
+    (`}}`, `}`),
+    (`[1,`, `[5,`),
+    (`[1,`, `[4,`),
+    (`"judged":2`, `"judged":4`),
+    (`"round":0`, `"round":2`),
+    (`"target":0.95`, `"target":1.95`),
+  )
+
+  expect Review.resume(papers, saved_mid_sample().replace(good, bad)) fails :damaged(_)
+}

@@ -5,9 +5,9 @@ import screening { Review, Settings, Verdict }
 
 const size = 12
 const words: List<Text> = ["aspirin", "stroke", "mice", "soil", ""]
+const texts = List.filled_by(size, item => "{words[item % 5]} {words[item % 3]}")
 
 fn small_review(seed: Int) -> Review {
-  texts = List.filled_by(size, item => "{words[item % 5]} {words[item % 3]}")
   Review(texts, Settings { seed, target: 0.6, confidence: 0.5, patience: 2 })
 }
 
@@ -86,6 +86,19 @@ test "a corrected slip leaves no trace" (seed: Int, actions: List<Action>, item:
   slipped.judge(item, right)
   review.judge(item, right)
   expect slipped.next(size) == review.next(size)
+}
+
+test "resuming after every action changes nothing" (seed: Int, actions: List<Action>) {
+  var review = small_review(seed), seen = Seen {}
+  var resumed = small_review(seed), seen_resumed = Seen {}
+  for action in actions {
+    seen.act(edit review, action)
+    seen_resumed.act(edit resumed, action)
+    resumed = Review.resume(texts, resumed.save())
+    expect resumed.status() == review.status() and seen_resumed == seen
+  }
+
+  expect resumed.next(size) == review.next(size)
 }
 
 // The ranking is no help here, since the texts are alike. 40 finds come first, and `hidden` more
