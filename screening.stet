@@ -104,6 +104,9 @@ pub fn Review.verdict(self, item: Int) -> Verdict? { @verdicts.get(item) }
 
 // Returns the items whose current verdict is `:relevant`, in the order that they were first judged.
 pub fn Review.accepted(self) -> List<Int> {
+  claim result.all_distinct(item => item)
+  claim every item: Int { result.has(item) == (@verdict(item) == :relevant) }
+
   @verdicts.keys().filter(item => @verdicts[item] is :relevant)
 }
 
@@ -205,6 +208,12 @@ fn Review.unread(self) -> Size {
 // Says how far the review has got, without choosing a batch.
 pub fn Review.status(self) -> Status {
   claim result.unread == @unread() and result.found == @accepted().size
+  claim (result.sample is none) == (@sample is none)
+  claim if @sample is some(sample) and result.sample is some(report) {
+    tally = sample.tally(@verdicts)
+    report.frozen == tally.frozen and report.drawn == tally.drawn and report.found == tally.found
+  }
+
   claim (result.advice is :stop)
     == (result.unread == 0
       or (result.sample is some(report)
