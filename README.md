@@ -1,4 +1,84 @@
 # screening
+Finds nearly all the relevant items in a large pile, such as the papers for a literature review,
+without reading every one. It offers the items most like those that you've accepted. When finds
+become scarce, it freezes the remainder and draws from it at random, to bound how many are left.
 
-Orders a large pile for review by resemblance to the items accepted so far, and uses random sampling
-to judge when nearly everything relevant has been found.
+Add it to a Stet project with `stet add DIR lab/screening`.
+
+```stet
+import lab/screening { Review, Settings }
+
+fn main() {
+  texts: List<Text> = [
+    "Aspirin after a stroke",
+    "Soil bacteria of the tundra",
+    "Liver enzymes in mice",
+    "Recovery from stroke with aspirin",
+  ]
+
+  var review = Review(texts, Settings { seed: Random.below(1 << 48), target: 0.95 })
+  review.judge(0, :relevant)  // Start with any that you already know of.
+
+  loop {
+    step = review.next(10)
+    share = step.status.share
+    Console.print("Found {step.status.found}, which is {share.low} to {share.high} of them")
+    if step.status.advice is :stop { break }
+
+    for item in step.batch {
+      is_relevant = texts[item].contains("stroke")  // Ask the reviewer here.
+      review.judge(item, if is_relevant { :relevant } else { :irrelevant })
+    }
+  }
+
+  for item in review.accepted() { Console.print(texts[item]) }
+}
+```
+
+An item is known by its position in `texts`. demo/main.stet screens 20,000 made-up papers.
+
+| Call | What it does |
+|-|-|
+| `Review(texts, settings)` | Starts a review. |
+| `judge(item, verdict)` | Records or corrects a verdict, on any item. |
+| `next(batch_size)` | Returns the items to read, whether they were ranked or drawn, and the status. |
+| `status()` | Returns the counts, a range for the share found, the advice and the latest sample. |
+| `verdict(item)`, `accepted()`, `size()` | Read the verdicts and the pile's size. |
+| `save()`, `Review.resume(texts, saved)` | Write the progress as JSON, and carry on from it. |
+
+| Setting | Default | Meaning |
+|-|-|-|
+| `seed` | | Decides the draws. Choose it once, and don't try others for a better answer. |
+| `target` | 0.95 | The share of the relevant items that has to be found. |
+| `confidence` | 0.95 | The chance that the range's low end is never too high, in the whole review. The same goes for its high end being too low. |
+| `patience` | 30 or more | How many rejections in a row freeze the remainder. By default, the unread items divided by 20 more than the misses that the target allows. |
+
+## What to expect
+- **Ranking** uses a linear support vector machine on TF-IDF vectors. With 20,000 abstracts, starting
+  takes about half a second and 100 MB, and a batch takes from a millisecond to a fifth of a second.
+- **The bound** is an exact hypergeometric one. Its risk is shared among all the looks that you might
+  take, so you can check after every verdict. It assumes that your final verdicts are right.
+- **Judge every drawn item.** One that you skip stays at the head of the batch, and the draws after
+  it don't count until it's judged.
+- **Being sure takes more reading than finding does.** With 200 finds and the default settings, a
+  sample that finds nothing needs a third of the remainder, and one with a single find needs half.
+  With under 19 finds, a target of 0.95 allows no miss, and you'll read nearly everything.
+- **If a sample suggests that much is left,** the review goes back to ranking with what it has learned,
+  and later draws a new sample. The range starts wide again when it does.
+
+## What's proved
+These hold for every call that returns.
+- A batch has no judged item and no item twice. It's as large as you asked, if that many are unread.
+- A verdict changes only that item's verdict. Judging an item wrongly and then correcting it leaves
+  the review just as if it had been right the first time, if you didn't call `next` in between.
+- A sample counts just the draws ahead of its first unjudged one, by their current verdicts. A verdict
+  on any item that the draws haven't reached doesn't move the sample's bound on the most that are left.
+- The advice is to stop exactly when everything has been read or the sample's bound meets the target,
+  and the range's low end then meets the target too.
+
+## What's only tested
+- That the bound itself is right. It's compared with exact counting, the chance of any wrong look is
+  added up over every order of 80 items, and simulated reviews count how often the range is wrong.
+- That the draws are evenly random, and that they're what's offered while sampling.
+- The ranking, including that it forgets a verdict that's corrected later, and when the phase changes.
+- Saving and resuming.
