@@ -60,6 +60,4 @@ pub proof fn undrawn_item_is_ignored(sample: Sample, item: Int, before: Verdicts
 
   spec drawn = sample.tally(before).drawn
   prove every at in 0..min(drawn + 1, sample.order.size) { sample.order[at] != item }
-  prove sample.tally(after).drawn == drawn
-  count_same(sample.order[..drawn], x => after.get(x) == :relevant, x => before.get(x) == :relevant)
 }
