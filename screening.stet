@@ -90,7 +90,7 @@ pub type Review {
 // Starts a review. Each text is what there is to know about an item, such as its title and
 // abstract.
 pub fn Review.new(texts: [Text], settings: Settings) -> Review {
-  claim result.size() == texts.size
+  claim result.size() == texts.size and result.settings == settings and result.sample is none
   claim every item: Int { result.verdict(item) is none }
 
   Review { settings, fingerprint: fingerprint_of(texts), vectors: Vectors(texts), verdicts: Map() }
@@ -214,6 +214,12 @@ pub fn Review.status(self) -> Status {
     report.frozen == tally.frozen and report.drawn == tally.drawn and report.found == tally.found
   }
 
+  // The bound comes from the draws alone, at this sample's part of the risk that was asked for.
+  claim if @sample is some(sample) and result.sample is some(report) {
+    risk = risk_of_round(@settings.confidence, sample.round)
+    report.round == sample.round and report.most_left == sample.tally(@verdicts).most_left(risk)
+  }
+
   claim (result.advice is :stop)
     == (result.unread == 0
       or (result.sample is some(report)
@@ -250,6 +256,11 @@ fn Review.report(self, sample: Sample) -> SampleReport {
 }
 
 // The claims are written in terms of these definitions.
+
+// The chance of a wrong bound that one sample may take. proved.stet adds these up.
+pub spec fn risk_of_round(confidence: Confidence, round: Size) -> F64 {
+  F64(10_000 - confidence.units) / 10_000.0 / (F64(round + 1) * F64(round + 2))
+}
 
 spec fn Review.has_drawn(self, item: Int) -> Bool {
   @sample is some(sample) and sample.has_drawn(item, @verdicts)

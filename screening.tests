@@ -56,8 +56,8 @@ test "a pile that has been read is finished, even if nothing was found" {
 }
 
 // Returns a review of 1000 like items, with 100 finds and then `rejections` rejections.
-fn review_after(rejections: Size, seed: Int = 1) -> Review {
-  var review = Review(List.filled(1000, "paper"), Settings { seed, patience: 10 })
+fn review_after(rejections: Size, seed: Int = 1, confidence: Confidence = 0.95) -> Review {
+  var review = Review(List.filled(1000, "paper"), Settings { seed, confidence, patience: 10 })
   for item in 0..100 { review.judge(item, :relevant) }
   for item in 100..100 + rejections { review.judge(item, :irrelevant) }
   review
@@ -154,6 +154,41 @@ test "a later sample has to be longer, since it has less of the risk" {
   expect review.status().advice is :keep_reading
   _ = review.reject_next(1)
   expect review.status().advice is :stop
+}
+
+// Returns a review that's about to freeze, after `round` samples that each ended with a first find.
+fn review_before_round(round: Size, confidence: Confidence = 0.95) -> Review {
+  var review = review_after(10, confidence: confidence)
+  for _ in 0..round {
+    review.judge(review.next(1).batch[0], :relevant)
+    _ = review.reject_next(10)
+  }
+
+  review
+}
+
+fn rejections_before_stopping(confidence: Confidence, round: Size) -> Int {
+  var review = review_before_round(round, confidence)
+  for drawn, item in review.next(1000).batch {
+    if review.status().advice is :stop { return drawn }
+    review.judge(item, :irrelevant)
+  }
+
+  panic("the whole pile was read")
+}
+
+// These were worked out separately, with exact fractions. Each is the fewest draws whose chance of
+// missing 6 finds is under (1 - confidence) / (2 * (round + 1) * (round + 2)).
+test rejections_before_stopping {
+  0.0001, 0  => 184
+  0.5, 0     => 260
+  0.99, 0    => 561
+  0.9999, 0  => 736
+  0.95, 2    => 557
+  0.95, 3    => 575
+  0.95, 5    => 592
+  0.99, 5    => 648
+  0.9999, 12 => 695
 }
 
 test "correcting the find that ended a sample resumes it" {
