@@ -17,6 +17,23 @@ pub fn correction_leaves_no_trace(
   proof_only(corrected.is_same_as(direct))
 }
 
+// If `left` relevant items are really unread, the reviewer is only misled if the sample's bounds
+// miss that number. With no sample, they're never misled.
+pub proof fn only_a_wrong_bound_misleads(review: Review, left: Size) {
+  spec status = review.status()
+  spec relevant = status.found + left
+  spec is_within_upper = left <= status.unread and left <= (status.sample?.most_left else left)
+
+  claim if is_within_upper { status.share.low.units * relevant <= status.found * 10_000 }
+  claim if is_within_upper and status.advice is :stop {
+    review.settings.target.units * relevant <= status.found * 10_000
+  }
+
+  claim if left >= (status.sample?.fewest_left else 0) {
+    status.found * 10_000 <= status.share.high.units * relevant
+  }
+}
+
 // The risks of a review's samples add up to no more than the reviewer accepted. The proof allows
 // for the worst rounding at each step, which is why it stops at 65,535 samples.
 pub fn samples_share_the_risk(confidence: Confidence, rounds: u16) -> ProofOnly<Bool> {

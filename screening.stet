@@ -214,11 +214,21 @@ pub fn Review.status(self) -> Status {
     report.frozen == tally.frozen and report.drawn == tally.drawn and report.found == tally.found
   }
 
-  // The bound comes from the draws alone, at this sample's part of the risk that was asked for.
+  // The bounds come from the draws, at this sample's part of the risk that was asked for. A find
+  // that wasn't drawn only comes off the lower one.
   claim if @sample is some(sample) and result.sample is some(report) {
+    tally = sample.tally(@verdicts)
     risk = risk_of_round(@settings.confidence, sample.round)
-    report.round == sample.round and report.most_left == sample.tally(@verdicts).most_left(risk)
+    picked = sample.order[tally.drawn..].count(item => @verdicts.get(item) == :relevant)
+    report.round == sample.round
+      and report.most_left == tally.most_left(risk)
+      and report.fewest_left == max(tally.fewest_left(risk) - picked, 0)
   }
+
+  // The range follows from those bounds. Only the count of unread items can narrow them.
+  spec at_most = min(result.sample?.most_left else result.unread, result.unread)
+  spec at_least = min(result.sample?.fewest_left else 0, at_most)
+  claim result.share == share_range(result.found, at_least, at_most)
 
   claim (result.advice is :stop)
     == (result.unread == 0

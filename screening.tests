@@ -109,6 +109,23 @@ test "items that the reviewer picks don't count toward the bound" {
   expect review.next(10).batch == draws[..1]
 }
 
+test "finds that the reviewer picks don't come off the most that are left" {
+  var review = review_after(10)
+  _ = review.reject_next(100)
+  expect review.status().sample?.most_left == 35 and review.status().share.low == 0.7407
+  for item in review.next(41).batch[1..] { review.judge(item, :relevant) }
+
+  // That's 140 of 175.
+  expect review.status().sample?.most_left == 35 and review.status().share.low == 0.8
+  expect review.status().advice is :keep_reading
+}
+
+test "the range never supposes that more are left than are unread" {
+  var review = review_after(10)
+  for item in review.next(890).batch[25..] { review.judge(item, :irrelevant) }
+  expect review.status().sample?.most_left == 890 and review.status().share.low == 0.8
+}
+
 test "a corrected draw changes the bound, and correcting it back restores it" {
   var review = review_after(10)
   draws = review.reject_next(600)[..3]

@@ -19,6 +19,14 @@ pub fn share_range(found: Size, fewest_left: Size, most_left: Size) -> ShareRang
     result.low.units * (found + left) <= found * 10_000 <= result.high.units * (found + left)
   }
 
+  // It's no wider than the rounding makes it.
+  claim result.low == 1 or (result.low.units + 1) * (found + most_left) > found * 10_000
+  claim if fewest_left == 0 {
+    result.high == 1
+  } else {
+    (result.high.units - 1) * (found + fewest_left) < found * 10_000
+  }
+
   // If nothing is left then all has been found, even if that's nothing.
   low = if most_left == 0 { whole } else { found * whole / (found + most_left) }
   high = if fewest_left == 0 { whole } else { (found * whole).ceil_div(found + fewest_left) }
