@@ -146,6 +146,23 @@ pub fn Review.next(edit self, batch_size: Size) -> Step {
   claim result.status == @status()
   claim identical(self, Review { ..old self, sample: @sample })
 
+  // Asking for more never takes back the advice to stop, nor the sample that it rests on.
+  claim if (old self).status().advice is :stop {
+    identical(self, old self) and result.status.advice is :stop
+  }
+
+  // A sample is kept until it's given up. A new one is the next round, and has all that's unread.
+  claim identical(@sample, old @sample)
+    or (not (old self).is_sampling()
+      and @sample is some(sample)
+      and sample.round == ((old self).sample?.round else -1) + 1
+      and lists_the_unread(sample.order, @size(), @verdicts))
+
+  claim (result.phase is :sampling) == @is_sampling()
+  claim if result.phase is :sampling and @sample is some(sample) {
+    result.batch.is_prefix_of(sample.order.filter(item => not @verdicts.has(item)))
+  }
+
   if @should_freeze() {
     @freeze(if @sample is some(latest) { latest.round + 1 } else { 0 })
   }
@@ -271,6 +288,8 @@ fn Review.report(self, sample: Sample) -> SampleReport {
 pub spec fn risk_of_round(confidence: Confidence, round: Size) -> F64 {
   F64(10_000 - confidence.units) / 10_000.0 / (F64(round + 1) * F64(round + 2))
 }
+
+spec fn Review.is_sampling(self) -> Bool { @sample is some(sample) and not @has_given_up(sample) }
 
 spec fn Review.has_drawn(self, item: Int) -> Bool {
   @sample is some(sample) and sample.has_drawn(item, @verdicts)

@@ -218,6 +218,36 @@ test "correcting the find that ended a sample resumes it" {
   expect review.next(10).batch == draws[20..]
 }
 
+test "a sample is kept, however many other items the reviewer rejects" {
+  var review = review_after(10)
+  draws = review.next(890).batch
+  for item in draws[100..200] { review.judge(item, :irrelevant) }
+  step = review.next(100)
+  expect step.batch == draws[..100] and step.status.sample?.round == 0
+}
+
+test "nothing is frozen once the whole pile has been read" {
+  var review = review_after(900)
+  before = review.status()
+  expect before.advice is :stop and before.sample is none
+  expect review.next(10).status == before
+}
+
+test "asking for more doesn't take back the advice to stop" {
+  var review = Review(List.filled(1000, "paper"), Settings { seed: 1, target: 1, patience: 1 })
+  review.judge(0, :irrelevant)
+  draws = review.next(999).batch
+
+  // No miss is allowed, so one find gives the sample up. Yet it's long enough to meet the target.
+  review.judge(draws[0], :relevant)
+  for item in draws[1..997] { review.judge(item, :irrelevant) }
+  review.judge(draws[998], :irrelevant)  // This uses up the ranking's patience.
+
+  before = review.status()
+  expect before.advice is :stop and before.unread == 1
+  expect review.next(10) == Step { batch: [draws[997]], phase: :ranking, status: before }
+}
+
 fn saved_mid_sample() -> Text {
   var review = Review(papers, Settings { seed: 1, patience: 1 })
   review.judge(1, :relevant)
