@@ -61,3 +61,20 @@ pub proof fn undrawn_item_is_ignored(sample: Sample, item: Int, before: Verdicts
   spec drawn = sample.tally(before).drawn
   prove every at in 0..min(drawn + 1, sample.order.size) { sample.order[at] != item }
 }
+
+pub proof fn frozen_item_counts_once(sample: Sample, item: Int, before: Verdicts, after: Verdicts) {
+  require sample.order.all_distinct(each => each), sample.order.has(item)
+  require every other: Int { other == item or after.get(other) == before.get(other) }
+
+  claim sample.count_accepted(after) - sample.count_accepted(before)
+    == Int(after.get(item) == :relevant) - Int(before.get(item) == :relevant)
+
+  if sample.order.find(item) is some(at) {
+    count_differs_at(
+      sample.order,
+      at,
+      each => after.get(each) == :relevant,
+      each => before.get(each) == :relevant,
+    )
+  }
+}

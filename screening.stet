@@ -125,6 +125,11 @@ pub fn Review.judge(edit self, item: Int, verdict: Verdict) fails NoSuchItem {
   claim (old self).has_drawn(item)
     or @status().sample?.most_left == (old self).status().sample?.most_left
 
+  // Nor can a frozen item that wasn't drawn end the sampling, or send the review back to it.
+  claim if @sample is some(sample) and sample.order.has(item) and not (old self).has_drawn(item) {
+    @has_given_up(sample) == (old self).has_given_up(sample)
+  }
+
   if not (0 <= item < @size()) { fail NoSuchItem { item } }
   spec before = @verdicts
   @verdicts[item] = verdict
@@ -133,6 +138,15 @@ pub fn Review.judge(edit self, item: Int, verdict: Verdict) fails NoSuchItem {
   } by {
     if @sample is some(sample) {
       samples.undrawn_item_is_ignored(sample, item, before, @verdicts)
+    }
+  }
+
+  prove if @sample is some(sample) and sample.order.has(item) {
+    sample.count_accepted(@verdicts) - sample.count_accepted(before)
+      == count_relevant(@verdicts) - count_relevant(before)
+  } by {
+    if @sample is some(sample) {
+      samples.frozen_item_counts_once(sample, item, before, @verdicts)
     }
   }
 }

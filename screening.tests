@@ -218,6 +218,19 @@ test "correcting the find that ended a sample resumes it" {
   expect review.next(10).batch == draws[20..]
 }
 
+test "the ranking's success doesn't send the review back to a sample that it gave up" {
+  // 1 find in 60 draws suggests 14 more. That's over twice the 5 allowed misses, but not twice the
+  // 10 that another 100 finds allow.
+  var review = review_after(10)
+  draws = review.next(890).batch
+  _ = review.reject_next(59)
+  review.judge(draws[59], :relevant)
+  for item in draws[100..200] {
+    review.judge(item, :relevant)
+    expect review.next(1).phase is :ranking
+  }
+}
+
 test "a sample is kept, however many other items the reviewer rejects" {
   var review = review_after(10)
   draws = review.next(890).batch
