@@ -1,0 +1,169 @@
+// Compares the package with a plain model of README.md and NOTES.md. The model shares no code with
+// the package, and gets its bounds by counting samples in whole numbers.
+import random
+import screening {
+  Confidence, Review, SampleReport, Settings, Share, ShareRange, Status, Target, Verdict,
+}
+
+const size = 48
+const texts = List.filled_by(size, item => "a{item % 3} b{item % 5} c{item % 7}")
+
+// `verdicts` are in the order that the items were first judged. `draws` is the latest sample.
+type Model {
+  settings: Settings,
+  verdicts: Map<Int, Verdict> = Map(),
+  samples: Size = 0,
+  draws: List<Int> = [],
+}
+
+fn choose(n: Int, k: Int) -> i128 {
+  var ways = 1
+  for i in 0..k { ways = ways * (n - i) / (i + 1) }
+  ways
+}
+
+fn Model.unread(self) -> Int { size - @verdicts.size }
+
+fn Model.finds_in(self, items: [Int]) -> Int {
+  items.count(item => @verdicts.get(item) == :relevant)
+}
+
+fn Model.drawn(self) -> Int {
+  @draws.find_where(item => not @verdicts.has(item)) else @draws.size
+}
+
+fn Model.allowed_misses(self, found: Int) -> Int { found * 10_000 / @settings.target.units - found }
+
+fn Model.report(self) -> SampleReport? {
+  if @samples == 0 { return none }
+
+  (frozen, drawn) = (@draws.size, @drawn())
+  found = @finds_in(@draws[..drawn])
+  risk = 10_000 - @settings.confidence.units
+  out_of = 10_000 * @samples * (@samples + 1) * (found + 1) * (found + 2)
+  var fewest = size, most = 0
+  for left in 0..=frozen - drawn {
+    ways = List.filled_by(drawn + 1, finds => {
+      choose(found + left, finds) * choose(frozen - found - left, drawn - finds)
+    })
+
+    if ways[..found + 1].sum() * out_of >= ways.sum() * risk { most = max(most, left) }
+    if ways[found..].sum() * out_of >= ways.sum() * risk { fewest = min(fewest, left) }
+  }
+
+  fewest_left = max(fewest - @finds_in(@draws[drawn..]), 0)
+  SampleReport { round: @samples - 1, frozen, drawn, found, fewest_left, most_left: most }
+}
+
+fn Model.status(self) -> Status {
+  (unread, found, sample) = (@unread(), @finds_in(@verdicts.keys()), @report())
+  var fewest = 0, most = unread, should_stop = unread == 0
+  if sample is some(report) {
+    fewest = min(report.fewest_left, unread)
+    most = min(report.most_left, unread)
+    if report.most_left <= @allowed_misses(found) { should_stop = true }
+  }
+
+  low = if most == 0 { 10_000 } else { found * 10_000 / (found + most) }
+  high = if fewest == 0 { 10_000 } else { 10_000 - fewest * 10_000 / (found + fewest) }
+  share = ShareRange { low: Share.units(low), high: Share.units(high) }
+  Status { unread, found, share, advice: if should_stop { :stop } else { :keep_reading }, sample }
+}
+
+fn Model.is_sampling(self) -> Bool {
+  drawn = @drawn()
+  undrawn = @draws[drawn..]
+  allowed = @allowed_misses(@finds_in(@verdicts.keys()) - @finds_in(undrawn))
+  @samples > 0 and @finds_in(@draws[..drawn]) * undrawn.size <= 2 * allowed * drawn
+}
+
+fn Model.should_freeze(self) -> Bool {
+  status = @status()
+  if status.advice is :stop or @is_sampling() { return false }
+
+  patience = @settings.patience else max(30, status.unread / (@allowed_misses(status.found) + 20))
+  judged = @verdicts.keys()
+  undrawn = if @samples == 0 { judged[..] } else { @draws[@drawn()..] }
+  @finds_in(judged.last_items(patience)) == 0
+    and undrawn.count(item => @verdicts.has(item)) >= patience
+}
+
+// Returns the ranking of a review that was only ever told the current verdicts.
+fn Model.ranked(self) -> List<Int> {
+  var fresh = Review(texts, Settings { seed: 0, patience: size + 1 })
+  for item in @verdicts.keys().sorted() { fresh.judge(item, @verdicts[item]) }
+  fresh.next(size).batch
+}
+
+fn Model.judge(edit self, edit review: Review, item: Int, verdict: Verdict) {
+  review.judge(item, verdict)
+  @verdicts[item] = verdict
+  expect review.status() == @status()
+  expect review.accepted() == @verdicts.keys().filter(each => @verdicts[each] is :relevant)
+}
+
+// Returns all the unread items. The model decides when to freeze, and only copies the random order.
+fn Model.next(edit self, edit review: Review) -> List<Int> {
+  step = review.next(size)
+  if @should_freeze() {
+    @samples += 1
+    @draws = step.batch
+  }
+
+  expect step.status == @status() and (step.phase is :sampling) == @is_sampling()
+  expect step.batch
+    == if @is_sampling() { @draws.filter(item => not @verdicts.has(item)) } else { @ranked() }
+
+  step.batch
+}
+
+type Percent = Int where 0 <= it <= 100
+
+// How often a reviewer accepts an item, and how often they judge any item but the one offered.
+type Habits { accepts: Percent, picks: Percent }
+
+// Reads the whole pile, whatever the advice, with picks, corrections and breaks along the way.
+// Returns how many samples were drawn.
+fn compare_a_review(settings: Settings, habits: Habits) -> Size {
+  var review = Review(texts, settings), model = Model { settings }
+  var rng = random.stream(settings.seed, -1)
+  loop {
+    if rng.chance(0.1) { review = Review.resume(texts, review.save()) }
+    offered = model.next(edit review)
+    if offered.is_empty() { return model.samples }
+
+    for suggested in offered.first_items(rng.below(4)) {
+      item = if rng.below(100) < habits.picks { rng.below(size) } else { suggested }
+      model.judge(
+        edit review,
+        item,
+        if rng.below(100) < habits.accepts { :relevant } else { :irrelevant },
+      )
+    }
+  }
+}
+
+type ShortPatience = Int where 1 <= it <= 4
+
+test "a review agrees with the model, whatever its settings" (settings: Settings, habits: Habits) {
+  _ = compare_a_review(settings, habits)
+}
+
+test "a review that soon freezes agrees with the model" (
+  settings: Settings,
+  patience: ShortPatience,
+) {
+  _ = compare_a_review(Settings { ..settings, patience }, Habits { accepts: 30, picks: 30 })
+}
+
+test "reviews with many samples agree with the model" {
+  confidence = Confidence.units(each(5000, 9500, 9999))
+  target = Target.units(each(8000, 9500, 10_000))
+  habits = Habits { accepts: 50, picks: 5 }
+  samples = List.filled_by(10, seed => {
+    compare_a_review(Settings { seed, target, confidence, patience: 1 }, habits)
+  })
+
+  // Real reviews reach six samples, so some of these have to.
+  expect samples.any(count => count >= 6)
+}
