@@ -17,3 +17,29 @@ test "every order of the remainder is about as likely" {
 test "each round has its own order" {
   expect Sample.freeze(50, Map(), 7, 0).order != Sample.freeze(50, Map(), 7, 1).order
 }
+
+test "a sample's order is independent of the one before it" {
+  round = each(0, 1, 5)
+  var times = Map<(List<Int>, List<Int>), Int>()
+  for seed in 0..7200 {
+    times.increment(
+      (Sample.freeze(3, Map(), seed, round).order, Sample.freeze(3, Map(), seed, round + 1).order)
+    )
+  }
+
+  expect times.size == 36 and times.all((_, count) => 145 <= count <= 255)
+}
+
+test "the first draws from a large pile come evenly from all of it" {
+  var tenths = Map<Int, Int>()
+  for item in Sample.freeze(20_000, Map(), each(0..3), 0).order[..2000] {
+    tenths.increment(item / 2000)
+  }
+
+  expect tenths.size == 10 and tenths.all((_, count) => 150 <= count <= 250)
+}
+
+test "every bit of the seed matters" {
+  seeds = List.filled_by(63, bit => 1 << bit) + [0, -1, Int.min_value()]
+  expect Set.of(seeds.map(seed => Sample.freeze(50, Map(), seed, 0).order)).size == seeds.size
+}
