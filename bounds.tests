@@ -1,8 +1,8 @@
 import math
 
-fn bounds_of(frozen: Size, drawn: Size, found: Size) -> (Int, Int) {
+fn bounds_of(frozen: Size, drawn: Size, found: Size, risk: F64 = 0.05) -> (Int, Int) {
   tally = Tally { frozen, drawn, found }
-  (tally.fewest_left(0.05), tally.most_left(0.05))
+  (tally.fewest_left(risk), tally.most_left(risk))
 }
 
 // These were worked out separately, with exact fractions.
@@ -15,6 +15,20 @@ test bounds_of {
   18_000, 2000, 60   => (251, 807)
   20_000, 19_999, 7  => (0, 0)
   1_000_000, 3000, 2 => (30, 3156)
+}
+
+// So were these. A high confidence or a late sample makes the risk very small.
+test bounds_of {
+  20_000, 1, 1, 0.001       => (3, 19_999)
+  20_000, 25, 1, 0.001      => (0, 7339)
+  20_000, 7000, 0, 0.001    => (0, 17)
+  20_000, 7000, 0, 1e-7     => (0, 38)
+  20_000, 12_000, 4, 1e-7   => (0, 30)
+  20_000, 2000, 60, 1e-7    => (184, 1155)
+  20_000, 300, 300, 1e-7    => (17_960, 19_700)
+  20_000, 1000, 500, 1e-7   => (7312, 11_688)
+  20_000, 19_990, 200, 1e-7 => (0, 6)
+  20_000, 7000, 2, 0.49995  => (0, 14)
 }
 
 fn choose(n: Int, k: Int) -> Int {

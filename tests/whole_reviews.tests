@@ -1,7 +1,7 @@
 // Runs whole reviews through the public calls, and checks the rules in NOTES.md against what a
 // bystander can see.
 import random
-import screening { Review, Settings, Verdict }
+import screening { Confidence, Review, Settings, Verdict }
 
 const size = 12
 const words: List<Text> = ["aspirin", "stroke", "mice", "soil", ""]
@@ -136,4 +136,46 @@ test "the range is seldom wrong at any time in a review" {
 
   expect stopped_short <= too_high <= reviews / 5 and too_low <= reviews / 5
   expect stopped_early >= reviews / 2
+}
+
+// This reviewer can tell what's relevant at a glance, and uses that to make the range look good.
+// They put off the relevant items that are offered, and reject others of their own choosing.
+test "a reviewer who skips and picks seldom makes the range too high" {
+  set_time_limit(120s)
+  (confidence, most_wrong) = each((8000, 200), (9900, 10))
+  hidden = each(5, 12)
+  var rng = random.new(hidden), too_high = 0, stopped_early = 0
+  for seed in 0..1000 {
+    relevant = Set.of(rng.sample(List.filled_by(140, i => i + 40), hidden))
+    settings = Settings {
+      seed,
+      target: 0.9,
+      confidence: Confidence.units(confidence),
+      patience: 10,
+    }
+
+    var review = Review(List.filled(180, ""), settings), was_too_high = false
+    for item in 0..40 { review.judge(item, :relevant) }
+
+    loop {
+      step = review.next(8)
+      status = step.status
+      if status.share.low.units * (40 + hidden) > status.found * 10_000 { was_too_high = true }
+      if status.advice is :stop {
+        stopped_early += Int(status.unread > 0)
+        break
+      }
+
+      easy = step.batch.filter(item => not relevant.has(item))
+      for item in easy { review.judge(item, :irrelevant) }
+      if relevant.has(step.batch[0]) and rng.chance(0.7) { review.judge(step.batch[0], :relevant) }
+
+      picked = rng.between(40, 179)
+      if not relevant.has(picked) { review.judge(picked, :irrelevant) }
+    }
+
+    too_high += Int(was_too_high)
+  }
+
+  expect too_high <= most_wrong and stopped_early >= 100
 }
