@@ -17,6 +17,31 @@ pub fn correction_leaves_no_trace(
   proof_only(corrected.is_same_as(direct))
 }
 
+// So does one that's corrected after any number of other verdicts.
+pub fn late_correction_leaves_no_trace(
+  review: Review,
+  item: Int,
+  wrong: Verdict,
+  right: Verdict,
+  between: [(Int, Verdict)],
+) -> ProofOnly<Bool> {
+  claim if succeeds { result }
+
+  var corrected = copy review, direct = copy review
+  corrected.judge(item, wrong)
+  direct.judge(item, right)
+  for (other, verdict) in between {
+    invariant corrected.differs_only_on(item, direct)
+
+    corrected.judge(other, verdict)
+    direct.judge(other, verdict)
+  }
+
+  corrected.judge(item, right)
+  direct.judge(item, right)  // One of the verdicts between may have been on this item too.
+  proof_only(corrected.is_same_as(direct))
+}
+
 // If `left` relevant items are really unread, the reviewer is only misled if the sample's bounds
 // miss that number. With no sample, they're never misled.
 pub proof fn only_a_wrong_bound_misleads(review: Review, left: Size) {

@@ -314,3 +314,14 @@ pub spec fn Review.is_same_as(self, other: Review) -> Bool {
   identical(@verdicts.entry_list(), other.verdicts.entry_list())
     and identical(self, Review { ..other, verdicts: @verdicts })
 }
+
+// Whether they would hold just the same, but for their verdicts on one item.
+pub spec fn Review.differs_only_on(self, item: Int, other: Review) -> Bool {
+  (ours, theirs) = (@verdicts.entry_list(), other.verdicts.entry_list())
+  ours.size == theirs.size
+    and (every at in 0..ours.size {
+      ours[at].key == theirs[at].key
+        and (ours[at].key == item or ours[at].value == theirs[at].value)
+    })
+    and identical(self, Review { ..other, verdicts: @verdicts })
+}
