@@ -78,6 +78,18 @@ test "the remainder is frozen when finds have become scarce" {
   expect step.status.sample is some(SampleReport { frozen: 890, drawn: 0, most_left: 890, .. })
 }
 
+test "by default, the ranking gets more patience when fewer misses are allowed" {
+  // 100 finds allow 0, 5 or 100 misses. So it's 858 / 20, then 866 / 25, and then the least, 30.
+  (target, patience) = each((10_000, 42), (9500, 34), (5000, 30))
+  var review =
+    Review(List.filled(1000, "paper"), Settings { seed: 1, target: Target.units(target) })
+  for item in 0..100 { review.judge(item, :relevant) }
+  _ = review.reject_next(patience - 1)
+  expect review.next(1).phase is :ranking
+  _ = review.reject_next(1)
+  expect review.next(1).phase is :sampling
+}
+
 test "a rejection that's corrected in time doesn't freeze the remainder" {
   var review = review_after(10)
   review.judge(105, :relevant)
@@ -281,6 +293,15 @@ test "a saved review resumes with the same draws" {
   expect review.next(5).batch == [2, 3] and review.status().sample?.drawn == 1
 }
 
+// So would a change to a later sample's draws, since they aren't saved either.
+test "a later sample resumes with the same draws" {
+  var review = review_before_round(5, confidence: 0.99)
+  _ = review.reject_next(20)
+  var resumed = Review.resume(List.filled(1000, "paper"), review.save())
+  expect resumed.next(4) == review.next(4) and resumed.status().sample?.round == 5
+  expect resumed.next(4).batch == [336, 885, 921, 283]
+}
+
 test "a review can't be resumed on another pile" {
   saved = saved_mid_sample()
   expect Review.resume(papers.reversed(), saved) fails :other_pile
@@ -289,6 +310,15 @@ test "a review can't be resumed on another pile" {
     ["a", "bc"],
     Review(["ab", "c"], Settings { seed: 1 }).save(),
   ) fails :other_pile
+}
+
+test "one changed letter, anywhere in a large pile, makes it another pile" {
+  texts = List.filled(2000, "a ".repeat(1000))
+  saved = Review(texts, Settings { seed: 1 }).save()
+  (item, before) = each((0, 0), (1000, 500), (1999, 999))
+  var changed = copy texts
+  changed[item] = "a ".repeat(before) + "b " + "a ".repeat(999 - before)
+  expect Review.resume(changed, saved) fails :other_pile
 }
 
 test "a damaged review is refused" {
