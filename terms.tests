@@ -12,6 +12,9 @@ test terms_of {
   "CAFE\u{301}\u{a0}Straße" => "café strasse"
   "हिन्दी शोध"               => "हिन्दी शोध"
   "mRNA疫苗。trial"         => "mrna 疫 苗 trial"
+  "くすりカナ"              => "く す り カ ナ"
+  "ยา ຢາ កខ ကခ"             => "ย า ຢ າ ក ខ က ခ"
+  "عام ٢٠٢٠"                => "عام ٢٠٢٠"
 }
 
 test "a rare term is stronger than a common one, and a repeated one than a single one" {
