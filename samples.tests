@@ -38,8 +38,3 @@ test "the first draws from a large pile come evenly from all of it" {
 
   expect tenths.size == 10 and tenths.all((_, count) => 150 <= count <= 250)
 }
-
-test "every bit of the seed matters" {
-  seeds = List.filled_by(63, bit => 1 << bit) + [0, -1, Int.min_value()]
-  expect Set.of(seeds.map(seed => Sample.freeze(50, Map(), seed, 0).order)).size == seeds.size
-}

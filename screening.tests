@@ -55,6 +55,18 @@ test "a pile that has been read is finished, even if nothing was found" {
   expect step.batch.is_empty() and step.status.advice is :stop and step.status.share.low == 1
 }
 
+// The claims only cover calls that return, so this looks for one that doesn't.
+test "any pile can be read to its end" (pile: List<(Text, Verdict)>, settings: Settings) {
+  var review = Review(pile.map(((text, _)) => text), settings)
+  for _ in pile {
+    item = review.next(1).batch[0]
+    review.judge(item, pile[item].1)
+  }
+
+  step = review.next(1 << 56)
+  expect step.batch.is_empty() and step.status.advice is :stop
+}
+
 // Returns a review of 1000 like items, with 100 finds and then `rejections` rejections.
 fn review_after(rejections: Size, seed: Int = 1, confidence: Confidence = 0.95) -> Review {
   var review = Review(List.filled(1000, "paper"), Settings { seed, confidence, patience: 10 })
@@ -100,6 +112,16 @@ test "the seed decides the draws" {
   var review = review_after(10), twin = review_after(10), other = review_after(10, seed: 2)
   batch = review.next(20).batch
   expect batch == twin.next(20).batch and batch != other.next(20).batch
+}
+
+test "every bit of the seed matters" {
+  seeds = List.filled_by(63, bit => 1 << bit) + [0, -1, Int.min_value()]
+  batches = seeds.map(seed => {
+    var review = review_after(10, seed)
+    review.next(20).batch
+  })
+
+  expect Set.of(batches).size == seeds.size
 }
 
 test "it advises stopping as soon as the sample's bound meets the target" {
