@@ -68,13 +68,4 @@ pub proof fn frozen_item_counts_once(sample: Sample, item: Int, before: Verdicts
 
   claim sample.count_accepted(after) - sample.count_accepted(before)
     == Int(after.get(item) == :relevant) - Int(before.get(item) == :relevant)
-
-  if sample.order.find(item) is some(at) {
-    count_differs_at(
-      sample.order,
-      at,
-      each => after.get(each) == :relevant,
-      each => before.get(each) == :relevant,
-    )
-  }
 }
