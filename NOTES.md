@@ -8,6 +8,9 @@
   Nor does it bring back a sample that a later freeze has replaced.
 - **May it advise stopping with no sample, if so few items are unread that the target is certain?**
   We follow the spec's words and say no, so the range can meet the target before the advice changes.
+- **May items that I pick narrow the range, by leaving few unread?** We say yes, since no more can be
+  left than are unread. That's a certainty and not an estimate. They never lower the sample's
+  upper bound.
 
 ## Rules that must always hold
 1. I'm never offered an item that I've judged, nor one item twice in a batch.
@@ -24,6 +27,7 @@
 - Items that rank the same are offered in the pile's order, as all are before the first verdict.
 - The remainder is frozen by `next`, never by `judge` or `status`, and not while the advice is to stop.
 - A sample is given up when its rate of finds suggests that over twice the allowed misses are left.
+  Those are counted without the frozen items that were found by ranking or by hand, and not drawn.
 - `next` still offers items after advising to stop, and a later verdict can change the advice.
 - The range is rounded outward to four places. If nothing is relevant, all of it counts as found.
 - Judging an item that's outside the pile fails, and changes nothing.

@@ -69,16 +69,30 @@ An item is known by its position in `texts`. demo/main.stet screens 20,000 made-
 ## What's proved
 These hold for every call that returns.
 - A batch has no judged item and no item twice. It's as large as you asked, if that many are unread.
-- A verdict changes only that item's verdict. Judging an item wrongly and then correcting it leaves
+  While sampling, it's the first of the sample's items that you haven't judged.
+- A verdict changes only that item's verdict. Judging an item wrongly and later correcting it leaves
   the review just as if it had been right the first time, if you didn't call `next` in between.
+  `next` changes nothing but the sample.
 - A sample counts just the draws ahead of its first unjudged one, by their current verdicts. A verdict
   on any item that the draws haven't reached doesn't move the sample's bound on the most that are left.
+  If that item is in the frozen remainder, it doesn't change whether the sample is given up either.
+- A sample's bounds are worked out at its own part of the risk that your `confidence` allows. Those
+  parts add up to no more than the whole, for up to 65,535 samples. That a bound keeps within the
+  risk it's given is only tested.
+- The range is what follows from your finds, the sample's bounds and the number unread, rounded
+  outward. So it can only be wrong if one of those bounds is, and the same goes for advice to stop.
 - The advice is to stop exactly when everything has been read or the sample's bound meets the target,
-  and the range's low end then meets the target too.
+  and the range's low end then meets the target too. Calling `next` never takes that advice back.
+- A sample is only replaced once it's given up. The new one has just the items that are unread, and
+  takes the next part of the risk.
 
 ## What's only tested
-- That the bound itself is right. It's compared with exact counting, the chance of any wrong look is
-  added up over every order of 80 items, and simulated reviews count how often the range is wrong.
-- That the draws are evenly random, and that they're what's offered while sampling.
-- The ranking, including that it forgets a verdict that's corrected later, and when the phase changes.
+- That the bound itself is right. It's compared with exact counting, and the chance of any wrong look
+  is added up over every order of 80 items. Simulated reviews count how often the range is wrong, also
+  for a reviewer who skips and picks items to make it look good.
+- That the draws are evenly random, and independent from one sample to the next.
+- Just when the remainder is frozen, and when a sample is given up. tests/model.tests compares every
+  status and phase of whole reviews with a plain model, under generated settings.
+- The ranking, including that it forgets a verdict that's corrected after a call of `next`.
 - Saving and resuming.
+- That every call returns. Some indexes and sums are checked at run time, and would panic if wrong.
