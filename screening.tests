@@ -252,6 +252,29 @@ test "correcting the find that ended a sample resumes it" {
   expect review.next(10).batch == draws[20..]
 }
 
+test "correcting the find that ended a sample resumes it, even after a later freeze" {
+  var review = review_after(10)
+  draws = review.reject_next(60)
+  review.judge(draws[59], :relevant)
+  _ = review.reject_next(10)
+  expect review.next(1).status.sample?.round == 1
+
+  review.judge(draws[59], :irrelevant)
+  expect review.next(1).status.sample is some(SampleReport { round: 0, drawn: 60, found: 0, .. })
+}
+
+test "the draws after a skipped one count once it's judged, even after a later freeze" {
+  var review = review_after(10)
+  draws = review.next(700).batch
+  review.judge(draws[0], :relevant)
+  for item in draws[2..] { review.judge(item, :irrelevant) }
+  expect not review.reject_next(10).has(draws[1])
+  expect review.next(1).status.sample?.round == 1
+
+  review.judge(draws[1], :irrelevant)
+  expect review.next(1).status.advice is :stop
+}
+
 test "the ranking's success doesn't send the review back to a sample that it gave up" {
   // 1 find in 60 draws suggests 14 more. That's over twice the 5 allowed misses, but not twice the
   // 10 that another 100 finds allow.
