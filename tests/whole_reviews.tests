@@ -1,7 +1,7 @@
 // Runs whole reviews through the public calls, and checks the rules in NOTES.md against what a
 // bystander can see.
 import random
-import screening { Confidence, Review, Settings, Verdict }
+import screening { Confidence, Review, Settings, Target, Verdict }
 
 const size = 12
 const words: List<Text> = ["aspirin", "stroke", "mice", "soil", ""]
@@ -178,4 +178,46 @@ test "a reviewer who skips and picks seldom makes the range too high" {
   }
 
   expect too_high <= most_wrong and stopped_early >= 100
+}
+
+// Reads a pile with slips, corrections and skips. Whenever a sample starts, a twin splits off that
+// gets the same verdicts but never calls `next`, and so can't have left its sample behind.
+test "whatever `next` did in the meantime, a sample that's good again isn't lost" {
+  target = Target.units(each(6000, 9000))
+  (slips, skips) = each((0.3, 0.0), (0.0, 0.3), (0.2, 0.2))
+  for seed in 0..20 {
+    var rng = random.stream(seed, -1), twins = List<Review>(), slipped = List<Int>()
+    var review = Review(List.filled(80, ""), Settings { seed, target, patience: 2 })
+    for item in 0..20 { review.judge(item, :relevant) }
+
+    while review.status().unread > 0 {
+      round = review.status().sample?.round
+      step = review.next(6)
+      if step.status.sample?.round != round { twins.push(review) }
+      for twin in twins {
+        var woken = copy twin
+        theirs = woken.next(0)
+        if theirs.phase is :sampling and step.status.advice is not :stop {
+          expect step.status.share.low >= theirs.status.share.low
+        }
+      }
+
+      var given = List<(Int, Verdict)>()
+      if rng.chance(0.3) {
+        given = replace(edit slipped, []).map(item => (item, :irrelevant))
+      }
+
+      for item in step.batch {
+        if rng.chance(skips) { continue }
+        is_slip = rng.chance(slips)
+        if is_slip { slipped.push(item) }
+        given.push((item, if is_slip or rng.chance(0.1) { :relevant } else { :irrelevant }))
+      }
+
+      for (item, verdict) in given {
+        review.judge(item, verdict)
+        for edit twin in twins { twin.judge(item, verdict) }
+      }
+    }
+  }
 }
