@@ -5,7 +5,7 @@
   take nearly the whole pile, so the review goes back to ranking, and later freezes a new remainder.
 - **Does a correction undo a freeze?** We say no. A sample that has been offered stays, and is
   counted again with the new verdict. Otherwise one correction could throw away weeks of reading.
-  Nor does it bring back a sample that a later freeze has replaced.
+  So a freeze that a wrong verdict brought on still uses up its part of the risk.
 - **May it advise stopping with no sample, if so few items are unread that the target is certain?**
   We follow the spec's words and say no, so the range can meet the target before the advice changes.
 - **May items that I pick narrow the range, by leaving few unread?** We say yes, since no more can be
@@ -20,12 +20,14 @@
 4. I'm told to stop only when that bound meets my target, or when I've read everything.
 5. The range overstates what I've found no more often than my confidence allows, however often I look.
 6. While anything is unread, I'm offered something to read.
+7. No sample is lost. If a correction, or a verdict that I put off, makes one good again, I get it back.
 
 ## Other rules
 - A term is a run of letters and digits, whatever its case. There's no stemming. In scripts without
   spaces, such as Chinese and Thai, each character is a term.
 - Items that rank the same are offered in the pile's order, as all are before the first verdict.
-- The remainder is frozen by `next`, never by `judge` or `status`, and not while the advice is to stop.
+- Only `next` freezes the remainder or returns to an earlier sample, and not while the advice is to stop.
+  Of the samples that aren't given up, it uses the one with the tightest bound, and the oldest in a tie.
 - A sample is given up when its rate of finds suggests that over twice the allowed misses are left.
   Those are counted without the frozen items that were found by ranking or by hand, and not drawn.
 - `next` still offers items after advising to stop, and a later verdict can change the advice.

@@ -42,7 +42,7 @@ An item is known by its position in `texts`. demo/main.stet screens 20,000 made-
 | `Review(texts, settings)` | Starts a review. |
 | `judge(item, verdict)` | Records or corrects a verdict, on any item. |
 | `next(batch_size)` | Returns the items to read, whether they were ranked or drawn, and the status. |
-| `status()` | Returns the counts, a range for the share found, the advice and the latest sample. |
+| `status()` | Returns the counts, a range for the share found, the advice and the sample in use. |
 | `verdict(item)`, `accepted()`, `size()` | Read the verdicts and the pile's size. |
 | `save()`, `Review.resume(texts, saved)` | Write the progress as JSON, and carry on from it. |
 
@@ -58,13 +58,15 @@ An item is known by its position in `texts`. demo/main.stet screens 20,000 made-
   takes about half a second and 100 MB, and a batch takes from a millisecond to a fifth of a second.
 - **The bound** is an exact hypergeometric one. Its risk is shared among all the looks that you might
   take, so you can check after every verdict. It assumes that your final verdicts are right.
-- **Judge every drawn item.** One that you skip stays at the head of the batch, and the draws after
-  it don't count until it's judged.
+- **Judge every drawn item.** The draws after one that you skip don't count until it's judged. It
+  stays at the head of the batch for as long as its sample is being drawn from.
 - **Being sure takes more reading than finding does.** With 200 finds and the default settings, a
   sample that finds nothing needs a third of the remainder, and one with a single find needs half.
   With under 19 finds, a target of 0.95 allows no miss, and you'll read nearly everything.
 - **If a sample suggests that much is left,** the review goes back to ranking with what it has learned,
-  and later draws a new sample. The range starts wide again when it does.
+  and later draws a new sample. The range starts wide again when it does. The old sample is kept,
+  at 8 bytes for each frozen item. If a correction or a skipped draw's verdict makes it good again,
+  and its bound is tighter, `next` returns to it.
 
 ## What's proved
 These hold for every call that returns.
@@ -72,7 +74,7 @@ These hold for every call that returns.
   While sampling, it's the first of the sample's items that you haven't judged.
 - A verdict changes only that item's verdict. Judging an item wrongly and later correcting it leaves
   the review just as if it had been right the first time, if you didn't call `next` in between.
-  `next` changes nothing but the sample.
+  `next` changes nothing but the samples, and which is in use.
 - A sample counts just the draws ahead of its first unjudged one, by their current verdicts. A verdict
   on any item that the draws haven't reached doesn't move the sample's bound on the most that are left.
   If that item is in the frozen remainder, it doesn't change whether the sample is given up either.
@@ -83,16 +85,19 @@ These hold for every call that returns.
   outward. So it can only be wrong if one of those bounds is, and the same goes for advice to stop.
 - The advice is to stop exactly when everything has been read or the sample's bound meets the target,
   and the range's low end then meets the target too. Calling `next` never takes that advice back.
-- A sample is only replaced once it's given up. The new one has just the items that are unread, and
-  takes the next part of the risk.
+- `next` never drops a sample, and only draws a new one once all are given up, by the rule in NOTES.md.
+  The new one has just the items that are unread, and takes the next part of the risk. No two
+  samples have the same part, even after resuming.
+- Unless it advises stopping, `next` samples whenever some sample isn't given up, and its bound is as
+  tight as that of any such sample.
 
 ## What's only tested
 - That the bound itself is right. It's compared with exact counting, and the chance of any wrong look
   is added up over every order of 80 items. Simulated reviews count how often the range is wrong, also
   for a reviewer who skips and picks items to make it look good.
 - That the draws are evenly random, and independent from one sample to the next.
-- Just when the remainder is frozen, and when a sample is given up. tests/model.tests compares every
-  status and phase of whole reviews with a plain model, under generated settings.
+- Just when the remainder is frozen. tests/model.tests compares every status and phase of whole
+  reviews with a plain model, under generated settings.
 - The ranking, including that it forgets a verdict that's corrected after a call of `next`.
 - Saving and resuming.
 - That every call returns. Some indexes and sums are checked at run time, and would panic if wrong.

@@ -16,22 +16,40 @@ ResumeError is Shown {
   }
 }
 
-data Saved { pile: Text, settings: Settings, verdicts: Verdicts, freeze: Freeze? }
+data Saved {
+  pile: Text,
+  settings: Settings,
+  verdicts: Verdicts,
+
+  // The latest freeze, those before it, and the position among them all of the one that's in use.
+  freeze: Freeze?,
+  earlier: List<Freeze> = [],
+  current: Size = 0,
+}
+
 Saved is Json { is_saved = true }
 
-// The latest freeze came after this many items had been judged. Its draws follow from the seed.
+// A freeze came after this many items had been judged. Its draws follow from the seed.
 data Freeze { round: Size, judged: Size }
 
 // Returns the review's settings and progress as JSON. The texts aren't included.
 pub fn Review.save(self) -> Text {
-  freeze =
-    @sample.map(sample => Freeze { round: sample.round, judged: @size() - sample.order.size })
-  json.encode(Saved { pile: @fingerprint, settings: @settings, verdicts: @verdicts, freeze })
+  var earlier =
+    @samples.map(sample => Freeze { round: sample.round, judged: @size() - sample.order.size })
+  freeze = earlier.pop()
+  json.encode(Saved {
+    pile: @fingerprint,
+    settings: @settings,
+    verdicts: @verdicts,
+    freeze,
+    earlier,
+    current: @current,
+  })
 }
 
 // Carries on from what `save` returned, with the same draws. It needs the same texts, in order.
 pub fn Review.resume(texts: [Text], saved: Str) -> Review fails ResumeError {
-  Saved { pile, settings, verdicts, freeze } = json.decode<Saved>(saved) catch e {
+  Saved { pile, settings, verdicts, freeze, earlier, current } = json.decode<Saved>(saved) catch e {
     fail :damaged("{e}")
   }
 
@@ -39,16 +57,22 @@ pub fn Review.resume(texts: [Text], saved: Str) -> Review fails ResumeError {
   if review.fingerprint != pile { fail :other_pile }
 
   judged = verdicts.into_list()
-  Freeze { round, judged: before } = freeze else {
-    review.replay(judged)
-    return review
+  var freezes = earlier, replayed = 0
+  if freeze is some(latest) { freezes.push(latest) }
+  for Freeze { round, judged: before } in freezes {
+    // Every round begins with at least one verdict.
+    if not (review.next_round() <= round < before and replayed < before <= judged.size) {
+      fail :damaged("its samples don't fit its verdicts")
+    }
+
+    review.replay(judged[replayed..before])
+    review.freeze(round)
+    replayed = before
   }
 
-  // Every round begins with at least one verdict.
-  if not (round < before <= judged.size) { fail :damaged("its sample doesn't fit its verdicts") }
-  review.replay(judged[..before])
-  review.freeze(round)
-  review.replay(judged[before..])
+  review.replay(judged[replayed..])
+  if current >= max(review.samples.size, 1) { fail :damaged("its current sample is missing") }
+  review.current = current
   review
 }
 

@@ -68,7 +68,7 @@ pub data Status {
   share: ShareRange,
   advice: Advice,
 
-  // The latest sample, which is none until the remainder has been frozen.
+  // The sample that's in use, which is none until the remainder has been frozen.
   sample: SampleReport?,
 }
 
@@ -81,16 +81,27 @@ pub type Review {
   vectors: Vectors,
   verdicts: Verdicts,
 
-  // The latest sample. Its bound still holds after the review has gone back to ranking.
-  sample: Sample? = none,
+  // Every sample so far, oldest first. One that's given up is kept, since a correction, or a
+  // verdict on a draw that was skipped, can make it good again. Each has its own part of the risk,
+  // so the review may rely on whichever it likes.
+  samples: List<Sample> = [],
+
+  // The position of the one that's in use. Its bound still holds after going back to ranking.
+  current: Size = 0,
 }
   claim every item, _ in @verdicts { 0 <= item < @vectors.rows.size }
-  claim if @sample is some(sample) { sample.covers(@vectors.rows.size, @verdicts) }
+  claim every sample in @samples { sample.covers(@vectors.rows.size, @verdicts) }
+  claim @current < max(@samples.size, 1)
+
+  // No two samples spend the same part of the risk.
+  claim every at, sample in @samples {
+    every earlier in @samples[..at] { earlier.round < sample.round }
+  }
 
 // Starts a review. Each text is what there is to know about an item, such as its title and
 // abstract.
 pub fn Review.new(texts: [Text], settings: Settings) -> Review {
-  claim result.size() == texts.size and result.settings == settings and result.sample is none
+  claim result.size() == texts.size and result.settings == settings and result.samples.is_empty()
   claim every item: Int { result.verdict(item) is none }
 
   Review { settings, fingerprint: fingerprint_of(texts), vectors: Vectors(texts), verdicts: Map() }
@@ -126,96 +137,166 @@ pub fn Review.judge(edit self, item: Int, verdict: Verdict) fails NoSuchItem {
     or @status().sample?.most_left == (old self).status().sample?.most_left
 
   // Nor can a frozen item that wasn't drawn end the sampling, or send the review back to it.
-  claim if @sample is some(sample) and sample.order.has(item) and not (old self).has_drawn(item) {
-    @has_given_up(sample) == (old self).has_given_up(sample)
+  claim if @sample() is some(sample) and sample.order.has(item) and not (old self).has_drawn(item) {
+    @is_given_up(sample) == (old self).is_given_up(sample)
   }
 
   if not (0 <= item < @size()) { fail NoSuchItem { item } }
   spec before = @verdicts
   @verdicts[item] = verdict
-  prove if @sample is some(sample) and not sample.has_drawn(item, before) {
+  prove if @sample() is some(sample) and not sample.has_drawn(item, before) {
     sample.tally(@verdicts) == sample.tally(before)
   } by {
-    if @sample is some(sample) {
+    if @sample() is some(sample) {
       samples.undrawn_item_is_ignored(sample, item, before, @verdicts)
     }
   }
 
-  prove if @sample is some(sample) and sample.order.has(item) {
+  prove if @sample() is some(sample) and sample.order.has(item) {
     sample.count_accepted(@verdicts) - sample.count_accepted(before)
       == count_relevant(@verdicts) - count_relevant(before)
   } by {
-    if @sample is some(sample) {
+    if @sample() is some(sample) {
       samples.frozen_item_counts_once(sample, item, before, @verdicts)
     }
   }
 }
 
 // Returns the next `batch_size` items to read, or all that are unread if there are fewer. It first
-// freezes the remainder if finds have become scarce.
+// freezes the remainder if finds have become scarce, or returns to a sample that's good again.
 pub fn Review.next(edit self, batch_size: Size) -> Step {
   claim every item in result.batch { 0 <= item < @size() and @verdict(item) is none }
   claim result.batch.all_distinct(item => item)
   claim result.batch.size == min(batch_size, @unread())
   claim result.status == @status()
-  claim identical(self, Review { ..old self, sample: @sample })
+  claim identical(self, Review { ..old self, samples: @samples, current: @current })
 
   // Asking for more never takes back the advice to stop, nor the sample that it rests on.
   claim if (old self).status().advice is :stop {
     identical(self, old self) and result.status.advice is :stop
   }
 
-  // A sample is kept until it's given up. A new one is the next round, and has all that's unread.
-  claim identical(@sample, old @sample)
-    or (not (old self).is_sampling()
-      and @sample is some(sample)
-      and sample.round == ((old self).sample?.round else -1) + 1
+  // No sample is ever lost. A new one is only drawn once all are given up. It's the next round, and
+  // has all that's unread.
+  claim identical(@samples, old @samples)
+    or (@sample() is some(sample)
+      and identical(@samples, old @samples + [sample])
+      and (every earlier in old @samples { @is_given_up(earlier) })
+      and sample.round == ((old @samples).last()?.round else -1) + 1
       and lists_the_unread(sample.order, @size(), @verdicts))
 
+  // The reviewer never has to read on while a sample that's still good says more.
+  claim result.status.advice is :stop or every sample in @samples {
+    @is_given_up(sample)
+      or (result.phase is :sampling
+        and result.status.sample is some(report)
+        and report.most_left <= @bound_of(sample))
+  }
+
   claim (result.phase is :sampling) == @is_sampling()
-  claim if result.phase is :sampling and @sample is some(sample) {
+  claim if result.phase is :sampling and @sample() is some(sample) {
     result.batch.is_prefix_of(sample.order.filter(item => not @verdicts.has(item)))
   }
 
-  if @should_freeze() {
-    @freeze(if @sample is some(latest) { latest.round + 1 } else { 0 })
+  if @status().advice is not :stop {
+    if @best_sample() is some(best) {
+      @current = best
+    } else if @has_run_dry() {
+      @freeze(@next_round())
+    }
   }
 
+  prove every sample in @samples { @bound_of(sample) == (old self).bound_of(sample) }
+  prove every sample in old @samples { @is_given_up(sample) == (old self).is_given_up(sample) }
+  prove if (old self).status().advice is not :stop {
+    every other in @samples {
+      @is_given_up(other) or (@is_sampling() and @bound_of(@samples[@current]) <= @bound_of(other))
+    }
+  }
+
+  prove if @sample() is some(sample) { @status().sample?.most_left == @bound_of(sample) }
   (phase, queue) = @queue()
   proof verdicts.counts_the_unread(queue, @size(), @verdicts)
   Step { batch: copy queue.first_items(batch_size), phase, status: @status() }
 }
 
+fn Review.sample(self) -> read Sample? { @samples.get(@current) }
+
+// Returns the position of the sample with the tightest bound, of those that aren't given up.
+fn Review.best_sample(self) -> Size? {
+  claim if result is some(best) {
+    best < @samples.size and not @is_given_up(@samples[best]) and every sample in @samples {
+      @is_given_up(sample) or @bound_of(@samples[best]) <= @bound_of(sample)
+    }
+  } else {
+    every sample in @samples { @is_given_up(sample) }
+  }
+
+  found = count_relevant(@verdicts)
+  good =
+    List.filled_by(@samples.size, at => at).filter(at => not @has_given_up(@samples[at], found))
+  prove every at, sample in @samples { good.has(at) == not @is_given_up(sample) }
+  most_left = good.map(at => @report(@samples[at]).most_left)
+  prove every i, at in good { most_left[i] == @bound_of(@samples[at]) }
+  best = try most_left.find_min_by(bound => bound)
+  prove every at in good { @bound_of(@samples[good[best]]) <= @bound_of(@samples[at]) }
+  good[best]
+}
+
+fn Review.next_round(self) -> Size {
+  claim every earlier in @samples { earlier.round < result }
+
+  if @samples.last() is some(latest) { latest.round + 1 } else { 0 }
+}
+
 fn Review.freeze(edit self, round: Size) {
-  @sample = Sample.freeze(@size(), @verdicts, @settings.seed, round)
+  proved require every earlier in @samples { earlier.round < round }
+
+  @samples.push(Sample.freeze(@size(), @verdicts, @settings.seed, round))
+  @current = @samples.size - 1
 }
 
 // Returns all the unread items, in the order that they're offered.
 fn Review.queue(self) -> (Phase, List<Int>) {
   claim lists_the_unread(result.1, @size(), @verdicts)
 
-  if @sample is some(sample) and not @has_given_up(sample) {
+  if @sample() is some(sample) and not @has_given_up(sample, count_relevant(@verdicts)) {
     return (:sampling, sample.unread(@verdicts))
   }
 
   (:ranking, ranking.rank(@vectors, @verdicts))
 }
 
-// Whether a sample has found so much that the review has gone back to ranking. What the ranking
-// finds then is left out, or its success would send the review back to this sample.
-fn Review.has_given_up(self, sample: Sample) -> Bool {
+// `found` is all the review's finds, which `best_sample` counts once for all the samples.
+fn Review.has_given_up(self, sample: Sample, found: Size) -> Bool {
+  claim if found == count_relevant(@verdicts) { result == @is_given_up(sample) }
+
   tally = sample.tally(@verdicts)
-  found = count_relevant(@verdicts) - sample.count_accepted(@verdicts) + tally.found
-  pacing.suggests_many_left(tally, allowed_misses(found, @settings.target))
+  proof count_join(
+    sample.order[..tally.drawn],
+    sample.order[tally.drawn..],
+    item => @verdicts.get(item) == :relevant,
+  )
+  prove tally.found <= sample.count_accepted(@verdicts)
+  spec counted = found - sample.count_accepted(@verdicts) + tally.found
+  spec fewer = counted * (10_000 - @settings.target.units) / @settings.target.units
+  allowed = allowed_misses(found, @settings.target)
+  prove counted * (10_000 - @settings.target.units) <= found * (10_000 - @settings.target.units)
+  prove fewer <= allowed
+  prove fewer * tally.drawn <= allowed * tally.drawn
+
+  // This settles most of a review's old samples by their draws alone. There can be hundreds, and
+  // the full test goes through the whole remainder.
+  if pacing.suggests_many_left(tally, allowed) { return true }
+
+  undrawn_finds = sample.count_accepted(@verdicts) - tally.found
+  pacing.suggests_many_left(tally, allowed_misses(found - undrawn_finds, @settings.target))
 }
 
-fn Review.should_freeze(self) -> Bool {
-  if @status().advice is :stop { return false }
-
+// Whether the ranking has used up its patience.
+fn Review.has_run_dry(self) -> Bool {
   var rejections = pacing.rejections_in_a_row(@verdicts)
-  if @sample is some(sample) {
-    if not @has_given_up(sample) { return false }
-
+  if @sample() is some(sample) {
     // Rejected draws don't show that the ranking has run dry.
     tally = sample.tally(@verdicts)
     rejections = min(rejections, tally.frozen - tally.drawn - @unread())
@@ -239,15 +320,15 @@ fn Review.unread(self) -> Size {
 // Says how far the review has got, without choosing a batch.
 pub fn Review.status(self) -> Status {
   claim result.unread == @unread() and result.found == @accepted().size
-  claim (result.sample is none) == (@sample is none)
-  claim if @sample is some(sample) and result.sample is some(report) {
+  claim (result.sample is none) == (@sample() is none)
+  claim if @sample() is some(sample) and result.sample is some(report) {
     tally = sample.tally(@verdicts)
     report.frozen == tally.frozen and report.drawn == tally.drawn and report.found == tally.found
   }
 
   // The bounds come from the draws, at this sample's part of the risk that was asked for. A find
   // that wasn't drawn only comes off the lower one.
-  claim if @sample is some(sample) and result.sample is some(report) {
+  claim if @sample() is some(sample) and result.sample is some(report) {
     tally = sample.tally(@verdicts)
     risk = risk_of_round(@settings.confidence, sample.round)
     picked = sample.order[tally.drawn..].count(item => @verdicts.get(item) == :relevant)
@@ -269,7 +350,7 @@ pub fn Review.status(self) -> Status {
 
   unread = @unread()
   found = count_relevant(@verdicts)
-  sample = @sample.map(sample => @report(sample))
+  sample = @sample().map(sample => @report(sample))
   most_left = min(sample?.most_left else unread, unread)
   fewest_left = min(sample?.fewest_left else 0, most_left)
   is_enough = sample is some(report) and report.most_left <= allowed_misses(found, @settings.target)
@@ -278,6 +359,8 @@ pub fn Review.status(self) -> Status {
 }
 
 fn Review.report(self, sample: Sample) -> SampleReport {
+  claim result.most_left == @bound_of(sample)
+
   tally = sample.tally(@verdicts)
 
   // Each new sample is another chance to be wrong, so they share the review's risk.
@@ -303,10 +386,23 @@ pub spec fn risk_of_round(confidence: Confidence, round: Size) -> F64 {
   F64(10_000 - confidence.units) / 10_000.0 / (F64(round + 1) * F64(round + 2))
 }
 
-spec fn Review.is_sampling(self) -> Bool { @sample is some(sample) and not @has_given_up(sample) }
+spec fn Review.bound_of(self, sample: Sample) -> Int {
+  sample.tally(@verdicts).most_left(risk_of_round(@settings.confidence, sample.round))
+}
+
+// Whether a sample's rate of finds suggests that over twice the allowed misses are left. What the
+// ranking finds after that is left out, or its success would send the review back to this sample.
+spec fn Review.is_given_up(self, sample: Sample) -> Bool {
+  tally = sample.tally(@verdicts)
+  found = count_relevant(@verdicts) - sample.count_accepted(@verdicts) + tally.found
+  allowed = found * (10_000 - @settings.target.units) / @settings.target.units
+  tally.found * (tally.frozen - tally.drawn) > 2 * allowed * tally.drawn
+}
+
+spec fn Review.is_sampling(self) -> Bool { @sample() is some(sample) and not @is_given_up(sample) }
 
 spec fn Review.has_drawn(self, item: Int) -> Bool {
-  @sample is some(sample) and sample.has_drawn(item, @verdicts)
+  @sample() is some(sample) and sample.has_drawn(item, @verdicts)
 }
 
 // Whether two reviews hold just the same, down to the order of their verdicts.

@@ -331,10 +331,13 @@ test "a saved review resumes with the same draws" {
   saved = `{"pile":"d4148c0fb2b2b5e6",`
     + `"settings":{"seed":1,"target":0.9500,"confidence":0.9500,"patience":1},`
     + `"verdicts":[[1,"relevant"],[4,"irrelevant"],[0,"irrelevant"]],`
-    + `"freeze":{"round":0,"judged":2}}`
+    + `"freeze":{"round":0,"judged":2}`
 
-  expect saved_mid_sample() == saved
-  var review = Review.resume(papers, saved)
+  added = `,"earlier":[],"current":0`
+  expect saved_mid_sample() == saved + added + "}"
+
+  // The first version didn't write those fields.
+  var review = Review.resume(papers, saved + each(added, "") + "}")
   expect review.next(5).batch == [2, 3] and review.status().sample?.drawn == 1
 }
 
@@ -345,6 +348,13 @@ test "a later sample resumes with the same draws" {
   var resumed = Review.resume(List.filled(1000, "paper"), review.save())
   expect resumed.next(4) == review.next(4) and resumed.status().sample?.round == 5
   expect resumed.next(4).batch == [336, 885, 921, 283]
+}
+
+test "a review that was saved without its earlier samples doesn't use their risk again" {
+  var review = review_before_round(2)
+  saved = review.save()
+  var resumed = Review.resume(List.filled(1000, "paper"), saved.cut_text(`,"earlier"`).0 + "}")
+  expect resumed.next(4) == review.next(4) and resumed.status().sample?.round == 2
 }
 
 test "a review can't be resumed on another pile" {
@@ -368,11 +378,14 @@ test "one changed letter, anywhere in a large pile, makes it another pile" {
 
 test "a damaged review is refused" {
   (good, bad) = each(
-    (`}}`, `}`),
+    (`0}`, `0`),
     (`[1,`, `[5,`),
     (`[1,`, `[4,`),
     (`"judged":2`, `"judged":4`),
     (`"round":0`, `"round":2`),
+    (`"earlier":[]`, `"earlier":[{"round":0,"judged":1}]`),
+    (`0,"judged":2},"earlier":[]`, `1,"judged":2},"earlier":[{"round":0,"judged":3}]`),
+    (`"current":0`, `"current":1`),
     (`"target":0.95`, `"target":1.95`),
   )
 

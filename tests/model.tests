@@ -8,13 +8,16 @@ import screening {
 const size = 48
 const texts = List.filled_by(size, item => "a{item % 3} b{item % 5} c{item % 7}")
 
-// `verdicts` are in the order that the items were first judged. `draws` is the latest sample.
+// `verdicts` are in the order that the items were first judged. `orders` has every sample's
+// draws, and `round` says which is in use.
 type Model {
   settings: Settings,
   verdicts: Map<Int, Verdict> = Map(),
-  samples: Size = 0,
-  draws: List<Int> = [],
+  orders: List<List<Int>> = [],
+  round: Size = 0,
 }
+
+fn Model.draws(self) -> List<Int> { @orders.get(@round) else [] }
 
 fn choose(n: Int, k: Int) -> i128 {
   var ways = 1
@@ -29,18 +32,18 @@ fn Model.finds_in(self, items: [Int]) -> Int {
 }
 
 fn Model.drawn(self) -> Int {
-  @draws.find_where(item => not @verdicts.has(item)) else @draws.size
+  @draws().find_where(item => not @verdicts.has(item)) else @draws().size
 }
 
 fn Model.allowed_misses(self, found: Int) -> Int { found * 10_000 / @settings.target.units - found }
 
 fn Model.report(self) -> SampleReport? {
-  if @samples == 0 { return none }
+  if @orders.is_empty() { return none }
 
-  (frozen, drawn) = (@draws.size, @drawn())
-  found = @finds_in(@draws[..drawn])
+  (frozen, drawn) = (@draws().size, @drawn())
+  found = @finds_in(@draws()[..drawn])
   risk = 10_000 - @settings.confidence.units
-  out_of = 10_000 * @samples * (@samples + 1) * (found + 1) * (found + 2)
+  out_of = 10_000 * (@round + 1) * (@round + 2) * (found + 1) * (found + 2)
   var fewest = size, most = 0
   for left in 0..=frozen - drawn {
     ways = List.filled_by(drawn + 1, finds => {
@@ -51,8 +54,8 @@ fn Model.report(self) -> SampleReport? {
     if ways[found..].sum() * out_of >= ways.sum() * risk { fewest = min(fewest, left) }
   }
 
-  fewest_left = max(fewest - @finds_in(@draws[drawn..]), 0)
-  SampleReport { round: @samples - 1, frozen, drawn, found, fewest_left, most_left: most }
+  fewest_left = max(fewest - @finds_in(@draws()[drawn..]), 0)
+  SampleReport { round: @round, frozen, drawn, found, fewest_left, most_left: most }
 }
 
 fn Model.status(self) -> Status {
@@ -72,9 +75,9 @@ fn Model.status(self) -> Status {
 
 fn Model.is_sampling(self) -> Bool {
   drawn = @drawn()
-  undrawn = @draws[drawn..]
+  undrawn = copy @draws()[drawn..]
   allowed = @allowed_misses(@finds_in(@verdicts.keys()) - @finds_in(undrawn))
-  @samples > 0 and @finds_in(@draws[..drawn]) * undrawn.size <= 2 * allowed * drawn
+  not @orders.is_empty() and @finds_in(@draws()[..drawn]) * undrawn.size <= 2 * allowed * drawn
 }
 
 fn Model.should_freeze(self) -> Bool {
@@ -83,7 +86,7 @@ fn Model.should_freeze(self) -> Bool {
 
   patience = @settings.patience else max(30, status.unread / (@allowed_misses(status.found) + 20))
   judged = @verdicts.keys()
-  undrawn = if @samples == 0 { judged[..] } else { @draws[@drawn()..] }
+  undrawn = if @orders.is_empty() { judged } else { copy @draws()[@drawn()..] }
   @finds_in(judged.last_items(patience)) == 0
     and undrawn.count(item => @verdicts.has(item)) >= patience
 }
@@ -105,14 +108,23 @@ fn Model.judge(edit self, edit review: Review, item: Int, verdict: Verdict) {
 // Returns all the unread items. The model decides when to freeze, and only copies the random order.
 fn Model.next(edit self, edit review: Review) -> List<Int> {
   step = review.next(size)
+  if @status().advice is not :stop {
+    choices = List
+      .filled_by(@orders.size, round => Model { ..self, round })
+      .filter(choice => choice.is_sampling())
+    if choices.min_by(choice => choice.report()?.most_left else size) is some(best) {
+      @round = best.round
+    }
+  }
+
   if @should_freeze() {
-    @samples += 1
-    @draws = step.batch
+    @round = @orders.size
+    @orders.push(step.batch)
   }
 
   expect step.status == @status() and (step.phase is :sampling) == @is_sampling()
   expect step.batch
-    == if @is_sampling() { @draws.filter(item => not @verdicts.has(item)) } else { @ranked() }
+    == if @is_sampling() { @draws().filter(item => not @verdicts.has(item)) } else { @ranked() }
 
   step.batch
 }
@@ -130,7 +142,7 @@ fn compare_a_review(settings: Settings, habits: Habits) -> Size {
   loop {
     if rng.chance(0.1) { review = Review.resume(texts, review.save()) }
     offered = model.next(edit review)
-    if offered.is_empty() { return model.samples }
+    if offered.is_empty() { return model.orders.size }
 
     for suggested in offered.first_items(rng.below(4)) {
       item = if rng.below(100) < habits.picks { rng.below(size) } else { suggested }

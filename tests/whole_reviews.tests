@@ -17,13 +17,18 @@ type BatchSize = Int where 0 <= it <= 3
 // A reviewer may pick or correct any item, only look at a batch, or work through one.
 type Action = judge(Item, Verdict) | look(BatchSize) | reject_batch(BatchSize) | accept_next
 
-// What a bystander has seen. `draws` is the whole of the latest random order.
-type Seen { verdicts: List<Verdict?> = List.filled(size, none), draws: List<Int> = [] }
+// What a bystander has seen. `orders` has each round's random order, and `draws` the one in use.
+type Seen {
+  verdicts: List<Verdict?> = List.filled(size, none),
+  orders: Map<Int, List<Int>> = Map(),
+  draws: List<Int> = [],
+}
 
 fn Seen.look(edit self, edit review: Review, batch_size: Size) -> List<Int> {
-  round = review.status().sample?.round
   step = review.next(batch_size)
-  if step.status.sample?.round != round { @draws = review.next(size).batch }
+  if step.status.sample is some(sample) {
+    @draws = @orders.get_or_insert(sample.round, review.next(size).batch)
+  }
 
   unread = @verdicts.count(verdict => verdict is none)
   expect step.batch.size == min(batch_size, unread) and Set.of(step.batch).size == step.batch.size
