@@ -195,6 +195,23 @@ test "a sample that suggests much is left goes back to ranking, and then a new o
   expect again.status.sample is some(SampleReport { round: 1, frozen: 859, drawn: 0, .. })
 }
 
+test "the draws behind a skipped one don't use up the ranking's patience" {
+  var review = review_after(10)
+  draws = review.next(25).batch
+  review.judge(draws[0], :relevant)
+  for item in draws[2..] { review.judge(item, :irrelevant) }
+  expect review.next(1).phase is :ranking
+}
+
+test "nor do items that were picked while sampling" {
+  var review = review_after(10)
+  draws = review.next(890).batch
+  for item in draws[500..510] { review.judge(item, :irrelevant) }
+  review.judge(draws[0], :relevant)
+  for item in draws[1..25] { review.judge(item, :irrelevant) }
+  expect review.next(1).phase is :ranking
+}
+
 test "a later sample has to be longer, since it has less of the risk" {
   var review = review_after(10)
   review.judge(review.next(1).batch[0], :relevant)
