@@ -42,6 +42,29 @@ pub fn late_correction_leaves_no_trace(
   proof_only(corrected.is_same_as(direct))
 }
 
+// Whatever is judged after a batch of draws, the next call doesn't start a new sample. So the
+// ranking always gets a turn first, to follow up what the sample found.
+pub fn ranking_comes_between_samples(
+  review: Review,
+  batch_size: Size,
+  between: [(Int, Verdict)],
+  next_batch_size: Size,
+) -> ProofOnly<Bool> {
+  claim if succeeds { result }
+
+  var before = copy review
+  step = before.next(batch_size)
+  var after = copy before
+  for (item, verdict) in between {
+    invariant after.differs_only_in_verdicts(before)
+
+    after.judge(item, verdict)
+  }
+
+  _ = after.next(next_batch_size)
+  proof_only(step.phase is :ranking or after.sample_count() == before.sample_count())
+}
+
 // If `left` relevant items are really unread, the reviewer is only misled if the sample's bounds
 // miss that number. With no sample, they're never misled.
 pub proof fn only_a_wrong_bound_misleads(review: Review, left: Size) {

@@ -411,6 +411,13 @@ pub spec fn Review.is_same_as(self, other: Review) -> Bool {
     and identical(self, Review { ..other, verdicts: @verdicts })
 }
 
+// Whether they hold just the same, apart from their verdicts.
+pub spec fn Review.differs_only_in_verdicts(self, other: Review) -> Bool {
+  identical(self, Review { ..other, verdicts: @verdicts })
+}
+
+pub spec fn Review.sample_count(self) -> Int { @samples.size }
+
 // Whether they would hold just the same, but for their verdicts on one item.
 pub spec fn Review.differs_only_on(self, item: Int, other: Review) -> Bool {
   (ours, theirs) = (@verdicts.entry_list(), other.verdicts.entry_list())
