@@ -28,6 +28,7 @@
 - Items that rank the same are offered in the pile's order, as all are before the first verdict.
 - Only `next` freezes the remainder or returns to an earlier sample, and not while the advice is to stop.
   Of the samples that aren't given up, it uses the one with the tightest bound, and the oldest in a tie.
+- After a sample, the ranking's patience only counts what's judged once `next` has gone back to ranking.
 - A sample is given up when its rate of finds suggests that over twice the allowed misses are left.
   Those are counted without the frozen items that were found by ranking or by hand, and not drawn.
 - `next` still offers items after advising to stop, and a later verdict can change the advice.

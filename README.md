@@ -74,7 +74,7 @@ These hold for every call that returns.
   While sampling, it's the first of the sample's items that you haven't judged.
 - A verdict changes only that item's verdict. Judging an item wrongly and later correcting it leaves
   the review just as if it had been right the first time, if you didn't call `next` in between.
-  `next` changes nothing but the samples, and which is in use.
+  `next` changes no verdict.
 - A sample counts just the draws ahead of its first unjudged one, by their current verdicts. A verdict
   on any item that the draws haven't reached doesn't move the sample's bound on the most that are left.
   If that item is in the frozen remainder, it doesn't change whether the sample is given up either.
@@ -88,6 +88,7 @@ These hold for every call that returns.
 - `next` never drops a sample, and only draws a new one once all are given up, by the rule in NOTES.md.
   The new one has just the items that are unread, and takes the next part of the risk. No two
   samples have the same part, even after resuming.
+- After a batch of draws, the next call never starts a new sample, whatever was judged in between.
 - Unless it advises stopping, `next` samples whenever some sample isn't given up, and its bound is as
   tight as that of any such sample.
 

@@ -25,6 +25,7 @@ data Saved {
   freeze: Freeze?,
   earlier: List<Freeze> = [],
   current: Size = 0,
+  ranked_from: Size? = none,
 }
 
 Saved is Json { is_saved = true }
@@ -44,12 +45,15 @@ pub fn Review.save(self) -> Text {
     freeze,
     earlier,
     current: @current,
+    ranked_from: @ranked_from,
   })
 }
 
 // Carries on from what `save` returned, with the same draws. It needs the same texts, in order.
 pub fn Review.resume(texts: [Text], saved: Str) -> Review fails ResumeError {
-  Saved { pile, settings, verdicts, freeze, earlier, current } = json.decode<Saved>(saved) catch e {
+  Saved { pile, settings, verdicts, freeze, earlier, current, ranked_from } = json.decode<Saved>(
+    saved
+  ) catch e {
     fail :damaged("{e}")
   }
 
@@ -72,7 +76,9 @@ pub fn Review.resume(texts: [Text], saved: Str) -> Review fails ResumeError {
 
   review.replay(judged[replayed..])
   if current >= max(review.samples.size, 1) { fail :damaged("its current sample is missing") }
+  if (ranked_from else 0) > judged.size { fail :damaged("its ranking doesn't fit its verdicts") }
   review.current = current
+  review.ranked_from = ranked_from
   review
 }
 

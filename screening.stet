@@ -88,6 +88,9 @@ pub type Review {
 
   // The position of the one that's in use. Its bound still holds after going back to ranking.
   current: Size = 0,
+
+  // How many items had been judged when `next` turned to ranking. It's none while sampling.
+  ranked_from: Size? = none,
 }
   claim every item, _ in @verdicts { 0 <= item < @vectors.rows.size }
   claim every sample in @samples { sample.covers(@vectors.rows.size, @verdicts) }
@@ -169,11 +172,17 @@ pub fn Review.next(edit self, batch_size: Size) -> Step {
   claim result.batch.all_distinct(item => item)
   claim result.batch.size == min(batch_size, @unread())
   claim result.status == @status()
-  claim identical(self, Review { ..old self, samples: @samples, current: @current })
+  claim identical(self, Review {
+    ..old self,
+    samples: @samples,
+    current: @current,
+    ranked_from: @ranked_from,
+  })
 
   // Asking for more never takes back the advice to stop, nor the sample that it rests on.
   claim if (old self).status().advice is :stop {
-    identical(self, old self) and result.status.advice is :stop
+    identical(self, Review { ..old self, ranked_from: @ranked_from })
+      and result.status.advice is :stop
   }
 
   // No sample is ever lost. A new one is only drawn once all are given up. It's the next round, and
@@ -216,6 +225,7 @@ pub fn Review.next(edit self, batch_size: Size) -> Step {
 
   prove if @sample() is some(sample) { @status().sample?.most_left == @bound_of(sample) }
   (phase, queue) = @queue()
+  @ranked_from = if phase is :ranking { @ranked_from else @verdicts.size } else { none }
   proof verdicts.counts_the_unread(queue, @size(), @verdicts)
   Step { batch: copy queue.first_items(batch_size), phase, status: @status() }
 }
@@ -296,10 +306,10 @@ fn Review.has_given_up(self, sample: Sample, found: Size) -> Bool {
 // Whether the ranking has used up its patience.
 fn Review.has_run_dry(self) -> Bool {
   var rejections = pacing.rejections_in_a_row(@verdicts)
-  if @sample() is some(sample) {
-    // Rejected draws don't show that the ranking has run dry.
-    tally = sample.tally(@verdicts)
-    rejections = min(rejections, tally.frozen - tally.drawn - @unread())
+  if not @samples.is_empty() {
+    // What was rejected while sampling says nothing about the ranking.
+    ranked_from = @ranked_from else return false
+    rejections = min(rejections, @verdicts.size - ranked_from)
   }
 
   allowed = allowed_misses(count_relevant(@verdicts), @settings.target)

@@ -327,6 +327,7 @@ test "asking for more doesn't take back the advice to stop" {
 
   // No miss is allowed, so one find gives the sample up. Yet it's long enough to meet the target.
   review.judge(draws[0], :relevant)
+  expect review.next(1).phase is :ranking
   for item in draws[1..997] { review.judge(item, :irrelevant) }
   review.judge(draws[998], :irrelevant)  // This uses up the ranking's patience.
 
@@ -371,6 +372,9 @@ test "a review that was saved without its earlier samples doesn't use their risk
   var review = review_before_round(2)
   saved = review.save()
   var resumed = Review.resume(List.filled(1000, "paper"), saved.cut_text(`,"earlier"`).0 + "}")
+
+  // Such a save doesn't say how long the ranking has run, so its patience starts again.
+  for item in resumed.reject_next(10) { review.judge(item, :irrelevant) }
   expect resumed.next(4) == review.next(4) and resumed.status().sample?.round == 2
 }
 
@@ -403,6 +407,7 @@ test "a damaged review is refused" {
     (`"earlier":[]`, `"earlier":[{"round":0,"judged":1}]`),
     (`0,"judged":2},"earlier":[]`, `1,"judged":2},"earlier":[{"round":0,"judged":3}]`),
     (`"current":0`, `"current":1`),
+    (`"current":0`, `"current":0,"ranked_from":4`),
     (`"target":0.95`, `"target":1.95`),
   )
 

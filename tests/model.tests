@@ -15,6 +15,10 @@ type Model {
   verdicts: Map<Int, Verdict> = Map(),
   orders: List<List<Int>> = [],
   round: Size = 0,
+
+  // Whether the latest batch was of draws, and the items first judged since that stopped being so.
+  offers_draws: Bool = false,
+  since_draws: List<Int> = [],
 }
 
 fn Model.draws(self) -> List<Int> { @orders.get(@round) else [] }
@@ -85,10 +89,7 @@ fn Model.should_freeze(self) -> Bool {
   if status.advice is :stop or @is_sampling() { return false }
 
   patience = @settings.patience else max(30, status.unread / (@allowed_misses(status.found) + 20))
-  judged = @verdicts.keys()
-  undrawn = if @orders.is_empty() { judged } else { copy @draws()[@drawn()..] }
-  @finds_in(judged.last_items(patience)) == 0
-    and undrawn.count(item => @verdicts.has(item)) >= patience
+  @since_draws.size >= patience and @finds_in(@since_draws.last_items(patience)) == 0
 }
 
 // Returns the ranking of a review that was only ever told the current verdicts.
@@ -100,6 +101,7 @@ fn Model.ranked(self) -> List<Int> {
 
 fn Model.judge(edit self, edit review: Review, item: Int, verdict: Verdict) {
   review.judge(item, verdict)
+  if not @offers_draws and not @verdicts.has(item) { @since_draws.push(item) }
   @verdicts[item] = verdict
   expect review.status() == @status()
   expect review.accepted() == @verdicts.keys().filter(each => @verdicts[each] is :relevant)
@@ -121,6 +123,9 @@ fn Model.next(edit self, edit review: Review) -> List<Int> {
     @round = @orders.size
     @orders.push(step.batch)
   }
+
+  @offers_draws = @is_sampling()
+  if @offers_draws { @since_draws.clear() }
 
   expect step.status == @status() and (step.phase is :sampling) == @is_sampling()
   expect step.batch
