@@ -17,6 +17,14 @@ test terms_of {
   "عام ٢٠٢٠"                => "عام ٢٠٢٠"
 }
 
+// What's next to a word mustn't become part of it.
+test terms_of {
+  "Tamiflu™ dose"    => "tamiflu dose"
+  "✔\u{fe0f}aspirin" => "aspirin"
+  "Crohn´s"          => "crohn s"
+  "レーザーDNA"      => "レ ー ザ ー dna"
+}
+
 test "a rare term is stronger than a common one, and a repeated one than a single one" {
   vectors = Vectors(["the aspirin", "the", "cat cat dog"])
   expect vectors.term_count == 4
