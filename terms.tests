@@ -25,6 +25,21 @@ test terms_of {
   "レーザーDNA"      => "レ ー ザ ー dna"
 }
 
+test "all but letters, marks and numbers just separate terms, even when shown as emoji" {
+  for code in u32(0)..0x20000 {
+    c = Char.of(code) else continue
+    if unicode.category(c).label[0] is 'L' | 'M' | 'N' { continue }
+    expect terms_of("x{c}y{c}\u{fe0f}z") == "x y z"
+  }
+}
+
+test "no letter of Japanese joins the word after it" {
+  for code in u32(0x3000)..0x3100 {
+    c = Char.of(code) else continue
+    if unicode.is_letter(c) { expect terms_of("{c}dna").ends_with(" dna") }
+  }
+}
+
 test "a rare term is stronger than a common one, and a repeated one than a single one" {
   vectors = Vectors(["the aspirin", "the", "cat cat dog"])
   expect vectors.term_count == 4
