@@ -38,17 +38,18 @@ fn unit_vector(counts: [(u32, Int)], rarities: [F64]) -> List<Feature> {
 
 // Visits each run of letters and digits, with its case folded and its ligatures spelled out.
 fn each_term(text: Str, visit: fn(Str)) {
-  folded = if text.is_ascii() { text.lower_ascii() } else { unicode.fold_full(unicode.nfkc(text)) }
+  folded = if text.is_ascii() { text.lower_ascii() } else { fold(text) }
   var term = ""
   for c in folded.chars {
     role = role_of(c)
-    if role is not :in_term and not term.is_empty() {
+    if role is :whole_term | :separator and not term.is_empty() {
       visit(term)
       term.clear()
     }
 
     match role {
       :in_term => term.push_char(c)
+      :mark => if not term.is_empty() { term.push_char(c) }
       :whole_term => visit("{c}")
       :separator => {}
     }
@@ -57,19 +58,39 @@ fn each_term(text: Str, visit: fn(Str)) {
   if not term.is_empty() { visit(term) }
 }
 
-type Role = in_term | whole_term | separator
+// Symbols are blanked first, since normalizing would turn some into letters, such as ™ into TM.
+fn fold(text: Str) -> Text {
+  var words = ""
+  for c in text.chars {
+    is_kept = unicode.is_letter(c) or is_mark(c) or is_number(c)
+    words.push_char(if is_kept { c } else { ' ' })
+  }
+
+  unicode.fold_full(unicode.nfkc(words))
+}
+
+// A mark, such as an accent, belongs to the character before it. So it can't start a term.
+type Role = in_term | mark | whole_term | separator
 
 fn role_of(c: Char) -> Role {
   if Int(c) < 128 {
     return if c is 'a'..='z' | '0'..='9' { :in_term } else { :separator }
   }
 
-  is_mark = unicode.category(c) is :nonspacing_mark | :spacing_mark
-  if not (unicode.is_letter(c) or unicode.is_digit(c) or is_mark) { return :separator }
+  if not (unicode.is_letter(c) or unicode.is_digit(c) or is_mark(c)) { return :separator }
 
-  // These scripts have no spaces, so a run would be a whole phrase that no other text shares.
-  match unicode.script(c) {
-    :han | :hiragana | :katakana | :thai | :lao | :khmer | :myanmar => :whole_term
-    else => :in_term
+  // These scripts have no spaces, so a run would be a whole phrase that no other text shares. The
+  // range has the letters, such as ー, that Unicode gives no script because several of them use it.
+  if unicode.script(c) is :han | :hiragana | :katakana | :thai | :lao | :khmer | :myanmar
+      or c is '\u{3000}'..='\u{30ff}' {
+    return :whole_term
   }
+
+  if is_mark(c) { :mark } else { :in_term }
+}
+
+fn is_mark(c: Char) -> Bool { unicode.category(c) is :nonspacing_mark | :spacing_mark }
+
+fn is_number(c: Char) -> Bool {
+  unicode.category(c) is :decimal_number | :letter_number | :other_number
 }

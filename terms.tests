@@ -14,6 +14,7 @@ test terms_of {
   "mRNA疫苗。trial"         => "mrna 疫 苗 trial"
   "くすりカナ"              => "く す り カ ナ"
   "ยา ຢາ កខ ကခ"             => "ย า ຢ າ ក ខ က ခ"
+  "H₂O in phase Ⅲ"          => "h2o in phase iii"
   "عام ٢٠٢٠"                => "عام ٢٠٢٠"
 }
 
