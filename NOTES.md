@@ -11,6 +11,8 @@
 - **May items that I pick narrow the range, by leaving few unread?** We say yes, since no more can be
   left than are unread. That's a certainty and not an estimate. They never lower the sample's
   upper bound.
+- **Should the range use a sample that's given up, while a new one is short?** We say no, so the range
+  starts wide again. The old bound still holds, and using it would keep the range narrower.
 
 ## Rules that must always hold
 1. I'm never offered an item that I've judged, nor one item twice in a batch.
@@ -28,6 +30,8 @@
 - Items that rank the same are offered in the pile's order, as all are before the first verdict.
 - Only `next` freezes the remainder or returns to an earlier sample, and not while the advice is to stop.
   Of the samples that aren't given up, it uses the one with the tightest bound, and the oldest in a tie.
+- A corrected verdict keeps its place among the rejections in a row, so correcting an old one doesn't
+  delay a freeze.
 - After a sample, the ranking's patience only counts what's judged once `next` has gone back to ranking.
 - A sample is given up when its rate of finds suggests that over twice the allowed misses are left.
   Those are counted without the frozen items that were found by ranking or by hand, and not drawn.

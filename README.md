@@ -44,7 +44,7 @@ An item is known by its position in `texts`. demo/main.stet screens 20,000 made-
 | `next(batch_size)` | Returns the items to read, whether they were ranked or drawn, and the status. |
 | `status()` | Returns the counts, a range for the share found, the advice and the sample in use. |
 | `verdict(item)`, `accepted()`, `size()` | Read the verdicts and the pile's size. |
-| `save()`, `Review.resume(texts, saved)` | Write the progress as JSON, and carry on from it. |
+| `save()`, `Review.resume(texts, saved)` | Write the progress as JSON, and carry on from it. Save after `next` too, since that's what starts a sample. |
 
 | Setting | Default | Meaning |
 |-|-|-|
@@ -60,6 +60,8 @@ An item is known by its position in `texts`. demo/main.stet screens 20,000 made-
   take, so you can check after every verdict. It assumes that your final verdicts are right.
 - **Judge every drawn item.** The draws after one that you skip don't count until it's judged. It
   stays at the head of the batch for as long as its sample is being drawn from.
+- **Record a batch's verdicts in its own order.** Rejections in a row are counted as they're recorded,
+  so recording a large batch's finds first can freeze the remainder too soon, which costs reading.
 - **Being sure takes more reading than finding does.** With 200 finds and the default settings, a
   sample that finds nothing needs a third of the remainder, and one with a single find needs half.
   With under 19 finds, a target of 0.95 allows no miss, and you'll read nearly everything.
@@ -76,7 +78,7 @@ These hold for every call that returns.
   the review just as if it had been right the first time, if you didn't call `next` in between.
   `next` changes no verdict.
 - A sample counts just the draws ahead of its first unjudged one, by their current verdicts. A verdict
-  on any item that the draws haven't reached doesn't move the sample's bound on the most that are left.
+  on any item that the draws in use haven't reached doesn't move their bound on the most that are left.
   If that item is in the frozen remainder, it doesn't change whether the sample is given up either.
 - A sample's bounds are worked out at its own part of the risk that your `confidence` allows. Those
   parts add up to no more than the whole, for up to 65,535 samples. That a bound keeps within the
