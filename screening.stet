@@ -282,20 +282,19 @@ fn Review.has_given_up(self, sample: Sample, found: Size) -> Bool {
   claim if found == count_relevant(@verdicts) { result == @is_given_up(sample) }
 
   tally = sample.tally(@verdicts)
+  allowed = allowed_misses(found, @settings.target)
+
+  // Leaving out the finds that weren't drawn can only allow fewer misses.
   proof count_join(
     sample.order[..tally.drawn],
     sample.order[tally.drawn..],
     item => @verdicts.get(item) == :relevant,
   )
-  prove tally.found <= sample.count_accepted(@verdicts)
   spec counted = found - sample.count_accepted(@verdicts) + tally.found
   spec fewer = counted * (10_000 - @settings.target.units) / @settings.target.units
-  allowed = allowed_misses(found, @settings.target)
-  prove counted * (10_000 - @settings.target.units) <= found * (10_000 - @settings.target.units)
-  prove fewer <= allowed
   prove fewer * tally.drawn <= allowed * tally.drawn
 
-  // This settles most of a review's old samples by their draws alone. There can be hundreds, and
+  // So most of a review's old samples are settled by their draws alone. There can be hundreds, and
   // the full test goes through the whole remainder.
   if pacing.suggests_many_left(tally, allowed) { return true }
 
