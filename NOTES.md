@@ -1,16 +1,6 @@
 # Notes
 
 ## Open questions about the spec
-- **What if the sample shows that much is left?** The spec doesn't say. Reading on at random would
-  take nearly the whole pile, so the review goes back to ranking, and later freezes a new remainder.
-- **Does a correction undo a freeze?** We say no. A sample that has been offered stays, and is
-  counted again with the new verdict. Otherwise one correction could throw away weeks of reading.
-  So a freeze that a wrong verdict brought on still uses up its part of the risk.
-- **May it advise stopping with no sample, if so few items are unread that the target is certain?**
-  We follow the spec's words and say no, so the range can meet the target before the advice changes.
-- **May items that I pick narrow the range, by leaving few unread?** We say yes, since no more can be
-  left than are unread. That's a certainty and not an estimate. They never lower the sample's
-  upper bound.
 - **Should the range use a sample that's given up, while a new one is short?** We say no, so the range
   starts wide again. The old bound still holds, and using it would keep the range narrower.
 
@@ -33,8 +23,16 @@
 - A corrected verdict keeps its place among the rejections in a row, so correcting an old one doesn't
   delay a freeze.
 - After a sample, the ranking's patience only counts what's judged once `next` has gone back to ranking.
+- If a sample shows that much is left, it's given up. The review goes back to ranking, and later
+  freezes a new remainder.
 - A sample is given up when its rate of finds suggests that over twice the allowed misses are left.
   Those are counted without the frozen items that were found by ranking or by hand, and not drawn.
+- A correction doesn't undo a freeze. The sample stays, and is counted again with the new verdict, so
+  a freeze that a wrong verdict brought on still uses up its part of the risk.
+- Items that I pick can narrow the range, since no more can be left than are unread. They never lower
+  a sample's upper bound.
+- Having few items unread is no reason to advise stopping, so the range can meet the target before
+  the advice changes.
 - `next` still offers items after advising to stop, and a later verdict can change the advice.
 - The range is rounded outward to four places. If nothing is relevant, all of it counts as found.
 - Judging an item that's outside the pile fails, and changes nothing.
