@@ -108,6 +108,53 @@ test "a rejection that's corrected in time doesn't freeze the remainder" {
   expect review.next(1).phase is :ranking
 }
 
+// Returns a review of 200 like items that has offered its first ten.
+fn review_with_a_batch() -> Review {
+  var review = Review(List.filled(200, "paper"), Settings { seed: 1, patience: 5 })
+  expect review.next(10).batch == [0, 1, 2, 3, 4, 5, 6, 7, 8, 9]
+  review
+}
+
+test "recording a batch's last item first doesn't make a run of rejections" {
+  var review = review_with_a_batch()
+  review.judge(9, :relevant)
+  for item in 0..=8 { review.judge(item, :irrelevant) }
+  step = review.next(10)
+  expect step.phase is :ranking and step.status.sample is none
+}
+
+test "recording a batch's first item last doesn't hide a run of rejections" {
+  var review = review_with_a_batch()
+  for item in 1..=9 { review.judge(item, :irrelevant) }
+  review.judge(0, :relevant)
+  step = review.next(10)
+  expect step.phase is :sampling and step.status.sample?.frozen == 190
+}
+
+test "a batch's order outlasts a break, and the finds are listed as they were judged" {
+  var review = review_with_a_batch()
+  review.judge(9, :relevant)
+  review = Review.resume(List.filled(200, "paper"), review.save())
+  review.judge(7, :relevant)
+  for item in [0, 1, 2, 3, 4, 5, 6, 8] { review.judge(item, :irrelevant) }
+  expect review.next(10).phase is :ranking and review.accepted() == [9, 7]
+}
+
+test "a verdict on an item outside the batch keeps its place" {
+  var early = review_with_a_batch(), late = review_with_a_batch()
+  early.judge(150, :relevant)
+  for item in reverse 0..10 {
+    verdict: Verdict = if item == 0 { :relevant } else { :irrelevant }
+    early.judge(item, verdict)
+    late.judge(item, verdict)
+  }
+
+  late.judge(150, :relevant)
+  step = early.next(10)
+  expect step.phase is :sampling and step.status.sample?.frozen == 189
+  expect late.next(10).phase is :ranking
+}
+
 test "the seed decides the draws" {
   var review = review_after(10), twin = review_after(10), other = review_after(10, seed: 2)
   batch = review.next(20).batch
