@@ -2,7 +2,7 @@
 // the package, and gets its bounds by counting samples in whole numbers.
 import random
 import screening {
-  Confidence, Review, SampleReport, Settings, Share, ShareRange, Status, Target, Verdict,
+  Confidence, Review, SampleReport, Settings, Share, ShareRange, Status, Step, Target, Verdict,
 }
 
 const size = 48
@@ -16,7 +16,9 @@ type Model {
   orders: List<List<Int>> = [],
   round: Size = 0,
 
-  // Whether the latest batch was of draws, and the items first judged since that stopped being so.
+  // The latest batch, whether it was of draws, and the items first judged since that stopped being
+  // so, in the order that they count.
+  batch: List<Int> = [],
   offers_draws: Bool = false,
   since_draws: List<Int> = [],
 }
@@ -99,17 +101,35 @@ fn Model.ranked(self) -> List<Int> {
   fresh.next(size).batch
 }
 
+// An item takes the last place, and then trades it with each that its batch offered after it.
+fn Model.take_a_place(edit self, item: Int) {
+  @since_draws.push(item)
+  offered_at = @batch.find(item) else return
+  var place = @since_draws.size - 1
+  for earlier in reverse 0..place {
+    if @batch[offered_at..].has(@since_draws[earlier]) {
+      @since_draws.swap(earlier, place)
+      place = earlier
+    }
+  }
+}
+
 fn Model.judge(edit self, edit review: Review, item: Int, verdict: Verdict) {
   review.judge(item, verdict)
-  if not @offers_draws and not @verdicts.has(item) { @since_draws.push(item) }
+  if not @offers_draws and not @verdicts.has(item) { @take_a_place(item) }
   @verdicts[item] = verdict
   expect review.status() == @status()
   expect review.accepted() == @verdicts.keys().filter(each => @verdicts[each] is :relevant)
 }
 
-// Returns all the unread items. The model decides when to freeze, and only copies the random order.
-fn Model.next(edit self, edit review: Review) -> List<Int> {
-  step = review.next(size)
+// Returns all the unread items, of which the review only offers `batch_size`. The model decides
+// when to freeze, and only copies the random order.
+fn Model.next(edit self, edit review: Review, batch_size: Size) -> List<Int> {
+  var twin = copy review
+  step = twin.next(size)
+  @batch = copy step.batch.first_items(batch_size)
+  expect review.next(batch_size) == Step { ..step, batch: @batch }
+
   if @status().advice is not :stop {
     choices = List
       .filled_by(@orders.size, round => Model { ..self, round })
@@ -139,17 +159,20 @@ type Percent = Int where 0 <= it <= 100
 // How often a reviewer accepts an item, and how often they judge any item but the one offered.
 type Habits { accepts: Percent, picks: Percent }
 
-// Reads the whole pile, whatever the advice, with picks, corrections and breaks along the way.
-// Returns how many samples were drawn.
+// Reads the whole pile, whatever the advice, with picks, corrections and breaks along the way, and
+// with some batches out of order. Returns how many samples were drawn.
 fn compare_a_review(settings: Settings, habits: Habits) -> Size {
   var review = Review(texts, settings), model = Model { settings }
   var rng = random.stream(settings.seed, -1)
   loop {
     if rng.chance(0.1) { review = Review.resume(texts, review.save()) }
-    offered = model.next(edit review)
+    offered = model.next(edit review, if rng.chance(0.5) { size } else { rng.below(6) })
     if offered.is_empty() { return model.orders.size }
 
-    for suggested in offered.first_items(rng.below(4)) {
+    var suggestions = copy offered.first_items(rng.below(4))
+    if rng.chance(0.5) { rng.shuffle(edit suggestions) }
+    for suggested in suggestions {
+      if rng.chance(0.05) { review = Review.resume(texts, review.save()) }
       item = if rng.below(100) < habits.picks { rng.below(size) } else { suggested }
       model.judge(
         edit review,

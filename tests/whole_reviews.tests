@@ -13,6 +13,7 @@ fn small_review(seed: Int) -> Review {
 
 type Item = Int where 0 <= it < size
 type BatchSize = Int where 0 <= it <= 3
+type ShortPatience = Int where 1 <= it <= 4
 
 // A reviewer may pick or correct any item, only look at a batch, or work through one.
 type Action = judge(Item, Verdict) | look(BatchSize) | reject_batch(BatchSize) | accept_next
@@ -104,6 +105,46 @@ test "resuming after every action changes nothing" (seed: Int, actions: List<Act
   }
 
   expect resumed.next(size) == review.next(size)
+}
+
+// A twin records each batch in another order, and takes breaks. They both skip some of its items,
+// correct some, and judge others in between.
+test "the order in which a batch is recorded changes nothing that follows" (
+  seed: Int,
+  patience: ShortPatience,
+) {
+  pile = List.filled_by(60, item => "a{item % 3} b{item % 5} c{item % 7}")
+  var review = Review(pile, Settings { seed, target: 0.9, patience })
+  var twin = copy review, rng = random.stream(seed, -1)
+  while review.status().unread > 0 {
+    batch_size = rng.below(12)
+    step = review.next(batch_size)
+    expect twin.next(batch_size) == step
+
+    var verdicts = Map<Int, Verdict>()
+    read = step.batch.filter(_ => rng.chance(0.9))
+    for item in read {
+      verdicts[item] = if rng.chance(0.3) { :relevant } else { :irrelevant }
+    }
+
+    var shuffled = copy read
+    rng.shuffle(edit shuffled)
+    for at, item in read {
+      review.judge(item, verdicts[item])
+      twin.judge(shuffled[at], verdicts[shuffled[at]])
+      if rng.chance(0.1) { twin = Review.resume(pile, twin.save()) }
+
+      other = rng.below(pile.size)
+      is_corrected_in_both = review.verdict(other) is not none and twin.verdict(other) is not none
+      if rng.chance(0.3) and (is_corrected_in_both or not step.batch.has(other)) {
+        verdict: Verdict = if rng.chance(0.3) { :relevant } else { :irrelevant }
+        review.judge(other, verdict)
+        twin.judge(other, verdict)
+      }
+    }
+
+    expect twin.status() == review.status()
+  }
 }
 
 // The ranking is no help here, since the texts are alike. 40 finds come first, and `hidden` more
