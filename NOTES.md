@@ -13,6 +13,8 @@
 5. The range overstates what I've found no more often than my confidence allows, however often I look.
 6. While anything is unread, I'm offered something to read.
 7. No sample is lost. If a correction, or a verdict that I put off, makes one good again, I get it back.
+8. The order in which I record a batch's verdicts, before I ask for the next, changes no later batch,
+   range or advice.
 
 ## Other rules
 - A term is a run of letters and digits, whatever its case. There's no stemming. In scripts without
@@ -20,6 +22,9 @@
 - Items that rank the same are offered in the pile's order, as all are before the first verdict.
 - Only `next` freezes the remainder or returns to an earlier sample, and not while the advice is to stop.
   Of the samples that aren't given up, it uses the one with the tightest bound, and the oldest in a tie.
+- Among the rejections in a row, the first verdicts on the latest batch share out the places that they
+  took, in the batch's order. Verdicts on other items keep their places.
+- A save from before batches were remembered has none, so its verdicts count as they were recorded.
 - A corrected verdict keeps its place among the rejections in a row, so correcting an old one doesn't
   delay a freeze.
 - After a sample, the ranking's patience only counts what's judged once `next` has gone back to ranking.

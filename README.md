@@ -44,7 +44,7 @@ An item is known by its position in `texts`. demo/main.stet screens 20,000 made-
 | `next(batch_size)` | Returns the items to read, whether they were ranked or drawn, and the status. |
 | `status()` | Returns the counts, a range for the share found, the advice and the sample in use. |
 | `verdict(item)`, `accepted()`, `size()` | Read the verdicts and the pile's size. |
-| `save()`, `Review.resume(texts, saved)` | Write the progress as JSON, and carry on from it. Save after `next` too, since that's what starts a sample. |
+| `save()`, `Review.resume(texts, saved)` | Write the progress as JSON, and carry on from it. Save after `next` too, since that's what starts a sample and notes the batch's order. |
 
 | Setting | Default | Meaning |
 |-|-|-|
@@ -60,8 +60,9 @@ An item is known by its position in `texts`. demo/main.stet screens 20,000 made-
   take, so you can check after every verdict. It assumes that your final verdicts are right.
 - **Judge every drawn item.** The draws after one that you skip don't count until it's judged. It
   stays at the head of the batch for as long as its sample is being drawn from.
-- **Record a batch's verdicts in its own order.** Rejections in a row are counted as they're recorded,
-  so recording a large batch's finds first can freeze the remainder too soon, which costs reading.
+- **Record a batch's verdicts in any order, before you ask for the next.** Rejections in a row are
+  counted in the order that the batch was offered. Only the latest batch is remembered, and every
+  call of `next` replaces it, so use `status()` for a look in between.
 - **Being sure takes more reading than finding does.** With 200 finds and the default settings, a
   sample that finds nothing needs a third of the remainder, and one with a single find needs half.
   With under 19 finds, a target of 0.95 allows no miss, and you'll read nearly everything.

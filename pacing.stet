@@ -13,10 +13,28 @@ pub fn default_patience(unread: Size, allowed_misses: Size) -> Patience {
   max(30, unread / (allowed_misses + 20))
 }
 
-// Counts the rejections since the latest find. A corrected verdict keeps its place in the order.
-pub fn rejections_in_a_row(verdicts: Verdicts) -> Size {
-  latest_find = verdicts.values().find_last(:relevant) else return verdicts.size
-  verdicts.size - 1 - latest_find
+// Returns the items that were first judged after a batch was offered, in the order that they count.
+// The batch's items share out the places that they took, and the others keep theirs.
+pub fn in_batch_order(judged: [Int], batch: [Int]) -> List<Int> {
+  (was_judged, was_offered) = (Set.of(judged), Set.of(batch))
+  in_turn = batch.filter(item => was_judged.has(item))
+  var order = List<Int>(), turn = 0
+  for item in judged {
+    if was_offered.has(item) {
+      order.push(in_turn[turn])
+      turn += 1
+    } else {
+      order.push(item)
+    }
+  }
+
+  order
+}
+
+// Counts the rejections after the last find in `order`, by the items' current verdicts.
+pub fn rejections_in_a_row(order: [Int], verdicts: Verdicts) -> Size {
+  latest_find = order.find_last_where(item => verdicts[item] is :relevant) else return order.size
+  order.size - 1 - latest_find
 }
 
 // Whether a sample's rate of finds suggests that over twice the allowed misses are left. Ranking is

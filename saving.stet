@@ -26,6 +26,10 @@ data Saved {
   earlier: List<Freeze> = [],
   current: Size = 0,
   ranked_from: Size? = none,
+
+  // A save without these has no batch to go by, so its verdicts count as they were recorded.
+  batch: List<Int> = [],
+  counted: List<Int> = [],
 }
 
 Saved is Json { is_saved = true }
@@ -46,16 +50,24 @@ pub fn Review.save(self) -> Text {
     earlier,
     current: @current,
     ranked_from: @ranked_from,
+    batch: @batch,
+    counted: @counted,
   })
 }
 
 // Carries on from what `save` returned, with the same draws. It needs the same texts, in order.
 pub fn Review.resume(texts: [Text], saved: Str) -> Review fails ResumeError {
-  Saved { pile, settings, verdicts, freeze, earlier, current, ranked_from } = json.decode<Saved>(
-    saved
-  ) catch e {
-    fail :damaged("{e}")
-  }
+  Saved {
+    pile,
+    settings,
+    verdicts,
+    freeze,
+    earlier,
+    current,
+    ranked_from,
+    batch,
+    counted,
+  } = json.decode<Saved>(saved) catch e { fail :damaged("{e}") }
 
   var review = Review(texts, settings)
   if review.fingerprint != pile { fail :other_pile }
@@ -77,9 +89,23 @@ pub fn Review.resume(texts: [Text], saved: Str) -> Review fails ResumeError {
   review.replay(judged[replayed..])
   if current >= max(review.samples.size, 1) { fail :damaged("its current sample is missing") }
   if (ranked_from else 0) > judged.size { fail :damaged("its ranking doesn't fit its verdicts") }
+  if not review.could_have_offered(batch, counted) {
+    fail :damaged("its batch doesn't fit its verdicts")
+  }
+
   review.current = current
   review.ranked_from = ranked_from
+  review.batch = batch
+  review.counted = counted
   review
+}
+
+// Whether `counted` has the first items to be judged, in any order, and `batch` has other items of
+// the pile, once each.
+fn Review.could_have_offered(self, batch: [Int], counted: [Int]) -> Bool {
+  counted.sorted() == @verdicts.keys().first_items(counted.size).sorted()
+    and batch.all(item => 0 <= item < @size())
+    and Set.of(counted + batch).size == counted.size + batch.size
 }
 
 fn Review.replay(edit self, judged: [(Int, Verdict)]) fails ResumeError {

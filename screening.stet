@@ -91,6 +91,11 @@ pub type Review {
 
   // How many items had been judged when `next` turned to ranking. It's none while sampling.
   ranked_from: Size? = none,
+
+  // The latest batch, and the items that were judged before it, in the order that they count toward
+  // rejections in a row. A corrected verdict keeps its place.
+  batch: List<Int> = [],
+  counted: List<Int> = [],
 }
   claim every item, _ in @verdicts { 0 <= item < @vectors.rows.size }
   claim every sample in @samples { sample.covers(@vectors.rows.size, @verdicts) }
@@ -167,6 +172,7 @@ pub fn Review.judge(edit self, item: Int, verdict: Verdict) fails NoSuchItem {
 
 // Returns the next `batch_size` items to read, or all that are unread if there are fewer. It first
 // freezes the remainder if finds have become scarce, or returns to a sample that's good again.
+// Until the next call, the order in which this batch's verdicts are recorded makes no difference.
 pub fn Review.next(edit self, batch_size: Size) -> Step {
   claim every item in result.batch { 0 <= item < @size() and @verdict(item) is none }
   claim result.batch.all_distinct(item => item)
@@ -177,12 +183,18 @@ pub fn Review.next(edit self, batch_size: Size) -> Step {
     samples: @samples,
     current: @current,
     ranked_from: @ranked_from,
+    batch: result.batch,
+    counted: @counted,
   })
 
   // Asking for more never takes back the advice to stop, nor the sample that it rests on.
   claim if (old self).status().advice is :stop {
-    identical(self, Review { ..old self, ranked_from: @ranked_from })
-      and result.status.advice is :stop
+    identical(self, Review {
+      ..old self,
+      ranked_from: @ranked_from,
+      batch: @batch,
+      counted: @counted,
+    }) and result.status.advice is :stop
   }
 
   // No sample is ever lost. A new one is only drawn once all are given up. It's the next round, and
@@ -207,6 +219,7 @@ pub fn Review.next(edit self, batch_size: Size) -> Step {
     result.batch.is_prefix_of(sample.order.filter(item => not @verdicts.has(item)))
   }
 
+  @counted += pacing.in_batch_order(@verdicts.keys()[@counted.size..], @batch)
   if @status().advice is not :stop {
     if @best_sample() is some(best) {
       @current = best
@@ -227,7 +240,8 @@ pub fn Review.next(edit self, batch_size: Size) -> Step {
   (phase, queue) = @queue()
   @ranked_from = if phase is :ranking { @ranked_from else @verdicts.size } else { none }
   proof verdicts.counts_the_unread(queue, @size(), @verdicts)
-  Step { batch: copy queue.first_items(batch_size), phase, status: @status() }
+  @batch = copy queue.first_items(batch_size)
+  Step { batch: @batch, phase, status: @status() }
 }
 
 fn Review.sample(self) -> read Sample? { @samples.get(@current) }
@@ -304,7 +318,7 @@ fn Review.has_given_up(self, sample: Sample, found: Size) -> Bool {
 
 // Whether the ranking has used up its patience.
 fn Review.has_run_dry(self) -> Bool {
-  var rejections = pacing.rejections_in_a_row(@verdicts)
+  var rejections = pacing.rejections_in_a_row(@counted, @verdicts)
   if not @samples.is_empty() {
     // What was rejected while sampling says nothing about the ranking.
     ranked_from = @ranked_from else return false

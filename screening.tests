@@ -155,6 +155,26 @@ test "a verdict on an item outside the batch keeps its place" {
   expect late.next(10).phase is :ranking
 }
 
+test "a batch's order still holds for a correction, after later batches and a break" {
+  var review = review_with_a_batch()
+  for item in reverse 7..10 { review.judge(item, :irrelevant) }
+  _ = review.reject_next(4)
+  review = Review.resume(List.filled(200, "paper"), review.save())
+
+  // They count as 7, 8 and 9, and four rejections follow them.
+  (item, phase) = each((8, Phase.sampling), (9, :ranking))
+  review.judge(item, :relevant)
+  expect review.next(1).phase == phase
+}
+
+test "only the latest batch is remembered, even if it's empty" {
+  var review = review_with_a_batch()
+  _ = review.next(each(0, 1))
+  review.judge(9, :relevant)
+  for item in 0..=8 { review.judge(item, :irrelevant) }
+  expect review.next(10).phase is :sampling
+}
+
 test "the seed decides the draws" {
   var review = review_after(10), twin = review_after(10), other = review_after(10, seed: 2)
   batch = review.next(20).batch
@@ -398,11 +418,11 @@ test "a saved review resumes with the same draws" {
     + `"verdicts":[[1,"relevant"],[4,"irrelevant"],[0,"irrelevant"]],`
     + `"freeze":{"round":0,"judged":2}`
 
-  added = `,"earlier":[],"current":0`
-  expect saved_mid_sample() == saved + added + "}"
+  (samples, batch) = (`,"earlier":[],"current":0`, `,"batch":[0],"counted":[1,4]`)
+  expect saved_mid_sample() == saved + samples + batch + "}"
 
-  // The first version didn't write those fields.
-  var review = Review.resume(papers, saved + each(added, "") + "}")
+  // Earlier versions didn't write those fields.
+  var review = Review.resume(papers, saved + each(samples + batch, samples, "") + "}")
   expect review.next(5).batch == [2, 3] and review.status().sample?.drawn == 1
 }
 
@@ -423,6 +443,15 @@ test "a review that was saved without its earlier samples doesn't use their risk
   // Such a save doesn't say how long the ranking has run, so its patience starts again.
   for item in resumed.reject_next(10) { review.judge(item, :irrelevant) }
   expect resumed.next(4) == review.next(4) and resumed.status().sample?.round == 2
+}
+
+test "a review that was saved without its batch counts its verdicts as they were recorded" {
+  var review = review_with_a_batch()
+  review.judge(9, :relevant)
+  for item in 0..=8 { review.judge(item, :irrelevant) }
+  saved = review.save().cut_text(`,"batch"`).0 + "}"
+  var resumed = Review.resume(List.filled(200, "paper"), saved)
+  expect resumed.next(10).status.sample?.frozen == 190
 }
 
 test "a review can't be resumed on another pile" {
@@ -446,15 +475,23 @@ test "one changed letter, anywhere in a large pile, makes it another pile" {
 
 test "a damaged review is refused" {
   (good, bad) = each(
-    (`0}`, `0`),
-    (`[1,`, `[5,`),
-    (`[1,`, `[4,`),
+    (`]}`, `]`),
+    (`[[1,`, `[[5,`),
+    (`[[1,`, `[[4,`),
     (`"judged":2`, `"judged":4`),
     (`"round":0`, `"round":2`),
     (`"earlier":[]`, `"earlier":[{"round":0,"judged":1}]`),
     (`0,"judged":2},"earlier":[]`, `1,"judged":2},"earlier":[{"round":0,"judged":3}]`),
     (`"current":0`, `"current":1`),
     (`"current":0`, `"current":0,"ranked_from":4`),
+    (`"batch":[0]`, `"batch":[5]`),
+    (`"batch":[0]`, `"batch":[-1]`),
+    (`"batch":[0]`, `"batch":[0,0]`),
+    (`"batch":[0]`, `"batch":[0,4]`),
+    (`"counted":[1,4]`, `"counted":[4]`),
+    (`"counted":[1,4]`, `"counted":[1,1]`),
+    (`"counted":[1,4]`, `"counted":[1,2]`),
+    (`[0],"counted":[1,4]`, `[],"counted":[1,4,0,2]`),
     (`"target":0.95`, `"target":1.95`),
   )
 
