@@ -94,6 +94,9 @@ These hold for every call that returns.
 - After a batch of draws, the next call never starts a new sample, whatever was judged in between.
 - Unless it advises stopping, `next` samples whenever some sample isn't given up, and its bound is as
   tight as that of any such sample.
+- The step that puts a batch's verdicts in its order gives the same answer however they shared out
+  their places, and moves no other verdict. That nothing later depends on how they were recorded is
+  only tested.
 
 ## What's only tested
 - That the bound itself is right. It's compared with exact counting, and the chance of any wrong look
@@ -102,6 +105,8 @@ These hold for every call that returns.
 - That the draws are evenly random, and independent from one sample to the next.
 - Just when the remainder is frozen. tests/model.tests compares every status and phase of whole
   reviews with a plain model, under generated settings.
+- That the order of recording a batch changes no later batch, range or advice. Twin reviews record
+  each batch in different orders, among skips, picks, corrections and breaks.
 - The ranking, including that it forgets a verdict that's corrected after a call of `next`.
 - Saving and resuming.
 - That every call returns. Some indexes and sums are checked at run time, and would panic if wrong.

@@ -16,10 +16,24 @@ pub fn default_patience(unread: Size, allowed_misses: Size) -> Patience {
 // Returns the items that were first judged after a batch was offered, in the order that they count.
 // The batch's items share out the places that they took, and the others keep theirs.
 pub fn in_batch_order(judged: [Int], batch: [Int]) -> List<Int> {
+  claim result.size == judged.size
+  claim every at, item in judged {
+    if batch.has(item) { batch.has(result[at]) } else { result[at] == item }
+  }
+
+  claim result.filter(item => batch.has(item)).is_prefix_of(batch.filter(item => judged.has(item)))
+
   (was_judged, was_offered) = (Set.of(judged), Set.of(batch))
   in_turn = batch.filter(item => was_judged.has(item))
   var order = List<Int>(), turn = 0
-  for item in judged {
+  for at, item in judged {
+    invariant order.size == at and turn <= in_turn.size
+    invariant every i, earlier in judged[..at] {
+      if batch.has(earlier) { batch.has(order[i]) } else { order[i] == earlier }
+    }
+
+    invariant order.filter(each => batch.has(each)) == in_turn[..turn]
+
     if was_offered.has(item) {
       order.push(in_turn[turn])
       turn += 1

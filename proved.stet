@@ -1,4 +1,5 @@
 // Rules that span several calls. This file is only here for its proofs, and users can't import it.
+import ./pacing { in_batch_order }
 import ./screening { Confidence, Review, Verdict, risk_of_round }
 
 // A verdict that's corrected leaves the review just as if it had been right the first time.
@@ -63,6 +64,40 @@ pub fn ranking_comes_between_samples(
 
   _ = after.next(next_batch_size)
   proof_only(step.phase is :ranking or after.sample_count() == before.sample_count())
+}
+
+// Two ways of recording the same items count alike, if they only differ in which of the batch's
+// items took which place.
+pub fn recording_order_is_ignored(batch: [Int], one: [Int], other: [Int]) -> ProofOnly<Bool> {
+  require one.size == other.size, every item in batch { one.has(item) == other.has(item) }
+  require every at, item in one {
+    item == other[at] or (batch.has(item) and batch.has(other[at]))
+  }
+
+  claim result
+
+  (ours, theirs) = (in_batch_order(one, batch), in_batch_order(other, batch))
+  proof filter_same(batch, item => one.has(item), item => other.has(item))
+  proof places_fill_alike(batch, batch.filter(item => one.has(item)), ours, theirs)
+  proof_only(ours == theirs)
+}
+
+// Two orders are the same if they give a batch the same places, and fill them from the same list.
+proof fn places_fill_alike(batch: [Int], in_turn: [Int], one: [Int], other: [Int]) {
+  require one.size == other.size
+  require every at, item in one {
+    item == other[at] or (batch.has(item) and batch.has(other[at]))
+  }
+
+  require one.filter(item => batch.has(item)).is_prefix_of(in_turn)
+  require other.filter(item => batch.has(item)).is_prefix_of(in_turn)
+
+  claim one == other
+
+  first = one.first() else return
+  filter_join(one[..1], one[1..], item => batch.has(item))
+  filter_join(other[..1], other[1..], item => batch.has(item))
+  places_fill_alike(batch, in_turn[Int(batch.has(first))..], one[1..], other[1..])
 }
 
 // If `left` relevant items are really unread, the reviewer is only misled if the sample's bounds
