@@ -403,6 +403,57 @@ test "asking for more doesn't take back the advice to stop" {
   expect review.next(10) == Step { batch: [draws[997]], phase: :ranking, status: before }
 }
 
+// Returns a review whose first sample, of 160 frozen items, was given up after 30 draws that ended
+// with `finds` finds. Its ranking has just run dry again.
+fn review_between_samples(finds: Size) -> Review {
+  var review = Review(List.filled(200, "paper"), Settings { seed: 1, target: 0.5, patience: 1 })
+  review.judge(0, :relevant)
+  for item in 1..=39 { review.judge(item, :irrelevant) }
+  step = review.next(30)
+  expect step.status.sample?.frozen == 160
+  for at, item in step.batch {
+    review.judge(item, if at < 30 - finds { :irrelevant } else { :relevant })
+  }
+
+  ranked = review.next(1)
+  expect ranked.batch == [41] and ranked.phase is :ranking
+  review.judge(41, :irrelevant)
+  review
+}
+
+test "an old sample's upper bound holds the range until a new one does better" {
+  var review = review_between_samples(1)
+  status = review.next(1).status
+  expect status.sample is some(SampleReport { round: 1, frozen: 129, drawn: 0, .. })
+  expect status.share == ShareRange { low: 0.0588, high: 1 }
+
+  _ = review.reject_next(10)
+  expect review.status().sample?.most_left == 52 and review.status().share == status.share
+
+  _ = review.reject_next(10)
+  expect review.status().sample?.most_left == 28
+  expect review.status().share == ShareRange { low: 0.0666, high: 1 }
+}
+
+test "an old sample's lower bound holds the range too" {
+  var review = review_between_samples(10)
+  before = review.status()
+  expect before.sample is some(SampleReport { round: 0, fewest_left: 8, most_left: 91, .. })
+  expect before.share == ShareRange { low: 0.1078, high: 0.5790 }
+  after = review.next(1).status
+  expect after.sample?.round == 1 and after.share == before.share
+}
+
+test "corrections can make an old sample's bound meet the target" {
+  var review = review_between_samples(1)
+  _ = review.next(1)
+  for item in 1..=39 { review.judge(item, :relevant) }
+  status = review.status()
+  expect status.found == 41 and status.share == ShareRange { low: 0.5616, high: 1 }
+  expect status.advice is :stop and status.sample?.round == 1
+  expect Review.resume(List.filled(200, "paper"), review.save()).status() == status
+}
+
 fn saved_mid_sample() -> Text {
   var review = Review(papers, Settings { seed: 1, patience: 1 })
   review.judge(1, :relevant)
