@@ -197,6 +197,10 @@ pub fn Review.next(edit self, batch_size: Size) -> Step {
     }) and result.status.advice is :stop
   }
 
+  // Nor does it ever widen the range, whether it starts a new sample or returns to an old one.
+  claim result.status.share.low >= (old self).status().share.low
+  claim result.status.share.high <= (old self).status().share.high
+
   // No sample is ever lost. A new one is only drawn once all are given up. It's the next round, and
   // has all that's unread.
   claim identical(@samples, old @samples)
