@@ -1,20 +1,22 @@
 # Notes
 
 ## Open questions about the spec
-- **Should the range use a sample that's given up, while a new one is short?** We say no, so the range
-  starts wide again. The old bound still holds, and using it would keep the range narrower.
+- **If the advice to stop rests on an old sample and I read on, should I draw from that one?** We say
+  no, since `next` doesn't change samples while the advice is to stop. The old one still counts in the
+  range and the advice, but going back to it might narrow the range sooner.
 
 ## Rules that must always hold
 1. I'm never offered an item that I've judged, nor one item twice in a batch.
 2. When I correct a verdict, the old one counts for nothing: in the ranking, the sample or the share.
 3. Only items that were drawn at random count toward the bound on what's left. Those that I pick or
    skip can't make it look better.
-4. I'm told to stop only when that bound meets my target, or when I've read everything.
+4. I'm told to stop exactly when some sample's upper bound meets my target, or I've read everything.
 5. The range overstates what I've found no more often than my confidence allows, however often I look.
 6. While anything is unread, I'm offered something to read.
 7. No sample is lost. If a correction, or a verdict that I put off, makes one good again, I get it back.
 8. The order in which I record a batch's verdicts, before I ask for the next, changes no later batch,
    range or advice.
+9. Starting a new sample, or returning to an old one, never widens my range.
 
 ## Other rules
 - A term is a run of letters and digits, whatever its case. There's no stemming. In scripts without
@@ -34,6 +36,9 @@
   Those are counted without the frozen items that were found by ranking or by hand, and not drawn.
 - A correction doesn't undo a freeze. The sample stays, and is counted again with the new verdict, so
   a freeze that a wrong verdict brought on still uses up its part of the risk.
+- The range uses every sample, given up or not, by its current verdicts and at its own part of the risk.
+  The most left is the least of their upper bounds and the number unread. The fewest left is the
+  greatest of their lower bounds, but never more than the most left.
 - Items that I pick can narrow the range, since no more can be left than are unread. They never lower
   a sample's upper bound.
 - Having few items unread is no reason to advise stopping, so the range can meet the target before

@@ -42,7 +42,7 @@ An item is known by its position in `texts`. demo/main.stet screens 20,000 made-
 | `Review(texts, settings)` | Starts a review. |
 | `judge(item, verdict)` | Records or corrects a verdict, on any item. |
 | `next(batch_size)` | Returns the items to read, whether they were ranked or drawn, and the status. |
-| `status()` | Returns the counts, a range for the share found, the advice and the sample in use. |
+| `status()` | Returns the counts, a range for the share found, the advice, the `sample` in use and the `tightest` one. |
 | `verdict(item)`, `accepted()`, `size()` | Read the verdicts and the pile's size. |
 | `save()`, `Review.resume(texts, saved)` | Write the progress as JSON, and carry on from it. Save after `next` too, since that's what starts a sample and notes the batch's order. |
 
@@ -67,9 +67,12 @@ An item is known by its position in `texts`. demo/main.stet screens 20,000 made-
   sample that finds nothing needs a third of the remainder, and one with a single find needs half.
   With under 19 finds, a target of 0.95 allows no miss, and you'll read nearly everything.
 - **If a sample suggests that much is left,** the review goes back to ranking with what it has learned,
-  and later draws a new sample. The range starts wide again when it does. The old sample is kept,
-  at 8 bytes for each frozen item. If a correction or a skipped draw's verdict makes it good again,
-  and its bound is tighter, `next` returns to it.
+  and later draws a new sample. The old sample is kept, at 8 bytes for each frozen item. If a
+  correction or a skipped draw's verdict makes it good again, and its bound is tighter, `next` returns
+  to it, unless the advice is to stop.
+- **The range and the advice use every sample,** given up or not, so a new one never widens the range.
+  `status().tightest` is the sample with the least upper bound, and the oldest in a tie. Cite that one
+  for what advice to stop rests on.
 
 ## What's proved
 These hold for every call that returns.

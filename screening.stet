@@ -70,6 +70,10 @@ pub data Status {
 
   // The sample that's in use, which is none until the remainder has been frozen.
   sample: SampleReport?,
+
+  // The sample with the least upper bound, and the oldest in a tie. It may be one that's given up.
+  // Unless everything has been read, advice to stop rests on this one.
+  tightest: SampleReport?,
 }
 
 // The items to read next, in order, and whether there's any need to.
@@ -83,10 +87,10 @@ pub type Review {
 
   // Every sample so far, oldest first. One that's given up is kept, since a correction, or a
   // verdict on a draw that was skipped, can make it good again. Each has its own part of the risk,
-  // so the review may rely on whichever it likes.
+  // so their bounds all hold together, and the range uses them all.
   samples: List<Sample> = [],
 
-  // The position of the one that's in use. Its bound still holds after going back to ranking.
+  // The position of the one that's in use. It stays so after going back to ranking.
   current: Size = 0,
 
   // How many items had been judged when `next` turned to ranking. It's none while sampling.
@@ -377,12 +381,15 @@ pub fn Review.status(self) -> Status {
 
   unread = @unread()
   found = count_relevant(@verdicts)
-  sample = @sample().map(sample => @report(sample))
-  most_left = min(sample?.most_left else unread, unread)
-  fewest_left = min(sample?.fewest_left else 0, most_left)
-  is_enough = sample is some(report) and report.most_left <= allowed_misses(found, @settings.target)
+  reports = @samples.map(sample => @report(sample))
+  (sample, tightest) = (reports.get(@current), reports.min_by(report => report.most_left))
+  most_left = min(tightest?.most_left else unread, unread)
+  fewest_left = min(reports.map(report => report.fewest_left).max() else 0, most_left)
+  is_enough =
+    tightest is some(report) and report.most_left <= allowed_misses(found, @settings.target)
   advice: Advice = if is_enough or unread == 0 { :stop } else { :keep_reading }
-  Status { unread, found, share: share_range(found, fewest_left, most_left), advice, sample }
+  share = share_range(found, fewest_left, most_left)
+  Status { unread, found, share, advice, sample, tightest }
 }
 
 fn Review.report(self, sample: Sample) -> SampleReport {

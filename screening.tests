@@ -45,7 +45,7 @@ test "without a sample, any unread item might be relevant" {
   review.judge(1, :relevant)
   share = ShareRange { low: 0.5, high: 1 }
   expect review.status()
-    == Status { unread: 1, found: 1, share, advice: :keep_reading, sample: none }
+    == Status { unread: 1, found: 1, share, advice: :keep_reading, sample: none, tightest: none }
 }
 
 test "a pile that has been read is finished, even if nothing was found" {
@@ -425,6 +425,7 @@ test "an old sample's upper bound holds the range until a new one does better" {
   var review = review_between_samples(1)
   status = review.next(1).status
   expect status.sample is some(SampleReport { round: 1, frozen: 129, drawn: 0, .. })
+  expect status.tightest is some(SampleReport { round: 0, drawn: 30, found: 1, most_left: 32, .. })
   expect status.share == ShareRange { low: 0.0588, high: 1 }
 
   _ = review.reject_next(10)
@@ -432,6 +433,7 @@ test "an old sample's upper bound holds the range until a new one does better" {
 
   _ = review.reject_next(10)
   expect review.status().sample?.most_left == 28
+    and review.status().tightest == review.status().sample
   expect review.status().share == ShareRange { low: 0.0666, high: 1 }
 }
 
@@ -450,8 +452,32 @@ test "corrections can make an old sample's bound meet the target" {
   for item in 1..=39 { review.judge(item, :relevant) }
   status = review.status()
   expect status.found == 41 and status.share == ShareRange { low: 0.5616, high: 1 }
-  expect status.advice is :stop and status.sample?.round == 1
+  expect status.advice is :stop and status.tightest?.round == 0 and status.sample?.round == 1
   expect Review.resume(List.filled(200, "paper"), review.save()).status() == status
+
+  // Round 0 is good again, but `next` never changes samples while the advice is to stop.
+  expect review.next(1).status == status
+}
+
+test "of two samples with the same upper bound, the older is reported" {
+  var review = Review(List.filled(200, "paper"), Settings { seed: 1, patience: 1 })
+  review.judge(0, :irrelevant)
+  review.judge(review.next(1).batch[0], :relevant)
+  _ = review.reject_next(1)
+  _ = review.reject_next(200)
+  status = review.status()
+  expect status.sample is some(SampleReport { round: 1, most_left: 0, .. })
+  expect status.tightest is some(SampleReport { round: 0, most_left: 0, .. })
+}
+
+test "the fewest left are never more than the most, even if two samples disagree" {
+  var review = review_between_samples(30)
+  _ = review.reject_next(20)
+  status = review.status()
+  expect status.tightest is some(SampleReport { round: 1, most_left: 28, .. })
+
+  // Round 0 says that far more are left. The range is 31 of 59.
+  expect status.share == ShareRange { low: 0.5254, high: 0.5255 }
 }
 
 fn saved_mid_sample() -> Text {
@@ -493,7 +519,13 @@ test "a review that was saved without its earlier samples doesn't use their risk
 
   // Such a save doesn't say how long the ranking has run, so its patience starts again.
   for item in resumed.reject_next(10) { review.judge(item, :irrelevant) }
-  expect resumed.next(4) == review.next(4) and resumed.status().sample?.round == 2
+  (ours, theirs) = (resumed.next(4), review.next(4))
+  expect ours.status.sample?.round == 2
+
+  // All that it lacks is the lower bound of round 0, which it doesn't have.
+  expect ours.status.share.high == 0.9903
+  share = ShareRange { ..ours.status.share, high: 0.9808 }
+  expect theirs == Step { ..ours, status: Status { ..ours.status, share } }
 }
 
 test "a review that was saved without its batch counts its verdicts as they were recorded" {

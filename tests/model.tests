@@ -66,17 +66,30 @@ fn Model.report(self) -> SampleReport? {
 
 fn Model.status(self) -> Status {
   (unread, found, sample) = (@unread(), @finds_in(@verdicts.keys()), @report())
+  reports = List
+    .filled_by(@orders.size, round => Model { ..self, round })
+    .filter_map(choice => choice.report())
   var fewest = 0, most = unread, should_stop = unread == 0
-  if sample is some(report) {
-    fewest = min(report.fewest_left, unread)
-    most = min(report.most_left, unread)
+  var tightest: SampleReport? = none
+  for report in reports {
+    if report.most_left < (tightest?.most_left else size + 1) { tightest = report }
+    fewest = max(fewest, report.fewest_left)
+    most = min(most, report.most_left)
     if report.most_left <= @allowed_misses(found) { should_stop = true }
   }
 
+  fewest = min(fewest, most)
   low = if most == 0 { 10_000 } else { found * 10_000 / (found + most) }
   high = if fewest == 0 { 10_000 } else { 10_000 - fewest * 10_000 / (found + fewest) }
   share = ShareRange { low: Share.units(low), high: Share.units(high) }
-  Status { unread, found, share, advice: if should_stop { :stop } else { :keep_reading }, sample }
+  Status {
+    unread,
+    found,
+    share,
+    advice: if should_stop { :stop } else { :keep_reading },
+    sample,
+    tightest,
+  }
 }
 
 fn Model.is_sampling(self) -> Bool {

@@ -66,15 +66,13 @@ test "the status agrees with what a bystander has seen" (seed: Int, actions: Lis
     expect status.found == seen.verdicts.count(verdict => verdict == :relevant)
     expect review.accepted().size == status.found
 
-    var drawn = 0, found = 0, should_stop = status.unread == 0
-    for item in seen.draws {
-      verdict = seen.verdicts[item] else break
-      drawn += 1
-      found += Int(verdict is :relevant)
-    }
-
-    if status.sample is some(sample) {
-      expect (sample.frozen, sample.drawn, sample.found) == (seen.draws.size, drawn, found)
+    var should_stop = status.unread == 0
+    for report in [status.sample, status.tightest] {
+      sample = report else continue
+      draws = seen.orders[sample.round]
+      drawn = draws.find_where(item => seen.verdicts[item] is none) else draws.size
+      found = draws[..drawn].count(item => seen.verdicts[item] == :relevant)
+      expect (sample.frozen, sample.drawn, sample.found) == (draws.size, drawn, found)
       if status.found * 10 >= (status.found + sample.most_left) * 6 { should_stop = true }
     }
 
