@@ -15,6 +15,9 @@ pub fn Sample.freeze(pile_size: Size, verdicts: Verdicts, seed: Int, round: Size
   Sample { order, round }
 }
 
+// Returns how many items had been judged at the freeze.
+pub fn Sample.judged_before(self, pile_size: Size) -> Size { pile_size - @order.size }
+
 // Whether the order has every unread item, and has only items of the pile, once each.
 pub spec fn Sample.covers(self, pile_size: Int, verdicts: Verdicts) -> Bool {
   @order.all_distinct(item => item)

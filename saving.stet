@@ -40,7 +40,7 @@ data Freeze { round: Size, judged: Size }
 // Returns the review's settings and progress as JSON. The texts aren't included.
 pub fn Review.save(self) -> Text {
   var earlier =
-    @samples.map(sample => Freeze { round: sample.round, judged: @size() - sample.order.size })
+    @samples.map(sample => Freeze { round: sample.round, judged: sample.judged_before(@size()) })
   freeze = earlier.pop()
   json.encode(Saved {
     pile: @fingerprint,

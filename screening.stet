@@ -13,7 +13,7 @@ import ./ranking
 import ./samples { Sample }
 import ./shares { allowed_misses, meets_target, share_range }
 import ./terms { Vectors }
-import ./verdicts { Verdicts, count_relevant, lists_the_unread }
+import ./verdicts { Verdicts, count_relevant, lists_the_unread, running_finds }
 
 pub type Verdict = verdicts.Verdict
 pub type Share = shares.Share
@@ -268,7 +268,7 @@ fn Review.best_sample(self) -> Size? {
   good =
     List.filled_by(@samples.size, at => at).filter(at => not @has_given_up(@samples[at], found))
   prove every at, sample in @samples { good.has(at) == not @is_given_up(sample) }
-  most_left = good.map(at => @report(@samples[at]).most_left)
+  most_left = good.map(at => @samples[at].tally(@verdicts).most_left(@risk(@samples[at])))
   prove every i, at in good { most_left[i] == @bound_of(@samples[at]) }
   best = try most_left.find_min_by(bound => bound)
   prove every at in good { @bound_of(@samples[good[best]]) <= @bound_of(@samples[at]) }
@@ -381,7 +381,7 @@ pub fn Review.status(self) -> Status {
 
   unread = @unread()
   found = count_relevant(@verdicts)
-  reports = @samples.map(sample => @report(sample))
+  reports = @reports()
   (sample, tightest) = (reports.get(@current), reports.min_by(report => report.most_left))
   most_left = min(tightest?.most_left else unread, unread)
   fewest_left = min(reports.map(report => report.fewest_left).max() else 0, most_left)
@@ -392,17 +392,29 @@ pub fn Review.status(self) -> Status {
   Status { unread, found, share, advice, sample, tightest }
 }
 
-fn Review.report(self, sample: Sample) -> SampleReport {
+// A sample's accepted items are the finds since its freeze. There can be thousands of samples, so
+// that's much quicker than going through each one's remainder.
+fn Review.reports(self) -> List<SampleReport> {
+  finds = running_finds(@verdicts)
+  @samples.map(
+    sample => @report(sample, finds[@verdicts.size] - finds[sample.judged_before(@size())])
+  )
+}
+
+// Each new sample is another chance to be wrong, so they share the review's risk.
+fn Review.risk(self, sample: Sample) -> F64 {
+  bounds.ration(F64(10_000 - @settings.confidence.units) / 10_000.0, sample.round)
+}
+
+// `accepted` is how many of the sample's items are relevant, whether or not they've been drawn.
+fn Review.report(self, sample: Sample, accepted: Size) -> SampleReport {
   claim result.most_left == @bound_of(sample)
 
-  tally = sample.tally(@verdicts)
-
-  // Each new sample is another chance to be wrong, so they share the review's risk.
-  risk = bounds.ration(F64(10_000 - @settings.confidence.units) / 10_000.0, sample.round)
+  (tally, risk) = (sample.tally(@verdicts), @risk(sample))
 
   // A find that wasn't drawn is no evidence of how many there are, but it may be one of those that
   // the sample shows must exist. So it widens the bounds, and never narrows them.
-  undrawn_finds = sample.count_accepted(@verdicts) - tally.found
+  undrawn_finds = accepted - tally.found
   SampleReport {
     round: sample.round,
     frozen: tally.frozen,

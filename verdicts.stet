@@ -11,6 +11,13 @@ pub fn count_relevant(verdicts: Verdicts) -> Size {
   verdicts.count((_, verdict) => verdict is :relevant)
 }
 
+// Returns how many finds are among the first 0 verdicts, the first 1, and so on up to all of them.
+pub fn running_finds(verdicts: Verdicts) -> List<Size> {
+  var totals: List<Size> = [0]
+  for at, verdict in verdicts.values() { totals.push(totals[at] + Int(verdict is :relevant)) }
+  totals
+}
+
 // Returns the items that have no verdict, in the pile's order.
 pub fn unread_items(pile_size: Size, verdicts: Verdicts) -> List<Int> {
   claim lists_the_unread(result, pile_size, verdicts)
