@@ -56,6 +56,8 @@ An item is known by its position in `texts`. demo/main.stet screens 20,000 made-
 ## What to expect
 - **Ranking** uses a linear support vector machine on TF-IDF vectors. With 20,000 abstracts, starting
   takes about half a second and 100 MB, and a batch takes from a millisecond to a fifth of a second.
+- **Every status works out every sample's bounds.** That's quick with the usual few. A `patience` of 1
+  can leave thousands, and a batch then takes about 10 ms, or up to a second once nearly all is read.
 - **The bound** is an exact hypergeometric one. Its risk is shared among all the looks that you might
   take, so you can check after every verdict. It assumes that your final verdicts are right.
 - **Judge every drawn item.** The draws after one that you skip don't count until it's judged. It
@@ -82,15 +84,17 @@ These hold for every call that returns.
   the review just as if it had been right the first time, if you didn't call `next` in between.
   `next` changes no verdict.
 - A sample counts just the draws ahead of its first unjudged one, by their current verdicts. A verdict
-  on any item that the draws in use haven't reached doesn't move their bound on the most that are left.
-  If that item is in the frozen remainder, it doesn't change whether the sample is given up either.
+  on any item that a sample's draws haven't reached doesn't move its bound on the most that are left.
+  If the sample is in use and has that item, it doesn't change whether it's given up either.
 - A sample's bounds are worked out at its own part of the risk that your `confidence` allows. Those
   parts add up to no more than the whole, for up to 65,535 samples. That a bound keeps within the
   risk it's given is only tested.
-- The range is what follows from your finds, the sample's bounds and the number unread, rounded
+- The range is what follows from your finds, every sample's bounds and the number unread, rounded
   outward. So it can only be wrong if one of those bounds is, and the same goes for advice to stop.
-- The advice is to stop exactly when everything has been read or the sample's bound meets the target,
-  and the range's low end then meets the target too. Calling `next` never takes that advice back.
+  Calling `next` never changes it, even to start a sample or return to one.
+- The advice is to stop exactly when everything has been read or some sample's upper bound meets the
+  target, and the range's low end then meets the target too. Calling `next` never takes that advice back.
+- The status's `tightest` is the sample with the least upper bound, and the oldest in a tie.
 - `next` never drops a sample, and only draws a new one once all are given up, by the rule in NOTES.md.
   The new one has just the items that are unread, and takes the next part of the risk. No two
   samples have the same part, even after resuming.

@@ -13,12 +13,15 @@ pub data Tally { frozen: Size, drawn: Size, found: Size } where found <= drawn <
 // too low, as the sample grows, is at most `risk`.
 pub fn Tally.most_left(self, risk: F64) -> Size {
   claim result <= @frozen - @drawn
+  claim if @drawn == 0 { result == @frozen }
 
   most_undrawn(self, ration(risk, @found))
 }
 
 // Returns the matching lower bound. There are few relevant items only if there are many others.
 pub fn Tally.fewest_left(self, risk: F64) -> Size {
+  claim if @drawn == 0 { result == 0 }
+
   others = Tally { ..self, found: @drawn - @found }
   @frozen - @drawn - most_undrawn(others, ration(risk, @found))
 }
@@ -33,6 +36,9 @@ const rounding_margin = 1e-9
 // `risk`.
 fn most_undrawn(tally: Tally, risk: F64) -> Size {
   claim result <= tally.frozen - tally.drawn
+  claim if tally.drawn == 0 { result == tally.frozen }
+
+  if tally.drawn == 0 { return tally.frozen }  // With no draws, nothing is ruled out.
 
   var low = 0, high = tally.frozen - tally.drawn
   while low < high {

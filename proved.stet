@@ -100,19 +100,19 @@ proof fn places_fill_alike(batch: [Int], in_turn: [Int], one: [Int], other: [Int
   places_fill_alike(batch, in_turn[Int(batch.has(first))..], one[1..], other[1..])
 }
 
-// If `left` relevant items are really unread, the reviewer is only misled if the sample's bounds
-// miss that number. With no sample, they're never misled.
+// If `left` relevant items are really unread, the reviewer is only misled if some sample's
+// bounds miss that number. With no sample, they're never misled.
 pub proof fn only_a_wrong_bound_misleads(review: Review, left: Size) {
   spec status = review.status()
   spec relevant = status.found + left
-  spec is_within_upper = left <= status.unread and left <= (status.sample?.most_left else left)
+  spec is_within_upper = left <= status.unread and left <= (status.tightest?.most_left else left)
 
   claim if is_within_upper { status.share.low.units * relevant <= status.found * 10_000 }
   claim if is_within_upper and status.advice is :stop {
     review.settings.target.units * relevant <= status.found * 10_000
   }
 
-  claim if left >= (status.sample?.fewest_left else 0) {
+  claim if review.meets_lower_bounds(left) {
     status.found * 10_000 <= status.share.high.units * relevant
   }
 }

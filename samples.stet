@@ -25,6 +25,13 @@ pub spec fn Sample.covers(self, pile_size: Int, verdicts: Verdicts) -> Bool {
     and every item in 0..pile_size { verdicts.has(item) or @order.has(item) }
 }
 
+// Whether the judged items that it has are just those that were first judged after its freeze.
+pub spec fn Sample.splits(self, pile_size: Int, verdicts: Verdicts) -> Bool {
+  judged = pile_size - @order.size
+  0 <= judged <= verdicts.size
+    and every at, item in verdicts.keys() { @order.has(item) == (at >= judged) }
+}
+
 // Counts the draws up to the first that has no verdict. Those after it have to wait, because a
 // reviewer who puts off the hard items would otherwise be choosing the sample.
 pub fn Sample.tally(self, verdicts: Verdicts) -> Tally {
@@ -71,4 +78,23 @@ pub proof fn frozen_item_counts_once(sample: Sample, item: Int, before: Verdicts
 
   claim sample.count_accepted(after) - sample.count_accepted(before)
     == Int(after.get(item) == :relevant) - Int(before.get(item) == :relevant)
+}
+
+pub proof fn accepts_the_later_finds(sample: Sample, pile_size: Size, verdicts: Verdicts) {
+  require sample.covers(pile_size, verdicts), sample.splits(pile_size, verdicts)
+
+  spec judged = pile_size - sample.order.size
+  claim sample.count_accepted(verdicts)
+    == verdicts.keys().count(item => verdicts.get(item) == :relevant)
+      - verdicts.keys()[..judged].count(item => verdicts.get(item) == :relevant)
+
+  spec accepted = sample.order.filter(item => verdicts.get(item) == :relevant)
+  spec later = verdicts.keys()[judged..].filter(item => verdicts.get(item) == :relevant)
+  pigeonhole(accepted, item => item, later)
+  pigeonhole(later, item => item, accepted)
+  count_join(
+    verdicts.keys()[..judged],
+    verdicts.keys()[judged..],
+    item => verdicts.get(item) == :relevant,
+  )
 }

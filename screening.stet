@@ -103,6 +103,7 @@ pub type Review {
 }
   claim every item, _ in @verdicts { 0 <= item < @vectors.rows.size }
   claim every sample in @samples { sample.covers(@vectors.rows.size, @verdicts) }
+  claim every sample in @samples { sample.splits(@vectors.rows.size, @verdicts) }
   claim @current < max(@samples.size, 1)
 
   // No two samples spend the same part of the risk.
@@ -145,8 +146,9 @@ pub fn Review.judge(edit self, item: Int, verdict: Verdict) fails NoSuchItem {
   claim identical(self, Review { ..old self, verdicts: @verdicts })
 
   // Only an item that was drawn at random can move the bound on what's left.
-  claim (old self).has_drawn(item)
-    or @status().sample?.most_left == (old self).status().sample?.most_left
+  claim every sample in @samples {
+    sample.has_drawn(item, old @verdicts) or @bound_of(sample) == (old self).bound_of(sample)
+  }
 
   // Nor can a frozen item that wasn't drawn end the sampling, or send the review back to it.
   claim if @sample() is some(sample) and sample.order.has(item) and not (old self).has_drawn(item) {
@@ -156,10 +158,10 @@ pub fn Review.judge(edit self, item: Int, verdict: Verdict) fails NoSuchItem {
   if not (0 <= item < @size()) { fail NoSuchItem { item } }
   spec before = @verdicts
   @verdicts[item] = verdict
-  prove if @sample() is some(sample) and not sample.has_drawn(item, before) {
-    sample.tally(@verdicts) == sample.tally(before)
+  prove every sample in @samples {
+    sample.has_drawn(item, before) or sample.tally(@verdicts) == sample.tally(before)
   } by {
-    if @sample() is some(sample) {
+    if not sample.has_drawn(item, before) {
       samples.undrawn_item_is_ignored(sample, item, before, @verdicts)
     }
   }
@@ -201,9 +203,8 @@ pub fn Review.next(edit self, batch_size: Size) -> Step {
     }) and result.status.advice is :stop
   }
 
-  // Nor does it ever widen the range, whether it starts a new sample or returns to an old one.
-  claim result.status.share.low >= (old self).status().share.low
-  claim result.status.share.high <= (old self).status().share.high
+  // Nor does it ever change the range, whether it starts a new sample or returns to an old one.
+  claim result.status.share == (old self).status().share
 
   // No sample is ever lost. A new one is only drawn once all are given up. It's the next round, and
   // has all that's unread.
@@ -213,6 +214,10 @@ pub fn Review.next(edit self, batch_size: Size) -> Step {
       and (every earlier in old @samples { @is_given_up(earlier) })
       and sample.round == ((old @samples).last()?.round else -1) + 1
       and lists_the_unread(sample.order, @size(), @verdicts))
+
+  // No sample is started straight after a batch of draws. proved.stet puts these two together.
+  claim result.phase is :ranking or @offered_draws()
+  claim if (old self).offered_draws() { @samples.size == (old @samples).size }
 
   // The reviewer never has to read on while a sample that's still good says more.
   claim result.status.advice is :stop or every sample in @samples {
@@ -227,6 +232,7 @@ pub fn Review.next(edit self, batch_size: Size) -> Step {
     result.batch.is_prefix_of(sample.order.filter(item => not @verdicts.has(item)))
   }
 
+  spec before = self
   @counted += pacing.in_batch_order(@verdicts.keys()[@counted.size..], @batch)
   if @status().advice is not :stop {
     if @best_sample() is some(best) {
@@ -249,6 +255,7 @@ pub fn Review.next(edit self, batch_size: Size) -> Step {
   @ranked_from = if phase is :ranking { @ranked_from else @verdicts.size } else { none }
   proof verdicts.counts_the_unread(queue, @size(), @verdicts)
   @batch = copy queue.first_items(batch_size)
+  proof range_is_kept(before, self)
   Step { batch: @batch, phase, status: @status() }
 }
 
@@ -284,13 +291,19 @@ fn Review.next_round(self) -> Size {
 fn Review.freeze(edit self, round: Size) {
   proved require every earlier in @samples { earlier.round < round }
 
-  @samples.push(Sample.freeze(@size(), @verdicts, @settings.seed, round))
+  sample = Sample.freeze(@size(), @verdicts, @settings.seed, round)
+  proof verdicts.counts_the_unread(sample.order, @size(), @verdicts)
+  @samples.push(sample)
   @current = @samples.size - 1
 }
 
 // Returns all the unread items, in the order that they're offered.
 fn Review.queue(self) -> (Phase, List<Int>) {
   claim lists_the_unread(result.1, @size(), @verdicts)
+  claim (result.0 is :sampling) == @is_sampling()
+  claim if result.0 is :sampling and @sample() is some(sample) {
+    result.1 == sample.order.filter(item => not @verdicts.has(item))
+  }
 
   if @sample() is some(sample) and not @has_given_up(sample, count_relevant(@verdicts)) {
     return (:sampling, sample.unread(@verdicts))
@@ -353,30 +366,27 @@ pub fn Review.status(self) -> Status {
   claim result.unread == @unread() and result.found == @accepted().size
   claim (result.sample is none) == (@sample() is none)
   claim if @sample() is some(sample) and result.sample is some(report) {
-    tally = sample.tally(@verdicts)
-    report.frozen == tally.frozen and report.drawn == tally.drawn and report.found == tally.found
+    @is_report_of(report, sample)
   }
 
-  // The bounds come from the draws, at this sample's part of the risk that was asked for. A find
-  // that wasn't drawn only comes off the lower one.
-  claim if @sample() is some(sample) and result.sample is some(report) {
-    tally = sample.tally(@verdicts)
-    risk = risk_of_round(@settings.confidence, sample.round)
-    picked = sample.order[tally.drawn..].count(item => @verdicts.get(item) == :relevant)
-    report.round == sample.round
-      and report.most_left == tally.most_left(risk)
-      and report.fewest_left == max(tally.fewest_left(risk) - picked, 0)
+  // The tightest sample has the least upper bound, and is the oldest that does.
+  claim (result.tightest is none) == @samples.is_empty()
+  claim if result.tightest is some(report) {
+    (every sample in @samples { report.most_left <= @bound_of(sample) })
+      and any at, sample in @samples {
+        @is_report_of(report, sample)
+          and every older in @samples[..at] { report.most_left < @bound_of(older) }
+      }
   }
 
-  // The range follows from those bounds. Only the count of unread items can narrow them.
-  spec at_most = min(result.sample?.most_left else result.unread, result.unread)
-  spec at_least = min(result.sample?.fewest_left else 0, at_most)
-  claim result.share == share_range(result.found, at_least, at_most)
+  // The range follows from all the samples' bounds. Only the count of unread items can narrow them.
+  claim result.share == share_range(result.found, @fewest_left(), @most_left())
 
   claim (result.advice is :stop)
-    == (result.unread == 0
-      or (result.sample is some(report)
-        and meets_target(result.found, report.most_left, @settings.target)))
+    == (result.unread == 0 or any sample in @samples {
+      meets_target(result.found, @bound_of(sample), @settings.target)
+    })
+
   claim if result.advice is :stop { result.share.low >= @settings.target }
 
   unread = @unread()
@@ -388,6 +398,7 @@ pub fn Review.status(self) -> Status {
   is_enough =
     tightest is some(report) and report.most_left <= allowed_misses(found, @settings.target)
   advice: Advice = if is_enough or unread == 0 { :stop } else { :keep_reading }
+  prove if is_enough { meets_target(found, most_left, @settings.target) }
   share = share_range(found, fewest_left, most_left)
   Status { unread, found, share, advice, sample, tightest }
 }
@@ -395,7 +406,16 @@ pub fn Review.status(self) -> Status {
 // A sample's accepted items are the finds since its freeze. There can be thousands of samples, so
 // that's much quicker than going through each one's remainder.
 fn Review.reports(self) -> List<SampleReport> {
+  claim result.size == @samples.size
+  claim every at, sample in @samples { @is_report_of(result[at], sample) }
+
   finds = running_finds(@verdicts)
+  prove every sample in @samples {
+    sample.count_accepted(@verdicts) == finds[@verdicts.size] - finds[@size() - sample.order.size]
+  } by {
+    samples.accepts_the_later_finds(sample, @size(), @verdicts)
+  }
+
   @samples.map(
     sample => @report(sample, finds[@verdicts.size] - finds[sample.judged_before(@size())])
   )
@@ -408,7 +428,7 @@ fn Review.risk(self, sample: Sample) -> F64 {
 
 // `accepted` is how many of the sample's items are relevant, whether or not they've been drawn.
 fn Review.report(self, sample: Sample, accepted: Size) -> SampleReport {
-  claim result.most_left == @bound_of(sample)
+  claim if accepted == sample.count_accepted(@verdicts) { @is_report_of(result, sample) }
 
   (tally, risk) = (sample.tally(@verdicts), @risk(sample))
 
@@ -436,6 +456,61 @@ spec fn Review.bound_of(self, sample: Sample) -> Int {
   sample.tally(@verdicts).most_left(risk_of_round(@settings.confidence, sample.round))
 }
 
+// A find that wasn't drawn comes off the lower bound, though not off the upper one.
+spec fn Review.lower_bound_of(self, sample: Sample) -> Int {
+  tally = sample.tally(@verdicts)
+  picked = sample.order[tally.drawn..].count(item => @verdicts.get(item) == :relevant)
+  max(tally.fewest_left(risk_of_round(@settings.confidence, sample.round)) - picked, 0)
+}
+
+spec fn Review.is_report_of(self, report: SampleReport, sample: Sample) -> Bool {
+  tally = sample.tally(@verdicts)
+  report.round == sample.round
+    and report.frozen == tally.frozen
+    and report.drawn == tally.drawn
+    and report.found == tally.found
+    and report.fewest_left == @lower_bound_of(sample)
+    and report.most_left == @bound_of(sample)
+}
+
+spec fn Review.most_left(self) -> Int {
+  min(@samples.map(sample => @bound_of(sample)).min() else @unread(), @unread())
+}
+
+spec fn Review.fewest_left(self) -> Int {
+  min(@samples.map(sample => @lower_bound_of(sample)).max() else 0, @most_left())
+}
+
+// A sample with no draws says nothing but that the unread items may be relevant.
+proof fn range_is_kept(before: Review, after: Review) {
+  require identical(after.verdicts, before.verdicts),
+    after.settings == before.settings,
+    after.size() == before.size()
+  require identical(after.samples, before.samples)
+    or (after.samples.last() is some(sample)
+      and identical(after.samples, before.samples + [sample])
+      and lists_the_unread(sample.order, after.size(), after.verdicts))
+
+  claim after.most_left() == before.most_left() and after.fewest_left() == before.fewest_left()
+
+  prove every sample in before.samples {
+    after.bound_of(sample) == before.bound_of(sample)
+      and after.lower_bound_of(sample) == before.lower_bound_of(sample)
+  }
+
+  if after.samples.size > before.samples.size {
+    spec fresh = after.samples[before.samples.size]
+    verdicts.counts_the_unread(fresh.order, after.size(), after.verdicts)
+    prove fresh.tally(after.verdicts).drawn == 0
+    prove after.bound_of(fresh) == after.unread() and after.lower_bound_of(fresh) == 0
+  }
+}
+
+// Whether no sample's lower bound is over `left`.
+pub spec fn Review.meets_lower_bounds(self, left: Int) -> Bool {
+  every sample in @samples { @lower_bound_of(sample) <= left }
+}
+
 // Whether a sample's rate of finds suggests that over twice the allowed misses are left. What the
 // ranking finds after that is left out, or its success would send the review back to this sample.
 spec fn Review.is_given_up(self, sample: Sample) -> Bool {
@@ -446,6 +521,8 @@ spec fn Review.is_given_up(self, sample: Sample) -> Bool {
 }
 
 spec fn Review.is_sampling(self) -> Bool { @sample() is some(sample) and not @is_given_up(sample) }
+
+spec fn Review.offered_draws(self) -> Bool { not @samples.is_empty() and @ranked_from is none }
 
 spec fn Review.has_drawn(self, item: Int) -> Bool {
   @sample() is some(sample) and sample.has_drawn(item, @verdicts)

@@ -13,8 +13,21 @@ pub fn count_relevant(verdicts: Verdicts) -> Size {
 
 // Returns how many finds are among the first 0 verdicts, the first 1, and so on up to all of them.
 pub fn running_finds(verdicts: Verdicts) -> List<Size> {
+  claim result.size == verdicts.size + 1
+  claim every at, total in result {
+    total == verdicts.keys()[..at].count(item => verdicts.get(item) == :relevant)
+  }
+
   var totals: List<Size> = [0]
-  for at, verdict in verdicts.values() { totals.push(totals[at] + Int(verdict is :relevant)) }
+  for at, verdict in verdicts.values() {
+    invariant totals.size == at + 1
+    invariant every i, total in totals {
+      total == verdicts.keys()[..i].count(item => verdicts.get(item) == :relevant)
+    }
+
+    totals.push(totals[at] + Int(verdict is :relevant))
+  }
+
   totals
 }
 
