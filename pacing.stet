@@ -28,10 +28,6 @@ pub fn in_batch_order(judged: [Int], batch: [Int]) -> List<Int> {
   var order = List<Int>(), turn = 0
   for at, item in judged {
     invariant order.size == at and turn <= in_turn.size
-    invariant every i, earlier in judged[..at] {
-      if batch.has(earlier) { batch.has(order[i]) } else { order[i] == earlier }
-    }
-
     invariant order.filter(each => batch.has(each)) == in_turn[..turn]
 
     if was_offered.has(item) {

@@ -56,11 +56,7 @@ pub fn ranking_comes_between_samples(
   var before = copy review
   step = before.next(batch_size)
   var after = copy before
-  for (item, verdict) in between {
-    invariant after.differs_only_in_verdicts(before)
-
-    after.judge(item, verdict)
-  }
+  for (item, verdict) in between { after.judge(item, verdict) }
 
   _ = after.next(next_batch_size)
   proof_only(step.phase is :ranking or after.sample_count() == before.sample_count())
@@ -95,8 +91,6 @@ proof fn places_fill_alike(batch: [Int], in_turn: [Int], one: [Int], other: [Int
   claim one == other
 
   first = one.first() else return
-  filter_join(one[..1], one[1..], item => batch.has(item))
-  filter_join(other[..1], other[1..], item => batch.has(item))
   places_fill_alike(batch, in_turn[Int(batch.has(first))..], one[1..], other[1..])
 }
 

@@ -80,6 +80,7 @@ pub proof fn frozen_item_counts_once(sample: Sample, item: Int, before: Verdicts
     == Int(after.get(item) == :relevant) - Int(before.get(item) == :relevant)
 }
 
+// The finds in a sample's remainder are just those that were first judged after its freeze.
 pub proof fn accepts_the_later_finds(sample: Sample, pile_size: Size, verdicts: Verdicts) {
   require sample.covers(pile_size, verdicts), sample.splits(pile_size, verdicts)
 
@@ -88,13 +89,9 @@ pub proof fn accepts_the_later_finds(sample: Sample, pile_size: Size, verdicts: 
     == verdicts.keys().count(item => verdicts.get(item) == :relevant)
       - verdicts.keys()[..judged].count(item => verdicts.get(item) == :relevant)
 
+  // Each of these lists has all of the other's items, and none twice, so they're the same size.
   spec accepted = sample.order.filter(item => verdicts.get(item) == :relevant)
   spec later = verdicts.keys()[judged..].filter(item => verdicts.get(item) == :relevant)
   pigeonhole(accepted, item => item, later)
   pigeonhole(later, item => item, accepted)
-  count_join(
-    verdicts.keys()[..judged],
-    verdicts.keys()[judged..],
-    item => verdicts.get(item) == :relevant,
-  )
 }

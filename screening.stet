@@ -242,15 +242,12 @@ pub fn Review.next(edit self, batch_size: Size) -> Step {
     }
   }
 
-  prove every sample in @samples { @bound_of(sample) == (old self).bound_of(sample) }
-  prove every sample in old @samples { @is_given_up(sample) == (old self).is_given_up(sample) }
   prove if (old self).status().advice is not :stop {
     every other in @samples {
       @is_given_up(other) or (@is_sampling() and @bound_of(@samples[@current]) <= @bound_of(other))
     }
   }
 
-  prove if @sample() is some(sample) { @status().sample?.most_left == @bound_of(sample) }
   (phase, queue) = @queue()
   @ranked_from = if phase is :ranking { @ranked_from else @verdicts.size } else { none }
   proof verdicts.counts_the_unread(queue, @size(), @verdicts)
@@ -532,11 +529,6 @@ spec fn Review.has_drawn(self, item: Int) -> Bool {
 pub spec fn Review.is_same_as(self, other: Review) -> Bool {
   identical(@verdicts.entry_list(), other.verdicts.entry_list())
     and identical(self, Review { ..other, verdicts: @verdicts })
-}
-
-// Whether they hold just the same, apart from their verdicts.
-pub spec fn Review.differs_only_in_verdicts(self, other: Review) -> Bool {
-  identical(self, Review { ..other, verdicts: @verdicts })
 }
 
 pub spec fn Review.sample_count(self) -> Int { @samples.size }

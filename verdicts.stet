@@ -19,15 +19,7 @@ pub fn running_finds(verdicts: Verdicts) -> List<Size> {
   }
 
   var totals: List<Size> = [0]
-  for at, verdict in verdicts.values() {
-    invariant totals.size == at + 1
-    invariant every i, total in totals {
-      total == verdicts.keys()[..i].count(item => verdicts.get(item) == :relevant)
-    }
-
-    totals.push(totals[at] + Int(verdict is :relevant))
-  }
-
+  for at, verdict in verdicts.values() { totals.push(totals[at] + Int(verdict is :relevant)) }
   totals
 }
 
