@@ -537,6 +537,15 @@ test "a review that was saved without its batch counts its verdicts as they were
   expect resumed.next(10).status.sample?.frozen == 190
 }
 
+test "a review that was saved without its batch gets its old sample's range, and the same draws" {
+  var review = review_between_samples(1)
+  draws = review.next(20).batch
+  saved = review.save().cut_text(`,"batch"`).0 + "}"
+  var resumed = Review.resume(List.filled(200, "paper"), saved)
+  expect resumed.status() == review.status() and resumed.status().share.low == 0.0588
+  expect resumed.next(20).batch == draws
+}
+
 test "a review can't be resumed on another pile" {
   saved = saved_mid_sample()
   expect Review.resume(papers.reversed(), saved) fails :other_pile
