@@ -40,7 +40,7 @@
   The most left is the least of their upper bounds and the number unread. The fewest left is the
   greatest of their lower bounds, but never more than the most left.
 - Items that I pick can narrow the range, since no more can be left than are unread. They never lower
-  a sample's upper bound.
+  a sample's upper bound before its draws reach them.
 - Having few items unread is no reason to advise stopping, so the range can meet the target before
   the advice changes.
 - `next` still offers items after advising to stop, and a later verdict can change the advice.

@@ -57,7 +57,7 @@ An item is known by its position in `texts`. demo/main.stet screens 20,000 made-
 - **Ranking** uses a linear support vector machine on TF-IDF vectors. With 20,000 abstracts, starting
   takes about half a second and 100 MB, and a batch takes from a millisecond to a fifth of a second.
 - **Every status works out every sample's bounds.** That's quick with the usual few. A `patience` of 1
-  can leave thousands, and a batch then takes about 10 ms, or up to a second once nearly all is read.
+  can leave thousands, and a batch then takes about 10 ms, or up to 2 s once nearly all is read.
 - **The bound** is an exact hypergeometric one. Its risk is shared among all the looks that you might
   take, so you can check after every verdict. It assumes that your final verdicts are right.
 - **Judge every drawn item.** The draws after one that you skip don't count until it's judged. It
@@ -108,7 +108,7 @@ These hold for every call that returns.
 ## What's only tested
 - That the bound itself is right. It's compared with exact counting, and the chance of any wrong look
   is added up over every order of 80 items. Simulated reviews count how often the range is wrong, also
-  for a reviewer who skips and picks items to make it look good.
+  with ten or more samples, and for a reviewer who skips and picks items to make it look good.
 - That the draws are evenly random, and independent from one sample to the next.
 - Just when the remainder is frozen. tests/model.tests compares every status and phase of whole
   reviews with a plain model, under generated settings.

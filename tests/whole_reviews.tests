@@ -1,7 +1,7 @@
 // Runs whole reviews through the public calls, and checks the rules in NOTES.md against what a
 // bystander can see.
 import random
-import screening { Confidence, Review, Settings, Target, Verdict }
+import screening { Confidence, Review, Settings, Status, Target, Verdict }
 
 const size = 12
 const words: List<Text> = ["aspirin", "stroke", "mice", "soil", ""]
@@ -180,6 +180,33 @@ test "the range is seldom wrong at any time in a review" {
 
   expect stopped_short <= too_high <= reviews / 5 and too_low <= reviews / 5
   expect stopped_early >= reviews / 2
+}
+
+// The range takes the best of many samples here, so each is another chance for it to be wrong. The
+// reviewer looks after every verdict, to the end of the pile.
+test "the range is seldom wrong, however many samples it uses" {
+  set_time_limit(120s)
+  (reviews, pile_size, relevant_count) = (200, 100, 30)
+  var rng = random.new(1), too_high = 0, too_low = 0, with_many_samples = 0
+  for seed in 0..reviews {
+    relevant = Set.of(rng.sample(List.filled_by(pile_size, item => item), relevant_count))
+    settings = Settings { seed, target: 1, confidence: 0.8, patience: 1 }
+    var review = Review(List.filled(pile_size, ""), settings)
+    var was_too_high = false
+    var was_too_low = false
+    while review.next(1).batch is [item] {
+      review.judge(item, if relevant.has(item) { :relevant } else { :irrelevant })
+      Status { found, share, .. } = review.status()
+      if share.low.units * relevant_count > found * 10_000 { was_too_high = true }
+      if share.high.units * relevant_count < found * 10_000 { was_too_low = true }
+    }
+
+    too_high += Int(was_too_high)
+    too_low += Int(was_too_low)
+    with_many_samples += Int((review.status().sample?.round else 0) >= 10)
+  }
+
+  expect too_high <= reviews / 5 and too_low <= reviews / 5 and with_many_samples >= reviews / 2
 }
 
 // This reviewer can tell what's relevant at a glance, and uses that to make the range look good.
