@@ -20,7 +20,8 @@ fn main() -> u8 {
     }
 
     for item in step.batch.filter(item => pile.is_relevant[item]) { twin.judge(item, :relevant) }
-    twin = Review.resume(pile.texts, twin.save())
+    saved = twin.save()
+    twin = Review.resume(pile.texts, saved)
     for item in step.batch.filter(item => not pile.is_relevant[item]) {
       twin.judge(item, :irrelevant)
     }
