@@ -1,9 +1,7 @@
 # Notes
 
 ## Open questions about the spec
-- **If the advice to stop rests on an old sample and I read on, should I draw from that one?** We say
-  no, since `next` doesn't change samples while the advice is to stop. The old one still counts in the
-  range and the advice, but going back to it might narrow the range sooner.
+None.
 
 ## Rules that must always hold
 1. I'm never offered an item that I've judged, nor one item twice in a batch.
@@ -11,26 +9,43 @@
 3. Only items that were drawn at random count toward the bound on what's left. Those that I pick or
    skip can't make it look better.
 4. I'm told to stop exactly when some sample's upper bound meets my target, or I've read everything.
-5. The range overstates what I've found no more often than my confidence allows, however often I look.
+5. The range overstates what I've found no more often than my confidence allows, however often I look
+   and however I steer.
 6. While anything is unread, I'm offered something to read.
-7. No sample is lost. If a correction, or a verdict that I put off, makes one good again, I get it back.
+7. No sample is lost. If a correction, or a verdict that I put off, makes one good again, the automatic
+   way gives it back to me.
 8. The order in which I record a batch's verdicts, before I ask for the next, changes no later batch,
    range or advice.
 9. Starting a new sample, or returning to an old one, never widens my range.
+10. Choosing a way or a target never changes my range or loses a sample.
+11. A forecast is exact. If I choose that way and target, read that many, and accept the supposed
+    number, I'm told to stop. No smaller count would do it for that sample.
 
 ## Other rules
 - A term is a run of letters and digits, whatever its case. There's no stemming. In scripts without
   spaces, such as Chinese and Thai, each character is a term.
 - Items that rank the same are offered in the pile's order, as all are before the first verdict.
-- Only `next` freezes the remainder or returns to an earlier sample, and not while the advice is to stop.
-  Of the samples that aren't given up, it uses the one with the tightest bound, and the oldest in a tie.
+- Only `next` freezes the remainder or changes the sample in use. A way that I choose takes effect at
+  the next call, even `next(0)`, and whatever the advice. Only my latest choice counts.
+- The automatic way goes by the review as it stands, whichever way it got there. Of the samples that
+  aren't given up, it uses the one with the tightest bound, and the oldest in a tie.
+- The automatic way doesn't freeze or change samples while the advice is to stop, even if that advice
+  rests on an old sample. The old one still counts in the range and the advice.
+- A fresh sample is the latest one again if no item has had its first verdict since that was frozen,
+  even if another is in use. A correction isn't a first verdict.
+- Nothing is frozen when nothing is unread. A fresh sample still turns into sampling then, and its
+  forecast is 0. With no sample at all, the empty batch counts as ranked.
+- A forecast is about one sample's bound, so another sample may bring the advice to stop sooner. Reading
+  more than it says can undo that advice, if the draws then reach a find that was judged out of turn.
+- A new target counts at once, for the advice, for which samples are given up and for the default patience.
+- A save from before there were ways resumes as automatic.
 - Among the rejections in a row, the first verdicts on the latest batch share out the places that they
   took, in the batch's order. Verdicts on other items keep their places.
 - A save from before batches were remembered has none, so its verdicts count as they were recorded.
 - A corrected verdict keeps its place among the rejections in a row, so correcting an old one doesn't
   delay a freeze.
 - After a sample, the ranking's patience only counts what's judged once `next` has gone back to ranking.
-- If a sample shows that much is left, it's given up. The review goes back to ranking, and later
+- If a sample shows that much is left, it's given up. The automatic way goes back to ranking, and later
   freezes a new remainder.
 - A sample is given up when its rate of finds suggests that over twice the allowed misses are left.
   Those are counted without the frozen items that were found by ranking or by hand, and not drawn.
