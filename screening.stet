@@ -26,7 +26,7 @@ pub data Settings {
   // Decides the random draws. Choose it once: trying seeds until one says to stop voids the bound.
   seed: Int,
 
-  // The share of the relevant items that has to be found.
+  // The share of the relevant items that has to be found. `set_target` changes it later.
   target: Target = 0.95,
 
   // The chance that the low end of the range is never too high, in the whole review. The same goes
@@ -67,6 +67,9 @@ pub data Status {
   // A range for the share of the pile's relevant items that has been found.
   share: ShareRange,
   advice: Advice,
+
+  // The target that the advice goes by.
+  target: Target,
 
   // The sample that's in use, which is none until the remainder has been frozen.
   sample: SampleReport?,
@@ -174,6 +177,15 @@ pub fn Review.judge(edit self, item: Int, verdict: Verdict) fails NoSuchItem {
       samples.frozen_item_counts_once(sample, item, before, @verdicts)
     }
   }
+}
+
+// Changes the target. The advice, which samples are given up and the default patience all follow
+// it. A bound doesn't depend on the target, so it's safe to choose one after seeing the range.
+pub fn Review.set_target(edit self, target: Target) {
+  claim identical(self, Review { ..old self, settings: Settings { ..old @settings, target } })
+  claim @status().share == (old self).status().share
+
+  @settings.target = target
 }
 
 // Returns the next `batch_size` items to read, or all that are unread if there are fewer. It first
@@ -361,6 +373,7 @@ fn Review.unread(self) -> Size {
 // Says how far the review has got, without choosing a batch.
 pub fn Review.status(self) -> Status {
   claim result.unread == @unread() and result.found == @accepted().size
+  claim result.target == @settings.target
   claim (result.sample is none) == (@sample() is none)
   claim if @sample() is some(sample) and result.sample is some(report) {
     @is_report_of(report, sample)
@@ -397,7 +410,7 @@ pub fn Review.status(self) -> Status {
   advice: Advice = if is_enough or unread == 0 { :stop } else { :keep_reading }
   prove if is_enough { meets_target(found, most_left, @settings.target) }
   share = share_range(found, fewest_left, most_left)
-  Status { unread, found, share, advice, sample, tightest }
+  Status { unread, found, share, advice, target: @settings.target, sample, tightest }
 }
 
 // A sample's accepted items are the finds since its freeze. There can be thousands of samples, so

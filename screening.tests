@@ -44,8 +44,15 @@ test "without a sample, any unread item might be relevant" {
   for item in [0, 2, 3] { review.judge(item, :irrelevant) }
   review.judge(1, :relevant)
   share = ShareRange { low: 0.5, high: 1 }
-  expect review.status()
-    == Status { unread: 1, found: 1, share, advice: :keep_reading, sample: none, tightest: none }
+  expect review.status() == Status {
+    unread: 1,
+    found: 1,
+    share,
+    advice: :keep_reading,
+    target: 0.95,
+    sample: none,
+    tightest: none,
+  }
 }
 
 test "a pile that has been read is finished, even if nothing was found" {
@@ -478,6 +485,51 @@ test "the fewest left are never more than the most, even if two samples disagree
 
   // Round 0 says that far more are left. The range is 31 of 59.
   expect status.share == ShareRange { low: 0.5254, high: 0.5255 }
+}
+
+// Returns a review of 200 like items, with 20 finds and then 20 rejections.
+fn review_to_steer() -> Review {
+  var review = Review(List.filled(200, "paper"), Settings { seed: 1, target: 0.8, patience: 5 })
+  for item in 0..20 { review.judge(item, :relevant) }
+  for item in 20..40 { review.judge(item, :irrelevant) }
+  review
+}
+
+fn Review.after_a_break(self) -> Review { Review.resume(List.filled(@size(), "paper"), @save()) }
+
+test "the advice follows a new target, and the range stays" {
+  var review = review_to_steer()
+  _ = review.reject_next(40)
+  before = review.status()
+  expect before.share == ShareRange { low: 0.5882, high: 1 }
+
+  review.set_target(0.5882)
+  expect review.status() == Status { ..before, advice: :stop, target: 0.5882 }
+  expect review.after_a_break().status() == review.status()
+
+  review.set_target(0.5883)
+  expect review.status() == Status { ..before, advice: :keep_reading, target: 0.5883 }
+}
+
+test "which samples are given up follows a new target" {
+  // 1 find in 10 draws suggests 15 more. 21 finds allow 5 misses at 0.8, and 9 at 0.7.
+  var review = review_to_steer()
+  _ = review.reject_next(9)
+  review.judge(review.next(1).batch[0], :relevant)
+  expect review.next(1).phase is :ranking
+  review.set_target(0.7)
+  expect review.next(1).phase is :sampling
+  review.set_target(0.8)
+  expect review.next(1).phase is :ranking
+}
+
+test "the default patience follows a new target" {
+  var review = Review(List.filled(1000, "paper"), Settings { seed: 1, target: 1 })
+  for item in 0..100 { review.judge(item, :relevant) }
+  _ = review.reject_next(30)
+  expect review.next(1).phase is :ranking
+  review.set_target(0.5)
+  expect review.next(1).phase is :sampling
 }
 
 fn saved_mid_sample() -> Text {

@@ -87,6 +87,7 @@ fn Model.status(self) -> Status {
     found,
     share,
     advice: if should_stop { :stop } else { :keep_reading },
+    target: @settings.target,
     sample,
     tightest,
   }
@@ -135,6 +136,17 @@ fn Model.judge(edit self, edit review: Review, item: Int, verdict: Verdict) {
   expect review.accepted() == @verdicts.keys().filter(each => @verdicts[each] is :relevant)
 }
 
+fn Model.steer(edit self, edit review: Review, edit rng: random.Rng) {
+  share = review.status().share
+  @settings.target = any_target(edit rng)
+  review.set_target(@settings.target)
+  expect review.status() == @status() and review.status().share == share
+}
+
+fn any_target(edit rng: random.Rng) -> Target {
+  Target.units(if rng.chance(0.2) { 10_000 } else { rng.between(1, 10_000) })
+}
+
 // Returns all the unread items, of which the review only offers `batch_size`. The model decides
 // when to freeze, and only copies the random order.
 fn Model.next(edit self, edit review: Review, batch_size: Size) -> List<Int> {
@@ -169,8 +181,8 @@ fn Model.next(edit self, edit review: Review, batch_size: Size) -> List<Int> {
 
 type Percent = Int where 0 <= it <= 100
 
-// How often a reviewer accepts an item, and how often they judge any item but the one offered.
-type Habits { accepts: Percent, picks: Percent }
+// How often a reviewer accepts an item, judges any item but the one offered, and steers.
+type Habits { accepts: Percent, picks: Percent, steers: Percent = 0 }
 
 // Reads the whole pile, whatever the advice, with picks, corrections and breaks along the way, and
 // with some batches out of order. Returns how many samples were drawn.
@@ -178,6 +190,7 @@ fn compare_a_review(settings: Settings, habits: Habits) -> Size {
   var review = Review(texts, settings), model = Model { settings }
   var rng = random.stream(settings.seed, -1)
   loop {
+    if habits.steers > 0 and rng.below(100) < habits.steers { model.steer(edit review, edit rng) }
     if rng.chance(0.1) { review = Review.resume(texts, review.save()) }
     offered = model.next(edit review, if rng.chance(0.5) { size } else { rng.below(6) })
     if offered.is_empty() { return model.orders.size }
@@ -207,6 +220,11 @@ test "a review that soon freezes agrees with the model" (
   patience: ShortPatience,
 ) {
   _ = compare_a_review(Settings { ..settings, patience }, Habits { accepts: 30, picks: 30 })
+}
+
+test "a review that's steered agrees with the model" (settings: Settings, patience: ShortPatience) {
+  habits = Habits { accepts: 30, picks: 20, steers: 30 }
+  _ = compare_a_review(Settings { ..settings, patience }, habits)
 }
 
 test "reviews with many samples agree with the model" {
