@@ -42,8 +42,9 @@ An item is known by its position in `texts`. demo/main.stet screens 20,000 made-
 | `Review(texts, settings)` | Starts a review. |
 | `judge(item, verdict)` | Records or corrects a verdict, on any item. |
 | `next(batch_size)` | Returns the items to read, whether they were ranked or drawn, and the status. |
+| `set_way(way)` | Chooses how to read, from the next batch on. |
 | `set_target(target)` | Changes the target. The samples and the range stay as they are. |
-| `status()` | Returns the counts, a range for the share found, the advice, the `target`, the `sample` in use and the `tightest` one. |
+| `status()` | Returns the counts, a range for the share found, the advice, the `target` and `way`, the `sample` in use and the `tightest` one. |
 | `verdict(item)`, `accepted()`, `size()` | Read the verdicts and the pile's size. |
 | `save()`, `Review.resume(texts, saved)` | Write the progress as JSON, and carry on from it. Save after `next` too, since that's what starts a sample and notes the batch's order. |
 

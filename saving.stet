@@ -30,6 +30,8 @@ data Saved {
   // A save without these has no batch to go by, so its verdicts count as they were recorded.
   batch: List<Int> = [],
   counted: List<Int> = [],
+
+  way: Way = :automatic,
 }
 
 Saved is Json { is_saved = true }
@@ -52,6 +54,7 @@ pub fn Review.save(self) -> Text {
     ranked_from: @ranked_from,
     batch: @batch,
     counted: @counted,
+    way: @way,
   })
 }
 
@@ -67,6 +70,7 @@ pub fn Review.resume(texts: [Text], saved: Str) -> Review fails ResumeError {
     ranked_from,
     batch,
     counted,
+    way,
   } = json.decode<Saved>(saved) catch e { fail :damaged("{e}") }
 
   var review = Review(texts, settings)
@@ -76,8 +80,11 @@ pub fn Review.resume(texts: [Text], saved: Str) -> Review fails ResumeError {
   var freezes = earlier, replayed = 0
   if freeze is some(latest) { freezes.push(latest) }
   for Freeze { round, judged: before } in freezes {
-    // Every round begins with at least one verdict.
-    if not (review.next_round() <= round < before and replayed < before <= judged.size) {
+    // There's a first verdict between any two freezes. Only the oldest saves leave rounds out, and
+    // those never froze before the first verdict.
+    is_in_turn = round == review.next_round() or review.next_round() < round < before
+    is_later = review.samples.is_empty() or replayed < before
+    if not (is_in_turn and is_later and before <= judged.size) {
       fail :damaged("its samples don't fit its verdicts")
     }
 
@@ -97,6 +104,7 @@ pub fn Review.resume(texts: [Text], saved: Str) -> Review fails ResumeError {
   review.ranked_from = ranked_from
   review.batch = batch
   review.counted = counted
+  review.way = way
   review
 }
 

@@ -48,6 +48,12 @@ pub type Advice = keep_reading | stop
 // Whether a batch has the most promising items, or ones that were drawn at random.
 pub type Phase = ranking | sampling
 
+// How `next` chooses its batches.
+// - `automatic` ranks until finds are scarce, samples, and goes back if much is left.
+// - `ranking` only ranks. It never freezes, or changes the sample in use.
+// - `sampling` draws from the sample in use, even if it's given up, and freezes one if need be.
+pub type Way = automatic | ranking | sampling
+
 // `drawn` of the `frozen` items have been drawn and judged, and `found` of those are relevant. That
 // bounds the relevant items that are still to be found. `round` counts the earlier samples.
 pub data SampleReport {
@@ -68,8 +74,9 @@ pub data Status {
   share: ShareRange,
   advice: Advice,
 
-  // The target that the advice goes by.
+  // The target that the advice goes by, and the way that the next batch will be chosen.
   target: Target,
+  way: Way,
 
   // The sample that's in use, which is none until the remainder has been frozen.
   sample: SampleReport?,
@@ -87,6 +94,7 @@ pub type Review {
   fingerprint: Text,
   vectors: Vectors,
   verdicts: Verdicts,
+  way: Way = :automatic,
 
   // Every sample so far, oldest first. One that's given up is kept, since a correction, or a
   // verdict on a draw that was skipped, can make it good again. Each has its own part of the risk,
@@ -119,6 +127,7 @@ pub type Review {
 pub fn Review.new(texts: [Text], settings: Settings) -> Review {
   claim result.size() == texts.size and result.settings == settings and result.samples.is_empty()
   claim every item: Int { result.verdict(item) is none }
+  claim result.way is :automatic
 
   Review { settings, fingerprint: fingerprint_of(texts), vectors: Vectors(texts), verdicts: Map() }
 }
@@ -188,8 +197,17 @@ pub fn Review.set_target(edit self, target: Target) {
   @settings.target = target
 }
 
+// Chooses how to read. It takes effect at the next call of `next`, whatever the advice, and lasts
+// until another way is chosen.
+pub fn Review.set_way(edit self, way: Way) {
+  claim identical(self, Review { ..old self, way })
+  claim @status().share == (old self).status().share
+
+  @way = way
+}
+
 // Returns the next `batch_size` items to read, or all that are unread if there are fewer. It first
-// freezes the remainder if finds have become scarce, or returns to a sample that's good again.
+// freezes the remainder or changes the sample in use, if the way of reading calls for that.
 // Until the next call, the order in which this batch's verdicts are recorded makes no difference.
 pub fn Review.next(edit self, batch_size: Size) -> Step {
   claim every item in result.batch { 0 <= item < @size() and @verdict(item) is none }
@@ -205,25 +223,21 @@ pub fn Review.next(edit self, batch_size: Size) -> Step {
     counted: @counted,
   })
 
-  // Asking for more never takes back the advice to stop, nor the sample that it rests on.
+  // Asking for more never takes back the advice to stop. The automatic way then keeps its sample.
+  spec was_automatic = (old @way) is :automatic
   claim if (old self).status().advice is :stop {
-    identical(self, Review {
-      ..old self,
-      ranked_from: @ranked_from,
-      batch: @batch,
-      counted: @counted,
-    }) and result.status.advice is :stop
+    result.status.advice is :stop and (@keeps_samples_of(old self) or not was_automatic)
   }
 
   // Nor does it ever change the range, whether it starts a new sample or returns to an old one.
   claim result.status.share == (old self).status().share
 
-  // No sample is ever lost. A new one is only drawn once all are given up. It's the next round, and
-  // has all that's unread.
+  // No sample is ever lost. The automatic way only draws a new one once all are given up. A new one
+  // is the next round, and has all that's unread.
   claim identical(@samples, old @samples)
     or (@sample() is some(sample)
       and identical(@samples, old @samples + [sample])
-      and (every earlier in old @samples { @is_given_up(earlier) })
+      and (not was_automatic or every earlier in old @samples { @is_given_up(earlier) })
       and sample.round == ((old @samples).last()?.round else -1) + 1
       and lists_the_unread(sample.order, @size(), @verdicts))
 
@@ -231,12 +245,22 @@ pub fn Review.next(edit self, batch_size: Size) -> Step {
   claim result.phase is :ranking or @offered_draws()
   claim if (old self).offered_draws() { @samples.size == (old @samples).size }
 
-  // The reviewer never has to read on while a sample that's still good says more.
-  claim result.status.advice is :stop or every sample in @samples {
+  // The automatic way never has the reviewer read on while a sample that's still good says more.
+  claim not was_automatic or result.status.advice is :stop or every sample in @samples {
     @is_given_up(sample)
       or (result.phase is :sampling
         and result.status.sample is some(report)
         and report.most_left <= @bound_of(sample))
+  }
+
+  // The other ways do as they're told, whatever the advice.
+  claim if (old @way) is :ranking { @keeps_samples_of(old self) and result.phase is :ranking }
+  claim if (old @way) is :sampling {
+    if (old @samples).is_empty() and @unread() > 0 {
+      @samples.size == 1
+    } else {
+      @keeps_samples_of(old self)
+    }
   }
 
   claim (result.phase is :sampling) == @is_sampling()
@@ -246,15 +270,19 @@ pub fn Review.next(edit self, batch_size: Size) -> Step {
 
   spec before = self
   @counted += pacing.in_batch_order(@verdicts.keys()[@counted.size..], @batch)
-  if @status().advice is not :stop {
-    if @best_sample() is some(best) {
-      @current = best
-    } else if @has_run_dry() {
-      @freeze(@next_round())
+  match @way {
+    :automatic => if @status().advice is not :stop {
+      if @best_sample() is some(best) {
+        @current = best
+      } else if @has_run_dry() {
+        @freeze(@next_round())
+      }
     }
+    :ranking => {}
+    :sampling => if @samples.is_empty() and @unread() > 0 { @freeze(@next_round()) }
   }
 
-  prove if (old self).status().advice is not :stop {
+  prove if was_automatic and (old self).status().advice is not :stop {
     every other in @samples {
       @is_given_up(other) or (@is_sampling() and @bound_of(@samples[@current]) <= @bound_of(other))
     }
@@ -314,11 +342,20 @@ fn Review.queue(self) -> (Phase, List<Int>) {
     result.1 == sample.order.filter(item => not @verdicts.has(item))
   }
 
-  if @sample() is some(sample) and not @has_given_up(sample, count_relevant(@verdicts)) {
+  if @sample() is some(sample) and @draws_from(sample) {
     return (:sampling, sample.unread(@verdicts))
   }
 
   (:ranking, ranking.rank(@vectors, @verdicts))
+}
+
+// Whether the way of reading offers the draws of the sample in use.
+fn Review.draws_from(self, sample: Sample) -> Bool {
+  match @way {
+    :automatic => not @has_given_up(sample, count_relevant(@verdicts))
+    :ranking => false
+    :sampling => true
+  }
 }
 
 // `found` is all the review's finds, which `best_sample` counts once for all the samples.
@@ -373,7 +410,7 @@ fn Review.unread(self) -> Size {
 // Says how far the review has got, without choosing a batch.
 pub fn Review.status(self) -> Status {
   claim result.unread == @unread() and result.found == @accepted().size
-  claim result.target == @settings.target
+  claim result.target == @settings.target and result.way == @way
   claim (result.sample is none) == (@sample() is none)
   claim if @sample() is some(sample) and result.sample is some(report) {
     @is_report_of(report, sample)
@@ -410,7 +447,7 @@ pub fn Review.status(self) -> Status {
   advice: Advice = if is_enough or unread == 0 { :stop } else { :keep_reading }
   prove if is_enough { meets_target(found, most_left, @settings.target) }
   share = share_range(found, fewest_left, most_left)
-  Status { unread, found, share, advice, target: @settings.target, sample, tightest }
+  Status { unread, found, share, advice, target: @settings.target, way: @way, sample, tightest }
 }
 
 // A sample's accepted items are the finds since its freeze. There can be thousands of samples, so
@@ -530,7 +567,15 @@ spec fn Review.is_given_up(self, sample: Sample) -> Bool {
   tally.found * (tally.frozen - tally.drawn) > 2 * allowed * tally.drawn
 }
 
-spec fn Review.is_sampling(self) -> Bool { @sample() is some(sample) and not @is_given_up(sample) }
+spec fn Review.is_sampling(self) -> Bool {
+  @sample() is some(sample)
+    and (@way is :sampling or (@way is :automatic and not @is_given_up(sample)))
+}
+
+// Whether it has the same samples as `before`, and uses the same one.
+spec fn Review.keeps_samples_of(self, before: Review) -> Bool {
+  identical(@samples, before.samples) and @current == before.current
+}
 
 spec fn Review.offered_draws(self) -> Bool { not @samples.is_empty() and @ranked_from is none }
 

@@ -50,6 +50,7 @@ test "without a sample, any unread item might be relevant" {
     share,
     advice: :keep_reading,
     target: 0.95,
+    way: :automatic,
     sample: none,
     tightest: none,
   }
@@ -532,6 +533,77 @@ test "the default patience follows a new target" {
   expect review.next(1).phase is :sampling
 }
 
+test "the ranking way never freezes, and the automatic way takes over where it left off" {
+  var review = review_to_steer()
+  review.set_way(:ranking)
+  for first in [40, 50] {
+    step = review.next(10)
+    expect step.batch == List.filled_by(10, at => first + at) and step.phase is :ranking
+    expect step.status.sample is none and step.status.way is :ranking
+    for item in step.batch { review.judge(item, :irrelevant) }
+    review = review.after_a_break()
+  }
+
+  review.set_way(:automatic)
+  step = review.next(10)
+  expect step.phase is :sampling and step.status.sample?.frozen == 140
+}
+
+test "the sampling way stays with a sample that's given up" {
+  var review = review_to_steer()
+  review.set_way(:sampling)
+  review.judge(review.next(1).batch[0], :relevant)
+
+  var automatic = copy review
+  automatic.set_way(:automatic)
+  expect automatic.next(108).phase is :ranking and review.next(108).phase is :sampling
+
+  _ = review.reject_next(108)
+  expect review.status().sample?.most_left == 6 and review.status().advice is :keep_reading
+  _ = review.reject_next(1)
+  status = review.status()
+  expect status.sample?.most_left == 5 and status.advice is :stop
+  expect status.share == ShareRange { low: 0.8076, high: 1 }
+}
+
+test "the sampling way freezes even before any verdict" {
+  var review = Review(List.filled(200, "paper"), Settings { seed: 1, target: 0.8, patience: 5 })
+  review.set_way(:sampling)
+  step = review.next(10)
+  expect step.phase is :sampling and step.batch.size == 10
+  expect step.status.sample is some(SampleReport { round: 0, frozen: 200, .. })
+  review = review.after_a_break()
+  expect review.next(10) == step
+}
+
+test "only the automatic way goes back to a sample that's good again" {
+  var review = review_between_samples(1)
+  _ = review.next(1)
+  review.set_target(0.25)
+  (way, phase, round) =
+    each((Way.automatic, Phase.sampling, 0), (:ranking, :ranking, 1), (:sampling, :sampling, 1))
+  review.set_way(way)
+  step = review.next(1)
+  expect step.phase == phase and step.status.sample?.round == round
+}
+
+test "after a sample, the automatic way counts the rejections that were ranked, and not draws" {
+  var review = review_to_steer()
+  review.judge(review.next(1).batch[0], :relevant)
+  (way, round) = each((Way.ranking, 1), (:sampling, 0))
+  review.set_way(way)
+  _ = review.reject_next(5)
+  review.set_way(:automatic)
+  expect review.next(1).status.sample?.round == round
+}
+
+test "no way freezes a pile that has been read" {
+  var review = review_after(900)
+  review.set_way(each(Way.all))
+  step = review.next(10)
+  expect step.batch.is_empty() and step.phase is :ranking and step.status.sample is none
+}
+
 fn saved_mid_sample() -> Text {
   var review = Review(papers, Settings { seed: 1, patience: 1 })
   review.judge(1, :relevant)
@@ -548,10 +620,13 @@ test "a saved review resumes with the same draws" {
     + `"freeze":{"round":0,"judged":2}`
 
   (samples, batch) = (`,"earlier":[],"current":0`, `,"batch":[0],"counted":[1,4]`)
-  expect saved_mid_sample() == saved + samples + batch + "}"
+  way = `,"way":"automatic"`
+  expect saved_mid_sample() == saved + samples + batch + way + "}"
 
   // Earlier versions didn't write those fields.
-  var review = Review.resume(papers, saved + each(samples + batch, samples, "") + "}")
+  fields = each(samples + batch + way, samples + batch, samples, "")
+  var review = Review.resume(papers, saved + fields + "}")
+  expect review.status().way is :automatic
   expect review.next(5).batch == [2, 3] and review.status().sample?.drawn == 1
 }
 
@@ -619,7 +694,7 @@ test "one changed letter, anywhere in a large pile, makes it another pile" {
 
 test "a damaged review is refused" {
   (good, bad) = each(
-    (`]}`, `]`),
+    (`"automatic"}`, `"automatic"`),
     (`[[1,`, `[[5,`),
     (`[[1,`, `[[4,`),
     (`"judged":2`, `"judged":4`),
@@ -637,6 +712,8 @@ test "a damaged review is refused" {
     (`"counted":[1,4]`, `"counted":[1,2]`),
     (`[0],"counted":[1,4]`, `[],"counted":[1,4,0,2]`),
     (`"target":0.95`, `"target":1.95`),
+    (`"way":"automatic"`, `"way":"backward"`),
+    (`0,"judged":2},"earlier":[]`, `1,"judged":0},"earlier":[{"round":0,"judged":0}]`),
   )
 
   expect Review.resume(papers, saved_mid_sample().replace(good, bad)) fails :damaged(_)

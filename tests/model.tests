@@ -2,7 +2,7 @@
 // the package, and gets its bounds by counting samples in whole numbers.
 import random
 import screening {
-  Confidence, Review, SampleReport, Settings, Share, ShareRange, Status, Step, Target, Verdict,
+  Confidence, Review, SampleReport, Settings, Share, ShareRange, Status, Step, Target, Verdict, Way,
 }
 
 const size = 48
@@ -15,6 +15,7 @@ type Model {
   verdicts: Map<Int, Verdict> = Map(),
   orders: List<List<Int>> = [],
   round: Size = 0,
+  way: Way = :automatic,
 
   // The latest batch, whether it was of draws, and the items first judged since that stopped being
   // so, in the order that they count.
@@ -88,21 +89,32 @@ fn Model.status(self) -> Status {
     share,
     advice: if should_stop { :stop } else { :keep_reading },
     target: @settings.target,
+    way: @way,
     sample,
     tightest,
   }
 }
 
-fn Model.is_sampling(self) -> Bool {
+fn Model.has_a_good_sample(self) -> Bool {
   drawn = @drawn()
   undrawn = copy @draws()[drawn..]
   allowed = @allowed_misses(@finds_in(@verdicts.keys()) - @finds_in(undrawn))
   not @orders.is_empty() and @finds_in(@draws()[..drawn]) * undrawn.size <= 2 * allowed * drawn
 }
 
+fn Model.is_sampling(self) -> Bool {
+  if @way is :automatic {
+    @has_a_good_sample()
+  } else {
+    @way is :sampling and not @orders.is_empty()
+  }
+}
+
 fn Model.should_freeze(self) -> Bool {
   status = @status()
-  if status.advice is :stop or @is_sampling() { return false }
+  if status.unread == 0 or @way is :ranking { return false }
+  if @way is :sampling { return @orders.is_empty() }
+  if status.advice is :stop or @has_a_good_sample() { return false }
 
   patience = @settings.patience else max(30, status.unread / (@allowed_misses(status.found) + 20))
   @since_draws.size >= patience and @finds_in(@since_draws.last_items(patience)) == 0
@@ -138,8 +150,14 @@ fn Model.judge(edit self, edit review: Review, item: Int, verdict: Verdict) {
 
 fn Model.steer(edit self, edit review: Review, edit rng: random.Rng) {
   share = review.status().share
-  @settings.target = any_target(edit rng)
-  review.set_target(@settings.target)
+  if rng.chance(0.3) {
+    @settings.target = any_target(edit rng)
+    review.set_target(@settings.target)
+  } else {
+    @way = Way.all[rng.below(Way.all.size)]
+    review.set_way(@way)
+  }
+
   expect review.status() == @status() and review.status().share == share
 }
 
@@ -155,10 +173,10 @@ fn Model.next(edit self, edit review: Review, batch_size: Size) -> List<Int> {
   @batch = copy step.batch.first_items(batch_size)
   expect review.next(batch_size) == Step { ..step, batch: @batch }
 
-  if @status().advice is not :stop {
+  if @way is :automatic and @status().advice is not :stop {
     choices = List
       .filled_by(@orders.size, round => Model { ..self, round })
-      .filter(choice => choice.is_sampling())
+      .filter(choice => choice.has_a_good_sample())
     if choices.min_by(choice => choice.report()?.most_left else size) is some(best) {
       @round = best.round
     }
