@@ -43,8 +43,8 @@ pub fn late_correction_leaves_no_trace(
   proof_only(corrected.is_same_as(direct))
 }
 
-// Whatever is judged after a batch of draws, the next call doesn't start a new sample. So the
-// ranking always gets a turn first, to follow up what the sample found.
+// Whatever is judged after a batch of draws, the next call doesn't start a new sample by itself. So
+// the ranking always gets a turn first, to follow up what the sample found.
 pub fn ranking_comes_between_samples(
   review: Review,
   batch_size: Size,

@@ -52,7 +52,8 @@ pub type Phase = ranking | sampling
 // - `automatic` ranks until finds are scarce, samples, and goes back if much is left.
 // - `ranking` only ranks. It never freezes, or changes the sample in use.
 // - `sampling` draws from the sample in use, even if it's given up, and freezes one if need be.
-pub type Way = automatic | ranking | sampling
+// - `fresh_sample` freezes what's unread as the next round, and then turns into `sampling`.
+pub type Way = automatic | ranking | sampling | fresh_sample
 
 // `drawn` of the `frozen` items have been drawn and judged, and `found` of those are relevant. That
 // bounds the relevant items that are still to be found. `round` counts the earlier samples.
@@ -216,6 +217,7 @@ pub fn Review.next(edit self, batch_size: Size) -> Step {
   claim result.status == @status()
   claim identical(self, Review {
     ..old self,
+    way: if (old @way) is :fresh_sample { :sampling } else { old @way },
     samples: @samples,
     current: @current,
     ranked_from: @ranked_from,
@@ -241,9 +243,12 @@ pub fn Review.next(edit self, batch_size: Size) -> Step {
       and sample.round == ((old @samples).last()?.round else -1) + 1
       and lists_the_unread(sample.order, @size(), @verdicts))
 
-  // No sample is started straight after a batch of draws. proved.stet puts these two together.
+  // No sample is started straight after a batch of draws, unless the reviewer asks for one.
+  // proved.stet puts these two together.
   claim result.phase is :ranking or @offered_draws()
-  claim if (old self).offered_draws() { @samples.size == (old @samples).size }
+  claim if (old self).offered_draws() and (old @way) is not :fresh_sample {
+    @samples.size == (old @samples).size
+  }
 
   // The automatic way never has the reviewer read on while a sample that's still good says more.
   claim not was_automatic or result.status.advice is :stop or every sample in @samples {
@@ -260,6 +265,16 @@ pub fn Review.next(edit self, batch_size: Size) -> Step {
       @samples.size == 1
     } else {
       @keeps_samples_of(old self)
+    }
+  }
+
+  // A fresh sample has just what's unread. No risk is spent on one if the latest is still fresh.
+  claim if (old @way) is :fresh_sample {
+    if @unread() == 0 {
+      @keeps_samples_of(old self)
+    } else {
+      is_reused = (old @samples).last()?.order.size == @unread()
+      @samples.size == (old @samples).size + Int(not is_reused) and @current == @samples.size - 1
     }
   }
 
@@ -280,6 +295,12 @@ pub fn Review.next(edit self, batch_size: Size) -> Step {
     }
     :ranking => {}
     :sampling => if @samples.is_empty() and @unread() > 0 { @freeze(@next_round()) }
+    :fresh_sample => {
+      @way = :sampling
+      if @unread() > 0 {
+        if @is_latest_fresh() { @current = @samples.size - 1 } else { @freeze(@next_round()) }
+      }
+    }
   }
 
   prove if was_automatic and (old self).status().advice is not :stop {
@@ -319,6 +340,12 @@ fn Review.best_sample(self) -> Size? {
   good[best]
 }
 
+// Whether there's a sample, and no item has had its first verdict since the latest was frozen. A
+// new one would then be no better, and would have less of the risk.
+fn Review.is_latest_fresh(self) -> Bool {
+  @samples.last() is some(latest) and latest.judged_before(@size()) == @verdicts.size
+}
+
 fn Review.next_round(self) -> Size {
   claim every earlier in @samples { earlier.round < result }
 
@@ -354,7 +381,7 @@ fn Review.draws_from(self, sample: Sample) -> Bool {
   match @way {
     :automatic => not @has_given_up(sample, count_relevant(@verdicts))
     :ranking => false
-    :sampling => true
+    :sampling | :fresh_sample => true
   }
 }
 
@@ -569,7 +596,7 @@ spec fn Review.is_given_up(self, sample: Sample) -> Bool {
 
 spec fn Review.is_sampling(self) -> Bool {
   @sample() is some(sample)
-    and (@way is :sampling or (@way is :automatic and not @is_given_up(sample)))
+    and (@way is :sampling | :fresh_sample or (@way is :automatic and not @is_given_up(sample)))
 }
 
 // Whether it has the same samples as `before`, and uses the same one.

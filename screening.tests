@@ -597,6 +597,71 @@ test "after a sample, the automatic way counts the rejections that were ranked, 
   expect review.next(1).status.sample?.round == round
 }
 
+test "a fresh sample is the next round, and asking twice wastes no risk" {
+  var review = review_to_steer()
+  expect review.next(40).phase is :sampling
+  _ = review.reject_next(40)
+  share = ShareRange { low: 0.5882, high: 1 }
+  expect review.status().share == share
+
+  review.set_way(:fresh_sample)
+  step = review.next(10)
+  expect step.phase is :sampling and step.batch.size == 10
+  expect step.status.sample is some(SampleReport { round: 1, frozen: 120, .. })
+  expect step.status.way is :sampling and step.status.share == share
+  expect step.status.tightest?.round == 0
+
+  review.set_way(:fresh_sample)
+  expect review.next(10) == step
+}
+
+test "a fresh sample waits for the next batch, even through a break" {
+  var review = review_to_steer()
+  review.set_way(:ranking)
+  batch = review.next(10).batch
+  for item in batch[..5] { review.judge(item, :irrelevant) }
+  review.set_way(:fresh_sample)
+  expect review.status().sample is none and review.status().way is :fresh_sample
+
+  review = review.after_a_break()
+  for item in batch[5..] { review.judge(item, :irrelevant) }
+  step = review.next(10)
+  expect step.phase is :sampling
+  expect step.status.sample is some(SampleReport { round: 0, frozen: 150, .. })
+}
+
+test "a fresh sample is the latest again after a correction, even if another is in use" {
+  var review = review_between_samples(1)
+  latest = review.next(10)
+  review.judge(review.accepted()[1], :irrelevant)
+  expect review.next(10).status.sample?.round == 0
+
+  review.set_way(:fresh_sample)
+  step = review.next(10)
+  expect step.batch == latest.batch and step.status.sample?.round == 1
+}
+
+test "a fresh sample is frozen even when the advice is to stop" {
+  var review = review_to_steer()
+  _ = review.reject_next(100)
+  expect review.status().advice is :stop
+  review.set_way(:fresh_sample)
+  status = review.next(0).status
+  expect status.sample?.round == 1 and status.advice is :stop and status.tightest?.round == 0
+}
+
+test "a fresh sample for every verdict, from before the first, can be resumed" {
+  var review = Review(List.filled(6, "paper"), Settings { seed: 1 })
+  for round in 0..=6 {
+    review.set_way(:fresh_sample)
+    step = review.next(1)
+    expect step.status.sample?.round == min(round, 5) and step.status.way is :sampling
+    review = review.after_a_break()
+    expect review.next(1) == step
+    for item in step.batch { review.judge(item, :irrelevant) }
+  }
+}
+
 test "no way freezes a pile that has been read" {
   var review = review_after(900)
   review.set_way(each(Way.all))

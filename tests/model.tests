@@ -16,6 +16,7 @@ type Model {
   orders: List<List<Int>> = [],
   round: Size = 0,
   way: Way = :automatic,
+  has_read_since_freeze: Bool = true,
 
   // The latest batch, whether it was of draws, and the items first judged since that stopped being
   // so, in the order that they count.
@@ -114,6 +115,7 @@ fn Model.should_freeze(self) -> Bool {
   status = @status()
   if status.unread == 0 or @way is :ranking { return false }
   if @way is :sampling { return @orders.is_empty() }
+  if @way is :fresh_sample { return @has_read_since_freeze }
   if status.advice is :stop or @has_a_good_sample() { return false }
 
   patience = @settings.patience else max(30, status.unread / (@allowed_misses(status.found) + 20))
@@ -143,6 +145,7 @@ fn Model.take_a_place(edit self, item: Int) {
 fn Model.judge(edit self, edit review: Review, item: Int, verdict: Verdict) {
   review.judge(item, verdict)
   if not @offers_draws and not @verdicts.has(item) { @take_a_place(item) }
+  if not @verdicts.has(item) { @has_read_since_freeze = true }
   @verdicts[item] = verdict
   expect review.status() == @status()
   expect review.accepted() == @verdicts.keys().filter(each => @verdicts[each] is :relevant)
@@ -185,6 +188,12 @@ fn Model.next(edit self, edit review: Review, batch_size: Size) -> List<Int> {
   if @should_freeze() {
     @round = @orders.size
     @orders.push(step.batch)
+    @has_read_since_freeze = false
+  }
+
+  if @way is :fresh_sample {
+    @way = :sampling
+    if not @has_read_since_freeze { @round = @orders.size - 1 }
   }
 
   @offers_draws = @is_sampling()

@@ -1,7 +1,7 @@
 // Runs whole reviews through the public calls, and checks the rules in NOTES.md against what a
 // bystander can see.
 import random
-import screening { Confidence, Review, Settings, Status, Target, Verdict }
+import screening { Confidence, Review, Settings, Status, Target, Verdict, Way }
 
 const size = 12
 const words: List<Text> = ["aspirin", "stroke", "mice", "soil", ""]
@@ -106,10 +106,11 @@ test "resuming after every action changes nothing" (seed: Int, actions: List<Act
 }
 
 // A twin records each batch in another order, and takes breaks. They both skip some of its items,
-// correct some, and judge others in between.
+// correct some, judge others in between, and may choose a way partway through.
 test "the order in which a batch is recorded changes nothing that follows" (
   seed: Int,
   patience: ShortPatience,
+  steers: Bool,
 ) {
   pile = List.filled_by(60, item => "a{item % 3} b{item % 5} c{item % 7}")
   var review = Review(pile, Settings { seed, target: 0.9, patience })
@@ -131,6 +132,12 @@ test "the order in which a batch is recorded changes nothing that follows" (
       review.judge(item, verdicts[item])
       twin.judge(shuffled[at], verdicts[shuffled[at]])
       if rng.chance(0.1) { twin = Review.resume(pile, twin.save()) }
+
+      if steers and rng.chance(0.1) {
+        way = Way.all[rng.below(Way.all.size)]
+        review.set_way(way)
+        twin.set_way(way)
+      }
 
       other = rng.below(pile.size)
       is_corrected_in_both = review.verdict(other) is not none and twin.verdict(other) is not none
@@ -249,6 +256,38 @@ test "a reviewer who skips and picks seldom makes the range too high" {
   }
 
   expect too_high <= most_wrong and stopped_early >= 100
+}
+
+// This reviewer asks for a fresh sample as soon as the one in use has a find, so as to keep only
+// lucky runs. They also pick the target that the range already meets.
+test "a reviewer who steers seldom makes the range too high" {
+  set_time_limit(120s)
+  (confidence, most_wrong) = each((5000, 250), (9500, 25))
+  hidden = each(3, 12)
+  var rng = random.new(hidden), too_high = 0, with_many_samples = 0
+  for seed in 0..500 {
+    relevant = Set.of(rng.sample(List.filled_by(60, i => i + 20), hidden))
+    settings = Settings { seed, confidence: Confidence.units(confidence) }
+    var review = Review(List.filled(80, ""), settings), was_too_high = false
+    for item in 0..20 { review.judge(item, :relevant) }
+
+    review.set_way(:sampling)
+    while review.next(1).batch is [item] {
+      review.judge(item, if relevant.has(item) { :relevant } else { :irrelevant })
+      Status { found, share, way, .. } = review.status()
+      if share.low.units * (20 + hidden) > found * 10_000 { was_too_high = true }
+
+      review.set_target(share.low)
+      if way is :ranking or relevant.has(item) {
+        review.set_way(if rng.chance(0.8) { :fresh_sample } else { :ranking })
+      }
+    }
+
+    too_high += Int(was_too_high)
+    with_many_samples += Int((review.status().sample?.round else 0) >= hidden - 1)
+  }
+
+  expect too_high <= most_wrong and with_many_samples >= 250
 }
 
 // Reads a pile with slips, corrections and skips. Whenever a sample starts, a twin splits off that
