@@ -42,6 +42,7 @@ An item is known by its position in `texts`. demo/main.stet screens 20,000 made-
 | `Review(texts, settings)` | Starts a review. |
 | `judge(item, verdict)` | Records or corrects a verdict, on any item. |
 | `next(batch_size)` | Returns the items to read, whether they were ranked or drawn, and the status. |
+| `forecast(target, finds)` | Returns how many more you'd have to read, with the sample in use and with a fresh one. It changes nothing, and fails if `finds` is more than are unread. |
 | `set_way(way)` | Chooses how to read, from the next batch on. |
 | `set_target(target)` | Changes the target. The samples and the range stay as they are. |
 | `status()` | Returns the counts, a range for the share found, the advice, the `target` and `way`, the `sample` in use and the `tightest` one. |

@@ -18,7 +18,21 @@ pub fn Tally.most_left(self, risk: F64) -> Size {
   most_undrawn(self, ration(risk, @found))
 }
 
-// Returns the matching lower bound. There are few relevant items only if there are many others.
+// Whether `most_left` is within a limit. A forecast asks this thousands of times, and one chance is
+// enough to show that it isn't, where the bound takes a search.
+pub fn Tally.leaves_at_most(self, limit: Size, risk: F64) -> Bool {
+  claim if result { @most_left(risk) <= limit }
+  claim if limit >= @frozen - @drawn { result }
+
+  if limit < @frozen - @drawn and is_plausible(self, limit + 1, ration(risk, @found)) {
+    return false
+  }
+
+  @most_left(risk) <= limit
+}
+
+// Returns the lower bound that matches `most_left`. There are few relevant items only if there are
+// many others.
 pub fn Tally.fewest_left(self, risk: F64) -> Size {
   claim if @drawn == 0 { result == 0 }
 
@@ -45,14 +59,14 @@ fn most_undrawn(tally: Tally, risk: F64) -> Size {
     decreases high - low
 
     middle = high - (high - low) / 2
-    if chance_of_so_few(tally, tally.found + middle) >= risk * (1.0 - rounding_margin) {
-      low = middle
-    } else {
-      high = middle - 1
-    }
+    if is_plausible(tally, middle, risk) { low = middle } else { high = middle - 1 }
   }
 
   low
+}
+
+fn is_plausible(tally: Tally, undrawn_finds: Int, risk: F64) -> Bool {
+  chance_of_so_few(tally, tally.found + undrawn_finds) >= risk * (1.0 - rounding_margin)
 }
 
 // Returns the chance of no more finds than the tally has, if `relevant` frozen items are relevant.

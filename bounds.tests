@@ -1,4 +1,5 @@
 import math
+import random
 
 fn bounds_of(frozen: Size, drawn: Size, found: Size, risk: F64 = 0.05) -> (Int, Int) {
   tally = Tally { frozen, drawn, found }
@@ -59,6 +60,32 @@ test "every small tally has the bounds that counting the samples gives" {
       }
     }
   }
+}
+
+fn expect_the_quick_test_agrees(tally: Tally, risk: F64) {
+  most = tally.most_left(risk)
+  for limit in [0, most / 2, max(most - 1, 0), most, most + 1, tally.frozen] {
+    expect tally.leaves_at_most(limit, risk) == (most <= limit)
+  }
+}
+
+test "the quick test of a limit agrees with the bound, for every small tally" {
+  risk = each(0.49995, 0.025, 1e-7)
+  for frozen in 0..=30 {
+    for drawn in 0..=frozen {
+      for found in 0..=drawn {
+        expect_the_quick_test_agrees(Tally { frozen, drawn, found }, risk)
+      }
+    }
+  }
+}
+
+test "the quick test of a limit agrees with the bound, in a large pile" (seed: Int) {
+  var rng = random.new(seed)
+  drawn = rng.between(0, 20_000)
+  found = rng.between(0, if rng.chance(0.5) { drawn } else { min(drawn, 10) })
+  risk = ration(0.05, rng.below(1000))
+  expect_the_quick_test_agrees(Tally { frozen: 20_000, drawn, found }, risk)
 }
 
 // Follows every order in which the items can be drawn, with a look after each draw. Returns the

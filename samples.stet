@@ -50,6 +50,34 @@ pub fn Sample.unread(self, verdicts: Verdicts) -> List<Int> {
   @order.filter(item => not verdicts.has(item))
 }
 
+// Returns the fewest unread draws, `finds` of them relevant, that bring the upper bound down to
+// `allowed`. Every count is tried in turn, since the bound goes back up whenever the draws reach a
+// find that was judged out of turn.
+pub fn Sample.reading_needed(
+  self,
+  verdicts: Verdicts,
+  finds: Size,
+  allowed: Size,
+  risk: F64,
+) -> Size {
+  var reading = 0, found = finds
+  for drawn, item in @order {
+    if verdicts.get(item) is some(verdict) {
+      found += Int(verdict is :relevant)
+      continue
+    }
+
+    if reading >= finds
+        and Tally { frozen: @order.size, drawn, found }.leaves_at_most(allowed, risk) {
+      break
+    }
+
+    reading += 1
+  }
+
+  reading
+}
+
 // Counts the frozen items that have been accepted, whether or not they've been drawn.
 pub fn Sample.count_accepted(self, verdicts: Verdicts) -> Size {
   @order.count(item => verdicts.get(item) == :relevant)

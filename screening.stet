@@ -5,7 +5,7 @@
 
 pub module
 
-part saving
+part forecasting, saving
 
 import ./bounds
 import ./pacing

@@ -504,6 +504,8 @@ test "the advice follows a new target, and the range stays" {
   before = review.status()
   expect before.share == ShareRange { low: 0.5882, high: 1 }
 
+  expect review.forecast(0.5, 0).carrying_on == 0
+
   review.set_target(0.5882)
   expect review.status() == Status { ..before, advice: :stop, target: 0.5882 }
   expect review.after_a_break().status() == review.status()
@@ -554,6 +556,8 @@ test "the sampling way stays with a sample that's given up" {
   review.set_way(:sampling)
   review.judge(review.next(1).batch[0], :relevant)
 
+  expect review.forecast(0.8, 0) == Forecast { carrying_on: 109, fresh_sample: 94 }
+
   var automatic = copy review
   automatic.set_way(:automatic)
   expect automatic.next(108).phase is :ranking and review.next(108).phase is :sampling
@@ -603,6 +607,7 @@ test "a fresh sample is the next round, and asking twice wastes no risk" {
   _ = review.reject_next(40)
   share = ShareRange { low: 0.5882, high: 1 }
   expect review.status().share == share
+  expect review.forecast(0.8, 0) == Forecast { carrying_on: 42, fresh_sample: 71 }
 
   review.set_way(:fresh_sample)
   step = review.next(10)
@@ -613,6 +618,7 @@ test "a fresh sample is the next round, and asking twice wastes no risk" {
 
   review.set_way(:fresh_sample)
   expect review.next(10) == step
+  expect review.forecast(0.8, 0) == Forecast { carrying_on: 71, fresh_sample: 71 }
 }
 
 test "a fresh sample waits for the next batch, even through a break" {
@@ -660,6 +666,41 @@ test "a fresh sample for every verdict, from before the first, can be resumed" {
     expect review.next(1) == step
     for item in step.batch { review.judge(item, :irrelevant) }
   }
+}
+
+test "before the first freeze, only a fresh sample has a forecast" {
+  review = review_to_steer()
+  saved = review.save()
+  (finds, fresh_sample) = each((0, 82), (1, 110), (2, 124), (160, 160))
+  expect review.forecast(0.8, finds) == Forecast { carrying_on: none, fresh_sample }
+  expect review.forecast(0.8, 161) fails TooManyFinds { finds: 161, unread: 160 }
+  expect review.forecast(0.5, 0).fresh_sample == 29
+  expect review.save() == saved
+}
+
+test "draws that were judged out of turn cost no reading, and count once they're reached" {
+  var review = review_to_steer()
+  step = review.next(160)
+  expect step.phase is :sampling and step.batch.size == 160
+  (accepted, carrying_on) = each((84, 81), (83, 108))
+  review.judge(step.batch[10 - 1], :irrelevant)
+  review.judge(step.batch[accepted - 1], :relevant)
+  expect review.forecast(0.8, 0) == Forecast { carrying_on, fresh_sample: 94 }
+}
+
+test "a pile that has been read needs no more reading" {
+  var review = review_to_steer()
+  has_sample = each(false, true)
+  if has_sample { _ = review.next(0) }
+  for item in 40..200 { review.judge(item, :irrelevant) }
+  carrying_on: Size? = if has_sample { 0 } else { none }
+  expect review.forecast(1, 0) == Forecast { carrying_on, fresh_sample: 0 }
+  expect review.forecast(1, 1) fails TooManyFinds { .. }
+}
+
+test "a target that allows every unread item to be missed takes only the supposed finds" {
+  finds = each(0, 3)
+  expect review_to_steer().forecast(0.0001, finds).fresh_sample == finds
 }
 
 test "no way freezes a pile that has been read" {

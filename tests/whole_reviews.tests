@@ -105,6 +105,53 @@ test "resuming after every action changes nothing" (seed: Int, actions: List<Act
   expect resumed.next(size) == review.next(size)
 }
 
+// Chooses a way and a target, reads `count` draws, and accepts `finds` of them at random. Returns
+// the status after that.
+fn follow(take review: Review, way: Way, target: Target, count: Size, finds: Size) -> Status {
+  review.set_way(way)
+  review.set_target(target)
+  var batch = review.next(count).batch, rng = random.new(count)
+  expect batch.size == count
+  rng.shuffle(edit batch)
+  for at, item in batch {
+    review.judge(item, if at < finds { :relevant } else { :irrelevant })
+  }
+
+  review.status()
+}
+
+// The reviewer steers, picks and corrects, and follows a forecast from each point along the way.
+test "a forecast is enough to be told to stop, and no smaller count would do" (
+  seed: Int,
+  confidence: Confidence,
+) {
+  var review = Review(List.filled(30, ""), Settings { seed, confidence, patience: 2 })
+  var rng = random.stream(seed, -1)
+  while review.status().unread > 0 {
+    target = Target.units(rng.between(1, 100) * 100)
+    finds = rng.between(0, min(review.status().unread, 3))
+    forecast = review.forecast(target, finds)
+    expect (forecast.carrying_on is none) == (review.status().sample is none)
+
+    counts = [(Way.sampling, forecast.carrying_on), (Way.fresh_sample, some(forecast.fresh_sample))]
+    for (way, needed) in counts {
+      count = needed else continue
+      expect count >= finds and follow(review, way, target, count, finds).advice is :stop
+      for reading in finds..=count {
+        Status { found, sample, .. } = follow(review, way, target, reading, finds)
+        left = sample?.most_left else panic("both ways have a sample")
+        expect (found * 10_000 >= target.units * (found + left)) == (reading == count)
+      }
+    }
+
+    if rng.chance(0.3) { review.set_way(Way.all[rng.below(Way.all.size)]) }
+    for offered in review.next(rng.below(4)).batch {
+      item = if rng.chance(0.4) { rng.below(review.size()) } else { offered }
+      review.judge(item, if rng.chance(0.4) { :relevant } else { :irrelevant })
+    }
+  }
+}
+
 // A twin records each batch in another order, and takes breaks. They both skip some of its items,
 // correct some, judge others in between, and may choose a way partway through.
 test "the order in which a batch is recorded changes nothing that follows" (
