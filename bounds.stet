@@ -46,6 +46,10 @@ pub fn ration(risk: F64, turn: Size) -> F64 { risk / (F64(turn + 1) * F64(turn +
 // Far more than the rounding error in a chance, so that rounding can only widen a bound.
 const rounding_margin = 1e-9
 
+// Weights only fall away from the likeliest, which is 1. From here on they're too small to change a
+// chance that's near any risk, and leaving them out keeps a forecast quick.
+const negligible_weight = 1e-60
+
 // Returns the most finds that could be undrawn, if so few drawn ones are to have a chance of
 // `risk`.
 fn most_undrawn(tally: Tally, risk: F64) -> Size {
@@ -79,6 +83,7 @@ fn chance_of_so_few(tally: Tally, relevant: Int) -> F64 {
   var weight = 1.0
   for finds in likeliest..min(drawn, relevant) {
     weight *= odds_of_one_more(tally, relevant, finds)
+    if weight < negligible_weight { break }
     total += weight
     if finds + 1 <= found { at_most += weight }
   }
@@ -86,6 +91,7 @@ fn chance_of_so_few(tally: Tally, relevant: Int) -> F64 {
   weight = 1.0
   for finds in reverse max(0, drawn + relevant - frozen)..likeliest {
     weight /= odds_of_one_more(tally, relevant, finds)
+    if weight < negligible_weight { break }
     total += weight
     if finds <= found { at_most += weight }
   }
