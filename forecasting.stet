@@ -23,6 +23,11 @@ TooManyFinds is Shown {
 pub fn Review.forecast(self, target: Target, finds: Size) -> Forecast fails TooManyFinds {
   claim fails == (finds > @unread())
   claim if succeeds { (result.carrying_on is none) == @samples.is_empty() }
+  claim if succeeds and @sample() is some(sample) and result.carrying_on is some(reading) {
+    @needs(reading, sample, target, finds)
+  }
+
+  claim if succeeds { @needs(result.fresh_sample, @fresh_sample(), target, finds) }
 
   if finds > @unread() { fail TooManyFinds { finds, unread: @unread() } }
   Forecast {
@@ -32,12 +37,63 @@ pub fn Review.forecast(self, target: Target, finds: Size) -> Forecast fails TooM
 }
 
 fn Review.reading_needed(self, sample: Sample, target: Target, finds: Size) -> Size {
+  proved require sample.covers(@size(), @verdicts), finds <= @unread()
+
+  claim @needs(result, sample, target, finds)
+
+  proof verdicts.counts_the_unread(sample.unread(@verdicts), @size(), @verdicts)
   allowed = allowed_misses(count_relevant(@verdicts) + finds, target)
   sample.reading_needed(@verdicts, finds, allowed, @risk(sample))
 }
 
 // Returns the sample that `next` would draw from, if a fresh one were chosen now.
 fn Review.fresh_sample(self) -> Sample {
+  claim result.covers(@size(), @verdicts)
+
   if @is_latest_fresh() { return @samples[@samples.size - 1] }
   Sample.freeze(@size(), @verdicts, @settings.seed, @next_round())
+}
+
+spec fn Review.needs(self, reading: Int, sample: Sample, target: Target, finds: Size) -> Bool {
+  allowed = allowed_misses(count_relevant(@verdicts) + finds, target)
+  sample.needs(
+    reading,
+    @verdicts,
+    finds,
+    allowed,
+    risk_of_round(@settings.confidence, sample.round),
+  )
+}
+
+// Whether it's `before` with verdicts on just these items, of which `finds` are new finds.
+pub spec fn Review.has_only_judged(self, before: Review, items: [Int], finds: Int) -> Bool {
+  identical(self, Review { ..before, verdicts: @verdicts })
+    and (every item in items { @verdicts.has(item) })
+    and (every other: Int {
+      items.has(other) or @verdicts.get(other) == before.verdicts.get(other)
+    })
+    and items.count(item => @verdicts.get(item) == :relevant) == finds
+    and count_relevant(@verdicts) == count_relevant(before.verdicts) + finds
+}
+
+// Whether `batch` is the next draws of the sample in use, and as many as a forecast calls for.
+pub spec fn Review.is_forecast_batch(self, batch: [Int], finds: Size) -> Bool {
+  @sample() is some(sample)
+    and batch.is_prefix_of(sample.order.filter(item => not @verdicts.has(item)))
+    and @needs(batch.size, sample, @settings.target, finds)
+}
+
+pub proof fn forecast_batch_is_enough(before: Review, after: Review, batch: [Int], finds: Size) {
+  require before.is_forecast_batch(batch, finds), after.has_only_judged(before, batch, finds)
+
+  claim after.status().advice is :stop
+
+  if before.sample() is some(sample) {
+    samples.reading_on(sample, before.verdicts, after.verdicts, batch)
+    prove meets_target(
+      count_relevant(after.verdicts),
+      after.bound_of(sample),
+      after.settings.target,
+    )
+  }
 }

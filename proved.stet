@@ -1,6 +1,6 @@
 // Rules that span several calls. This file is only here for its proofs, and users can't import it.
 import ./pacing { in_batch_order }
-import ./screening { Confidence, Review, Verdict, risk_of_round }
+import ./screening { Confidence, Review, Target, Verdict, risk_of_round }
 
 // A verdict that's corrected leaves the review just as if it had been right the first time.
 pub fn correction_leaves_no_trace(
@@ -60,6 +60,61 @@ pub fn ranking_comes_between_samples(
 
   _ = after.next(next_batch_size)
   proof_only(step.phase is :ranking or after.sample_count() == before.sample_count())
+}
+
+// A reviewer who chooses a forecast's way and target, reads as many draws as it says, and accepts
+// as many as it supposed, wherever those come, is told to stop.
+pub fn forecast_is_enough(
+  review: Review,
+  target: Target,
+  is_fresh: Bool,
+  verdicts: [Verdict],
+) -> ProofOnly<Bool> {
+  claim if succeeds { result }
+
+  finds = verdicts.count(verdict => verdict is :relevant)
+  forecast = review.forecast(target, finds)
+  count = if is_fresh { some(forecast.fresh_sample) } else { forecast.carrying_on }
+  if count != verdicts.size { return proof_only(true) }
+
+  var before = copy review
+  before.set_way(if is_fresh { :fresh_sample } else { :sampling })
+  before.set_target(target)
+  step = before.next(verdicts.size)
+  if step.status.unread == 0 { return proof_only(step.status.advice is :stop) }
+
+  prove step.batch.size == verdicts.size
+  prove before.is_forecast_batch(step.batch, finds)
+  var after = copy before
+  judge_batch(edit after, step.batch, verdicts)
+  proof screening.forecast_batch_is_enough(before, after, step.batch, finds)
+  proof_only(after.status().advice is :stop)
+}
+
+fn judge_batch(edit review: Review, batch: [Int], verdicts: [Verdict]) {
+  proved require batch.size == verdicts.size, batch.all_distinct(item => item)
+  proved require every item in batch { review.verdict(item) is none }
+
+  claim if succeeds {
+    review.has_only_judged(old review, batch, verdicts.count(verdict => verdict is :relevant))
+  }
+
+  for at, item in batch {
+    invariant review.has_only_judged(
+      old review,
+      batch[..at],
+      verdicts[..at].count(verdict => verdict is :relevant),
+    )
+
+    spec before = review
+    prove not batch[..at].has(item) and review.verdict(item) is none
+    review.judge(item, verdicts[at])
+    proof count_same(
+      batch[..at],
+      each => before.verdict(each) == :relevant,
+      each => review.verdict(each) == :relevant,
+    )
+  }
 }
 
 // Two ways of recording the same items count alike, if they only differ in which of the batch's

@@ -60,8 +60,18 @@ pub fn Sample.reading_needed(
   allowed: Size,
   risk: F64,
 ) -> Size {
+  claim if finds <= @unread(verdicts).size { @needs(result, verdicts, finds, allowed, risk) }
+
   var reading = 0, found = finds
   for drawn, item in @order {
+    invariant reading == @order[..drawn].count(each => not verdicts.has(each))
+    invariant found == finds + @order[..drawn].count(each => verdicts.get(each) == :relevant)
+    invariant every tally: Tally {
+      every fewer in finds..reading {
+        not @leads_to(tally, verdicts, fewer, finds) or not tally.leaves_at_most(allowed, risk)
+      }
+    }
+
     if verdicts.get(item) is some(verdict) {
       found += Int(verdict is :relevant)
       continue
@@ -76,6 +86,40 @@ pub fn Sample.reading_needed(
   }
 
   reading
+}
+
+// Whether judging `reading` unread draws in order, and accepting `finds` of them, gives this tally.
+pub spec fn Sample.leads_to(
+  self,
+  tally: Tally,
+  verdicts: Verdicts,
+  reading: Int,
+  finds: Int,
+) -> Bool {
+  tally.frozen == @order.size
+    and (tally.drawn == @order.size or not verdicts.has(@order[tally.drawn]))
+    and reading == @order[..tally.drawn].count(item => not verdicts.has(item))
+    and tally.found == finds + @order[..tally.drawn].count(item => verdicts.get(item) == :relevant)
+}
+
+// Whether that much reading brings the upper bound down to `allowed`, and no less does.
+pub spec fn Sample.needs(
+  self,
+  reading: Int,
+  verdicts: Verdicts,
+  finds: Int,
+  allowed: Size,
+  risk: F64,
+) -> Bool {
+  finds <= reading <= @order.count(item => not verdicts.has(item))
+    and (every tally: Tally {
+      not @leads_to(tally, verdicts, reading, finds) or tally.most_left(risk) <= allowed
+    })
+    and every tally: Tally {
+      every fewer in finds..reading {
+        not @leads_to(tally, verdicts, fewer, finds) or not tally.leaves_at_most(allowed, risk)
+      }
+    }
 }
 
 // Counts the frozen items that have been accepted, whether or not they've been drawn.
@@ -122,4 +166,44 @@ pub proof fn accepts_the_later_finds(sample: Sample, pile_size: Size, verdicts: 
   spec later = verdicts.keys()[judged..].filter(item => verdicts.get(item) == :relevant)
   pigeonhole(accepted, item => item, later)
   pigeonhole(later, item => item, accepted)
+}
+
+// Judging a sample's next draws gives the tally that a forecast supposes.
+pub proof fn reading_on(sample: Sample, before: Verdicts, after: Verdicts, batch: [Int]) {
+  require sample.order.all_distinct(item => item)
+  require batch.is_prefix_of(sample.order.filter(item => not before.has(item)))
+  require every item in batch { after.has(item) }
+  require every other: Int { batch.has(other) or after.get(other) == before.get(other) }
+
+  spec finds = batch.count(item => after.get(item) == :relevant)
+  claim sample.leads_to(sample.tally(after), before, batch.size, finds)
+
+  spec drawn = sample.tally(after).drawn
+  spec reached = sample.order[..drawn].filter(item => not before.has(item))
+  filter_join(sample.order[..drawn], sample.order[drawn..], item => not before.has(item))
+  spec unread = sample.order.filter(item => not before.has(item))
+  prove reached.is_prefix_of(unread)
+
+  // The draws can't get past the first unread item after the batch, nor stop short of it.
+  prove unread.all_distinct(item => item)
+  prove if batch.size < unread.size { not after.has(unread[batch.size]) }
+  prove every item in reached { after.has(item) }
+  prove reached.size <= batch.size
+  prove if drawn < sample.order.size {
+    reached.size < unread.size and unread[reached.size] == sample.order[drawn]
+  }
+
+  prove reached.size >= batch.size
+  prove reached == batch
+  finds_add_up(sample.order[..drawn], before, after)
+}
+
+proof fn finds_add_up(items: [Int], before: Verdicts, after: Verdicts) {
+  require every item in items { not before.has(item) or after.get(item) == before.get(item) }
+
+  claim items.count(item => after.get(item) == :relevant)
+    == items.count(item => before.get(item) == :relevant)
+      + items.filter(item => not before.has(item)).count(item => after.get(item) == :relevant)
+
+  if not items.is_empty() { finds_add_up(items[..items.size - 1], before, after) }
 }

@@ -274,7 +274,9 @@ pub fn Review.next(edit self, batch_size: Size) -> Step {
       @keeps_samples_of(old self)
     } else {
       is_reused = (old @samples).last()?.order.size == @unread()
-      @samples.size == (old @samples).size + Int(not is_reused) and @current == @samples.size - 1
+      @samples.size == (old @samples).size + Int(not is_reused)
+        and @current == @samples.size - 1
+        and identical(@samples[@current], (old self).fresh_sample())
     }
   }
 
