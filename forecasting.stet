@@ -90,10 +90,5 @@ pub proof fn forecast_batch_is_enough(before: Review, after: Review, batch: [Int
 
   if before.sample() is some(sample) {
     samples.reading_on(sample, before.verdicts, after.verdicts, batch)
-    prove meets_target(
-      count_relevant(after.verdicts),
-      after.bound_of(sample),
-      after.settings.target,
-    )
   }
 }

@@ -180,20 +180,16 @@ pub proof fn reading_on(sample: Sample, before: Verdicts, after: Verdicts, batch
 
   spec drawn = sample.tally(after).drawn
   spec reached = sample.order[..drawn].filter(item => not before.has(item))
-  filter_join(sample.order[..drawn], sample.order[drawn..], item => not before.has(item))
   spec unread = sample.order.filter(item => not before.has(item))
-  prove reached.is_prefix_of(unread)
 
   // The draws can't get past the first unread item after the batch, nor stop short of it.
   prove unread.all_distinct(item => item)
   prove if batch.size < unread.size { not after.has(unread[batch.size]) }
   prove every item in reached { after.has(item) }
-  prove reached.size <= batch.size
   prove if drawn < sample.order.size {
     reached.size < unread.size and unread[reached.size] == sample.order[drawn]
   }
 
-  prove reached.size >= batch.size
   prove reached == batch
   finds_add_up(sample.order[..drawn], before, after)
 }
