@@ -52,13 +52,54 @@ An item is known by its position in `texts`. demo/main.stet screens 20,000 made-
 | Setting | Default | Meaning |
 |-|-|-|
 | `seed` | | Decides the draws. Choose it once, and don't try others for a better answer. |
-| `target` | 0.95 | The share of the relevant items that has to be found. |
+| `target` | 0.95 | The share of the relevant items that has to be found. It's the only setting that can be changed later. |
 | `confidence` | 0.95 | The chance that the range's low end is never too high, in the whole review. The same goes for its high end being too low. |
 | `patience` | 30 or more | How many rejections in a row freeze the remainder. By default, the unread items divided by 20 more than the misses that the target allows. |
+
+## Planning and steering
+A forecast says how many more items you'd read before being told to stop, for any target and a number
+of further finds that you suppose. It gives one count for carrying on with the sample in use, which is
+none before the first freeze, and one for a fresh sample. Compare a few, and then choose.
+
+```stet
+fn plan(edit review: Review) {
+  unread = review.status().unread
+  for finds in 0..=min(3, unread) {
+    forecast = review.forecast(0.9, finds)
+    Console.print("With {finds} more finds, a fresh sample takes {forecast.fresh_sample}")
+    if forecast.carrying_on is some(count) { Console.print("and carrying on takes {count}") }
+  }
+
+  // Plan for two more finds, and take the shorter way.
+  forecast = review.forecast(0.9, min(2, unread))
+  should_carry_on = forecast.carrying_on is some(count) and count <= forecast.fresh_sample
+  review.set_target(0.9)
+  review.set_way(if should_carry_on { :sampling } else { :fresh_sample })
+}
+```
+
+**Supposing no finds is the hopeful case.** With 20 found, 160 unread and a target of 0.8, a first
+sample takes 82 if it finds nothing, 110 if it finds one and 124 if it finds two. A forecast doesn't
+say how many finds are likely, so ask again after each. To get just the count that it gave, choose
+its way too, since the automatic way may leave the sample. With few finds so far, one more can even
+shorten the reading a little, if it makes the target allow another miss.
+
+| Way | What `next` offers |
+|-|-|
+| `:automatic` | The default. It ranks until finds are scarce, then samples, and goes back to ranking if much is left. |
+| `:ranking` | Ranked batches. It never freezes, or changes the sample in use. Use it to hold off a freeze. |
+| `:sampling` | The draws of the sample in use, even if it's given up. If there's no sample yet, it freezes one. |
+| `:fresh_sample` | The draws of a new sample of what's unread, and the way then becomes `:sampling`. If nothing has had its first verdict since the latest freeze, it uses that sample, so asking twice wastes no risk. |
+
+A way takes effect at the next call of `next`, whatever the advice, and lasts until you choose again.
+However you steer, the range and the advice keep their rules. But each new sample gets a smaller part
+of the risk, so it has to be longer than the last would have been.
 
 ## What to expect
 - **Ranking** uses a linear support vector machine on TF-IDF vectors. With 20,000 abstracts, starting
   takes about half a second and 100 MB, and a batch takes from a millisecond to a fifth of a second.
+- **A forecast** with 20,000 items usually takes a few milliseconds, and about a tenth of a second if
+  thousands of finds are supposed.
 - **Every status works out every sample's bounds.** That's quick with the usual few. A `patience` of 1
   can leave thousands, and a batch then takes about 10 ms, or up to 2 s once nearly all is read.
 - **The bound** is an exact hypergeometric one. Its risk is shared among all the looks that you might
@@ -71,13 +112,16 @@ An item is known by its position in `texts`. demo/main.stet screens 20,000 made-
 - **Being sure takes more reading than finding does.** With 200 finds and the default settings, a
   sample that finds nothing needs a third of the remainder, and one with a single find needs half.
   With under 19 finds, a target of 0.95 allows no miss, and you'll read nearly everything.
-- **If a sample suggests that much is left,** the review goes back to ranking with what it has learned,
-  and later draws a new sample. The old sample is kept, at 8 bytes for each frozen item. If a
-  correction or a skipped draw's verdict makes it good again, and its bound is tighter, `next` returns
-  to it, unless the advice is to stop.
+- **If a sample suggests that much is left,** the automatic way goes back to ranking with what it has
+  learned, and later draws a new sample. The old sample is kept, at 8 bytes for each frozen item. If a
+  correction, a skipped draw's verdict or a lower target makes it good again, and its bound is tighter,
+  the automatic way returns to it, unless the advice is to stop.
 - **The range and the advice use every sample,** given up or not, so a new one never widens the range.
   `status().tightest` is the sample with the least upper bound, and the oldest in a tie. Cite that one
   for what advice to stop rests on.
+- **Samples that contradict each other shrink the range to about a point,** such as 0.5254 to 0.5255.
+  That looks very sure, but one of their bounds is then wrong. It happens when one sample says that
+  more are left than another allows.
 
 ## What's proved
 These hold for every call that returns.
@@ -98,12 +142,22 @@ These hold for every call that returns.
 - The advice is to stop exactly when everything has been read or some sample's upper bound meets the
   target, and the range's low end then meets the target too. Calling `next` never takes that advice back.
 - The status's `tightest` is the sample with the least upper bound, and the oldest in a tie.
-- `next` never drops a sample, and only draws a new one once all are given up, by the rule in NOTES.md.
-  The new one has just the items that are unread, and takes the next part of the risk. No two
-  samples have the same part, even after resuming.
-- After a batch of draws, the next call never starts a new sample, whatever was judged in between.
-- Unless it advises stopping, `next` samples whenever some sample isn't given up, and its bound is as
-  tight as that of any such sample.
+- `next` never drops a sample. A new one has just the items that are unread, and takes the next part
+  of the risk. No two samples have the same part, even after resuming.
+- The automatic way only draws a new sample once all are given up, by the rule in NOTES.md. Unless it
+  advises stopping, it samples whenever some sample isn't given up, and its bound is as tight as that
+  of any such sample.
+- After a batch of draws, the next call never starts a new sample unless you chose a fresh one,
+  whatever was judged in between.
+- Choosing a way or a target leaves the verdicts, the samples and the range as they are.
+- The ranking way ranks, and the sampling way draws. Neither changes the sample in use or freezes,
+  except that sampling freezes a first sample if anything is unread. A fresh sample is a new round
+  just when something is unread, and the latest sample, if any, has items that have been read.
+- If you choose a forecast's way and target, read that many draws and accept the supposed number of
+  them, wherever those come, you're told to stop. A forecast fails just when it supposes more finds than
+  are unread.
+- Every smaller count, down to the supposed finds, fails a quick test of that sample's bound. That the
+  quick test never turns down a count that the bound would accept is only tested.
 - The step that puts a batch's verdicts in its order gives the same answer however they shared out
   their places, and moves no other verdict. That nothing later depends on how they were recorded is
   only tested.
@@ -111,10 +165,13 @@ These hold for every call that returns.
 ## What's only tested
 - That the bound itself is right. It's compared with exact counting, and the chance of any wrong look
   is added up over every order of 80 items. Simulated reviews count how often the range is wrong, also
-  with ten or more samples, and for a reviewer who skips and picks items to make it look good.
+  with ten or more samples, and for reviewers who skip and pick items, or keep starting fresh samples,
+  to make it look good.
+- That no smaller count than a forecast would do. Generated reviews follow every smaller count, and
+  the quick test is compared with the bound. A script times forecasts with 20,000 items.
 - That the draws are evenly random, and independent from one sample to the next.
-- Just when the remainder is frozen. tests/model.tests compares every status and phase of whole
-  reviews with a plain model, under generated settings.
+- Just when the automatic way freezes the remainder. tests/model.tests compares every status and phase
+  of whole reviews with a plain model, under generated settings, ways and targets.
 - That the order of recording a batch changes no later batch, range or advice. Twin reviews record
   each batch in different orders, among skips, picks, corrections and breaks.
 - The ranking, including that it forgets a verdict that's corrected after a call of `next`.

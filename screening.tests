@@ -688,6 +688,14 @@ test "draws that were judged out of turn cost no reading, and count once they're
   expect review.forecast(0.8, 0) == Forecast { carrying_on, fresh_sample: 94 }
 }
 
+test "a supposed find that allows another miss can shorten the reading" {
+  // At 0.95, 18 finds allow no miss and 19 allow one.
+  var review = Review(List.filled(1000, "paper"), Settings { seed: 1 })
+  for item in 0..18 { review.judge(item, :relevant) }
+  expect review.forecast(0.95, 0).fresh_sample == 970
+  expect review.forecast(0.95, 1).fresh_sample == 945
+}
+
 test "a pile that has been read needs no more reading" {
   var review = review_to_steer()
   has_sample = each(false, true)
