@@ -1,11 +1,18 @@
 # Notes
 
 ## Open questions about the spec
-None.
+- **When is the turn of a paper whose verdict from before a freeze is withdrawn?** That sample never
+  held it, so it has no turn among the draws. For now the automatic way offers it ahead of them, since
+  that's the quickest way to stop. The sampling way offers it after them, since a forecast couldn't be
+  exact (rule 11) if a supposed find might fall either on it or on a draw.
+- **Does rule 8 cover a verdict that's withdrawn before the next batch?** For now it doesn't, since by
+  rule 13 that verdict was never recorded. It only matters if an item from outside the batch was judged
+  partway through: recording A, X, B or B, X, A and withdrawing A counts as X, B or as B, X.
 
 ## Rules that must always hold
 1. I'm never offered an item that I've judged, nor one item twice in a batch.
-2. When I correct a verdict, the old one counts for nothing: in the ranking, the sample or the share.
+2. When I correct or withdraw a verdict, the old one counts for nothing: in the ranking, the sample or
+   the share.
 3. Only items that were drawn at random count toward the bound on what's left. Those that I pick or
    skip can't make it look better.
 4. I'm told to stop exactly when some sample's upper bound meets my target, or I've read everything.
@@ -20,6 +27,9 @@ None.
 10. Choosing a way or a target never changes my range or loses a sample.
 11. A forecast is exact. If I choose that way and target, read that many, and accept the supposed
     number, I'm told to stop. No smaller count would do it for that sample.
+12. Withdrawing a verdict changes no other item's verdict.
+13. If I judge an unread item and withdraw that verdict before I ask for the next batch, every later
+    batch, range and advice is as if I had never judged it.
 
 ## Other rules
 - A term is a run of letters and digits, whatever its case. There's no stemming. In scripts without
@@ -31,8 +41,8 @@ None.
   aren't given up, it uses the one with the tightest bound, and the oldest in a tie.
 - The automatic way doesn't freeze or change samples while the advice is to stop, even if that advice
   rests on an old sample. The old one still counts in the range and the advice.
-- A fresh sample is the latest one again if no item has had its first verdict since that was frozen,
-  even if another is in use. A correction isn't a first verdict.
+- A fresh sample is the latest one again if that froze exactly the items that are unread now, even if
+  another is in use.
 - Nothing is frozen when nothing is unread. A fresh sample still turns into sampling then, and its
   forecast is 0. With no sample at all, the empty batch counts as ranked.
 - A forecast is about one sample's bound, so another sample may bring the advice to stop sooner. Reading
@@ -44,21 +54,29 @@ None.
 - A save from before batches were remembered has none, so its verdicts count as they were recorded.
 - A corrected verdict keeps its place among the rejections in a row, so correcting an old one doesn't
   delay a freeze.
+- A withdrawn verdict has no place among the rejections in a row, and those on either side close up. The
+  item's next verdict is a first verdict: it takes a new place, and a find is last among the accepted.
+- A draw whose verdict is withdrawn is like one that was skipped.
+- An item whose verdict from before a freeze is withdrawn is outside that sample, whose draws say nothing
+  about it. It adds one to the sample's upper bound for as long as it's unread. It doesn't count toward
+  the lower bound, or toward giving the sample up.
+- Unread items outside the sample are offered in the pile's order, in batches that count as sampling.
 - After a sample, the ranking's patience only counts what's judged once `next` has gone back to ranking.
 - If a sample shows that much is left, it's given up. The automatic way goes back to ranking, and later
   freezes a new remainder.
 - A sample is given up when its rate of finds suggests that over twice the allowed misses are left.
   Those are counted without the frozen items that were found by ranking or by hand, and not drawn.
-- A correction doesn't undo a freeze. The sample stays, and is counted again with the new verdict, so
-  a freeze that a wrong verdict brought on still uses up its part of the risk.
+- A correction or a withdrawal doesn't undo a freeze. The sample stays, and is counted again by the
+  current verdicts, so a freeze that a wrong verdict brought on still uses up its part of the risk.
 - The range uses every sample, given up or not, by its current verdicts and at its own part of the risk.
   The most left is the least of their upper bounds and the number unread. The fewest left is the
   greatest of their lower bounds, but never more than the most left.
 - Items that I pick can narrow the range, since no more can be left than are unread. They never lower
-  a sample's upper bound before its draws reach them.
+  a sample's upper bound before its draws reach them, except to take back what withdrawing them added.
 - Having few items unread is no reason to advise stopping, so the range can meet the target before
   the advice changes.
 - `next` still offers items after advising to stop, and a later verdict can change the advice.
 - The range is rounded outward to four places. If nothing is relevant, all of it counts as found.
-- Judging an item that's outside the pile fails, and changes nothing.
+- Judging or withdrawing an item that's outside the pile fails, and changes nothing. Withdrawing from
+  one that has no verdict succeeds, and changes nothing.
 - Resuming fails if the texts or their order have changed.
