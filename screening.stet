@@ -105,7 +105,7 @@ pub type Review {
   // The position of the one that's in use. It stays so after going back to ranking.
   current: Size = 0,
 
-  // How many items had been judged when `next` turned to ranking. It's none while sampling.
+  // How many of the verdicts are from before `next` turned to ranking. It's none while sampling.
   ranked_from: Size? = none,
 
   // The latest batch, and the items that were judged before it, in the order that they count toward
@@ -187,6 +187,24 @@ pub fn Review.judge(edit self, item: Int, verdict: Verdict) fails NoSuchItem {
       samples.frozen_item_counts_once(sample, item, before, @verdicts)
     }
   }
+}
+
+// Takes back an item's verdict, if it has one. The item is then unread, and its next verdict is a
+// first verdict.
+pub fn Review.withdraw(edit self, item: Int) fails NoSuchItem {
+  claim fails == not (0 <= item < @size())
+  claim @verdict(item) is none
+  claim every other: Int {
+    other == item or @verdict(other) == (old self).verdict(other)
+  }
+
+  claim if (old self).verdict(item) is none { identical(self, old self) }
+
+  if not (0 <= item < @size()) { fail NoSuchItem { item } }
+  place = @verdicts.position(item) else return
+  @verdicts.retain((other, _) => other != item)
+  @counted.retain(other => other != item)
+  if @ranked_from is some(earlier) and place < earlier { @ranked_from = earlier - 1 }
 }
 
 // Changes the target. The advice, which samples are given up and the default patience all follow

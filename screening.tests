@@ -718,6 +718,128 @@ test "no way freezes a pile that has been read" {
   expect step.batch.is_empty() and step.phase is :ranking and step.status.sample is none
 }
 
+// Returns a review of 200 like items, with 20 finds and then `rejections` rejections.
+fn review_to_withdraw_from(rejections: Size) -> Review {
+  var review = Review(List.filled(200, "paper"), Settings { seed: 1, target: 0.8, patience: 5 })
+  for item in 0..20 { review.judge(item, :relevant) }
+  for item in 20..20 + rejections { review.judge(item, :irrelevant) }
+  review
+}
+
+test "a withdrawn find is unread, and is the last to be accepted if it's found again" {
+  var review = review_to_withdraw_from(20)
+  review.withdraw(3)
+  status = review.status()
+  expect review.verdict(3) is none and status.unread == 161 and status.found == 19
+  expect status.share == ShareRange { low: 0.1055, high: 1 }
+
+  review = review.after_a_break()
+  review.set_way(:ranking)
+  expect review.next(3).batch == [3, 40, 41]
+  review.judge(3, :relevant)
+  expect review.accepted() == [0, 1, 2] + List.filled_by(16, at => at + 4) + [3]
+}
+
+test "withdrawing from an unread item, or from one outside the pile, changes nothing" {
+  var review = review_to_withdraw_from(0)
+  review.withdraw(3)
+  saved = review.save()
+  for item in [3, 100] {
+    review.withdraw(item)
+    expect review.save() == saved
+  }
+
+  for item in [200, -1] {
+    expect review.withdraw(item) fails NoSuchItem { .. }
+    expect review.save() == saved
+  }
+}
+
+test "a withdrawn rejection isn't one of those in a row" {
+  var review = review_to_withdraw_from(5)
+  review.withdraw(22)
+  ranked = review.next(3)
+  expect ranked.batch == [22, 25, 26] and ranked.phase is :ranking and ranked.status.sample is none
+  review.judge(22, :irrelevant)
+  drawn = review.next(10)
+  expect drawn.phase is :sampling and drawn.status.sample?.frozen == 175
+}
+
+test "the rejections on either side of a withdrawn find close up" {
+  var review = review_to_withdraw_from(3)
+  review.judge(23, :relevant)
+  for item in [24, 25] { review.judge(item, :irrelevant) }
+  if each(false, true) { expect review.next(0).phase is :ranking }
+  review.withdraw(23)
+  expect review.status().sample is none
+  step = review.next(10)
+  expect step.phase is :sampling and step.status.sample?.frozen == 175
+}
+
+test "the draws after a withdrawn one wait until it's judged again" {
+  var review = review_to_withdraw_from(20)
+  expect review.next(82).phase is :sampling
+  draws = review.reject_next(82)
+  expect review.status().share == ShareRange { low: 0.8, high: 1 }
+  expect review.status().advice is :stop
+
+  review.withdraw(draws[41 - 1])
+  status = review.status()
+  expect status.sample?.drawn == 40 and status.advice is :keep_reading
+  expect status.share == ShareRange { low: 0.5882, high: 1 }
+  expect review.forecast(0.8, 0).carrying_on == 1
+
+  review = review.after_a_break()
+  expect review.reject_next(1) == [draws[41 - 1]]
+  expect review.status().sample?.drawn == 82 and review.status().advice is :stop
+}
+
+test "a withdrawn find doesn't give a sample up" {
+  var review = review_to_withdraw_from(20)
+  draws = review.next(10).batch
+  review.judge(draws[0], :relevant)
+  review.withdraw(draws[0])
+  step = review.next(10)
+  expect step.batch == draws and step.phase is :sampling and step.status.sample?.round == 0
+  expect step.status.share == ShareRange { low: 0.1111, high: 1 }
+}
+
+test "a withdrawal takes back what was learned" {
+  texts: List<Text> = [
+    "aspirin stroke", "soil bacteria", "liver mice", "tundra soil", "stroke recovery",
+  ]
+  var review = Review(texts, Settings { seed: 1, target: 0.8, patience: 5 })
+  review.judge(1, :relevant)
+  review.judge(2, :irrelevant)
+  expect review.next(1).batch == [3]
+  review.withdraw(1)
+  review.judge(0, :relevant)
+  expect review.next(5).batch == [4, 1, 3]
+}
+
+test "a withdrawal reopens a pile that had been read" {
+  var review = Review(List.filled(3, "paper"), Settings { seed: 1, target: 0.8, patience: 5 })
+  review.judge(0, :relevant)
+  for item in [1, 2] { review.judge(item, :irrelevant) }
+  expect review.status().share == ShareRange { low: 1, high: 1 } and review.status().advice is :stop
+
+  review.withdraw(1)
+  expect review.status().share == ShareRange { low: 0.5, high: 1 }
+  expect review.status().advice is :keep_reading
+  step = review.next(10)
+  expect step.batch == [1] and step.phase is :ranking
+}
+
+test "after a sample, withdrawing a ranked rejection delays a freeze, and a drawn one does not" {
+  var review = review_to_withdraw_from(20)
+  draws = review.reject_next(3)
+  review.judge(draws[0], :relevant)
+  ranked = review.reject_next(5)
+  (item, round) = each((draws[2], 1), (ranked[0], 0))
+  review.withdraw(item)
+  expect review.next(1).status.sample?.round == round
+}
+
 fn saved_mid_sample() -> Text {
   var review = Review(papers, Settings { seed: 1, patience: 1 })
   review.judge(1, :relevant)
