@@ -5,10 +5,17 @@ import ./verdicts { Verdicts, lists_the_unread, unread_items }
 
 // `order` has the items that were unread at the freeze. It never changes, so an item that the
 // reviewer picks out early is still drawn in its turn. `round` counts the earlier freezes.
-pub type Sample { pub readonly order: List<Int>, pub readonly round: Size }
+pub type Sample {
+  pub readonly order: List<Int>,
+  pub readonly round: Size,
+
+  // The items whose verdicts from before the freeze have been withdrawn, in the pile's order. They
+  // stay here if they're judged again. They can't join the draws, which would no longer be random.
+  pub readonly withdrawn: List<Int> = [],
+}
 
 pub fn Sample.freeze(pile_size: Size, verdicts: Verdicts, seed: Int, round: Size) -> Sample {
-  claim lists_the_unread(result.order, pile_size, verdicts)
+  claim lists_the_unread(result.order, pile_size, verdicts) and result.withdrawn.is_empty()
 
   var order = unread_items(pile_size, verdicts), rng = random.stream(seed, round)
   rng.shuffle(edit order)
@@ -18,18 +25,33 @@ pub fn Sample.freeze(pile_size: Size, verdicts: Verdicts, seed: Int, round: Size
 // Returns how many items had been judged at the freeze.
 pub fn Sample.judged_before(self, pile_size: Size) -> Size { pile_size - @order.size }
 
-// Whether the order has every unread item, and has only items of the pile, once each.
+// Returns how many of the verdicts from before the freeze still stand.
+pub fn Sample.standing(self, pile_size: Size) -> Size {
+  @judged_before(pile_size) - @withdrawn.size
+}
+
+// Notes that a verdict from before the freeze has been withdrawn.
+pub fn Sample.note_withdrawal(edit self, item: Int) {
+  @withdrawn.insert(@withdrawn.partition_point(other => other < item), item)
+}
+
+// Whether it accounts for every unread item, and has only items of the pile, once each.
 pub spec fn Sample.covers(self, pile_size: Int, verdicts: Verdicts) -> Bool {
   @order.all_distinct(item => item)
     and (every item in @order { 0 <= item < pile_size })
-    and every item in 0..pile_size { verdicts.has(item) or @order.has(item) }
+    and @withdrawn.all_distinct(item => item)
+    and (every item in @withdrawn { 0 <= item < pile_size and not @order.has(item) })
+    and every item in 0..pile_size {
+      verdicts.has(item) or @order.has(item) or @withdrawn.has(item)
+    }
 }
 
 // Whether the judged items that it has are just those that were first judged after its freeze.
 pub spec fn Sample.splits(self, pile_size: Int, verdicts: Verdicts) -> Bool {
-  judged = pile_size - @order.size
-  0 <= judged <= verdicts.size
-    and every at, item in verdicts.keys() { @order.has(item) == (at >= judged) }
+  standing = pile_size - @order.size - @withdrawn.size
+  0 <= standing <= verdicts.size and every at, item in verdicts.keys() {
+    (@order.has(item) or @withdrawn.has(item)) == (at >= standing)
+  }
 }
 
 // Counts the draws up to the first that has no verdict. Those after it have to wait, because a
@@ -48,6 +70,17 @@ pub fn Sample.tally(self, verdicts: Verdicts) -> Tally {
 // Returns the frozen items that have no verdict, in the order that they're drawn.
 pub fn Sample.unread(self, verdicts: Verdicts) -> List<Int> {
   @order.filter(item => not verdicts.has(item))
+}
+
+// Returns the unread items that weren't frozen, in the pile's order.
+pub fn Sample.outside(self, verdicts: Verdicts) -> List<Int> {
+  @withdrawn.filter(item => not verdicts.has(item))
+}
+
+// Returns an upper bound on the relevant items that are unread. The draws say nothing about those
+// outside the sample, so any of them may be relevant.
+pub fn Sample.most_left(self, verdicts: Verdicts, risk: F64) -> Size {
+  @tally(verdicts).most_left(risk) + @outside(verdicts).size
 }
 
 // Returns the fewest unread draws, `finds` of them relevant, that bring the upper bound down to

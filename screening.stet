@@ -56,7 +56,9 @@ pub type Phase = ranking | sampling
 pub type Way = automatic | ranking | sampling | fresh_sample
 
 // `drawn` of the `frozen` items have been drawn and judged, and `found` of those are relevant. That
-// bounds the relevant items that are still to be found. `round` counts the earlier samples.
+// bounds the relevant items that are still to be found. `most_left` includes each item that's
+// unread because its verdict from before the freeze was withdrawn. `round` counts the earlier
+// samples.
 pub data SampleReport {
   round: Size,
   frozen: Size,
@@ -204,6 +206,11 @@ pub fn Review.withdraw(edit self, item: Int) fails NoSuchItem {
   place = @verdicts.position(item) else return
   @verdicts.retain((other, _) => other != item)
   @counted.retain(other => other != item)
+  pile_size = @size()
+  for edit sample in @samples {
+    if place < sample.standing(pile_size) { sample.note_withdrawal(item) }
+  }
+
   if @ranked_from is some(earlier) and place < earlier { @ranked_from = earlier - 1 }
 }
 
@@ -353,17 +360,19 @@ fn Review.best_sample(self) -> Size? {
   good =
     List.filled_by(@samples.size, at => at).filter(at => not @has_given_up(@samples[at], found))
   prove every at, sample in @samples { good.has(at) == not @is_given_up(sample) }
-  most_left = good.map(at => @samples[at].tally(@verdicts).most_left(@risk(@samples[at])))
+  most_left = good.map(at => @samples[at].most_left(@verdicts, @risk(@samples[at])))
   prove every i, at in good { most_left[i] == @bound_of(@samples[at]) }
   best = try most_left.find_min_by(bound => bound)
   prove every at in good { @bound_of(@samples[good[best]]) <= @bound_of(@samples[at]) }
   good[best]
 }
 
-// Whether there's a sample, and no item has had its first verdict since the latest was frozen. A
-// new one would then be no better, and would have less of the risk.
+// Whether there's a sample, and the latest froze just the items that are unread. A new one would
+// then be no better, and would have less of the risk.
 fn Review.is_latest_fresh(self) -> Bool {
-  @samples.last() is some(latest) and latest.judged_before(@size()) == @verdicts.size
+  @samples.last() is some(latest)
+    and latest.judged_before(@size()) == @verdicts.size
+    and latest.outside(@verdicts).is_empty()
 }
 
 fn Review.next_round(self) -> Size {
@@ -390,7 +399,11 @@ fn Review.queue(self) -> (Phase, List<Int>) {
   }
 
   if @sample() is some(sample) and @draws_from(sample) {
-    return (:sampling, sample.unread(@verdicts))
+    // Reading an item outside the sample takes one off its bound, so the automatic way starts with
+    // those. The sampling way leaves them until last, or a forecast would depend on whether its
+    // finds were among them or among the draws.
+    (draws, outside) = (sample.unread(@verdicts), sample.outside(@verdicts))
+    return (:sampling, if @way is :automatic { outside + draws } else { draws + outside })
   }
 
   (:ranking, ranking.rank(@vectors, @verdicts))
@@ -497,22 +510,25 @@ pub fn Review.status(self) -> Status {
   Status { unread, found, share, advice, target: @settings.target, way: @way, sample, tightest }
 }
 
-// A sample's accepted items are the finds since its freeze. There can be thousands of samples, so
-// that's much quicker than going through each one's remainder.
+// A sample's accepted items are the finds since its freeze, less those that it never held. There
+// can be thousands of samples, so that's much quicker than going through each one's remainder.
 fn Review.reports(self) -> List<SampleReport> {
   claim result.size == @samples.size
   claim every at, sample in @samples { @is_report_of(result[at], sample) }
 
   finds = running_finds(@verdicts)
   prove every sample in @samples {
-    sample.count_accepted(@verdicts) == finds[@verdicts.size] - finds[@size() - sample.order.size]
+    sample.count_accepted(@verdicts)
+        + sample.withdrawn.count(item => @verdicts.get(item) == :relevant)
+      == finds[@verdicts.size] - finds[@size() - sample.order.size - sample.withdrawn.size]
   } by {
     samples.accepts_the_later_finds(sample, @size(), @verdicts)
   }
 
-  @samples.map(
-    sample => @report(sample, finds[@verdicts.size] - finds[sample.judged_before(@size())])
-  )
+  @samples.map(sample => {
+    later = finds[@verdicts.size] - finds[sample.standing(@size())]
+    @report(sample, later - sample.withdrawn.count(item => @verdicts.get(item) == :relevant))
+  })
 }
 
 // Each new sample is another chance to be wrong, so they share the review's risk.
@@ -535,7 +551,7 @@ fn Review.report(self, sample: Sample, accepted: Size) -> SampleReport {
     drawn: tally.drawn,
     found: tally.found,
     fewest_left: max(tally.fewest_left(risk) - undrawn_finds, 0),
-    most_left: tally.most_left(risk),
+    most_left: tally.most_left(risk) + sample.outside(@verdicts).size,
   }
 }
 
@@ -548,6 +564,7 @@ pub spec fn risk_of_round(confidence: Confidence, round: Size) -> F64 {
 
 spec fn Review.bound_of(self, sample: Sample) -> Int {
   sample.tally(@verdicts).most_left(risk_of_round(@settings.confidence, sample.round))
+    + sample.withdrawn.count(item => not @verdicts.has(item))
 }
 
 // A find that wasn't drawn comes off the lower bound, though not off the upper one.

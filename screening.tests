@@ -840,6 +840,86 @@ test "after a sample, withdrawing a ranked rejection delays a freeze, and a draw
   expect review.next(1).status.sample?.round == round
 }
 
+// Returns a review that has just been told to stop, by 82 draws from 160 that allow 5 misses.
+fn review_told_to_stop() -> Review {
+  var review = review_to_withdraw_from(20)
+  _ = review.reject_next(82)
+  expect review.status().advice is :stop and review.status().sample?.most_left == 5
+  review
+}
+
+test "an item that's withdrawn from before the freeze may be relevant, whatever was drawn" {
+  var review = review_told_to_stop()
+  before = review.status()
+  review.withdraw(30)
+  status = review.status()
+  expect status.sample is some(SampleReport { round: 0, frozen: 160, drawn: 82, most_left: 6, .. })
+  expect status.share == ShareRange { low: 0.7692, high: 1 } and status.advice is :keep_reading
+
+  expect review.reject_next(1) == [30]
+  expect review.status() == before
+}
+
+test "a sample that's been read to its end doesn't hide the finds that are withdrawn" {
+  var review = review_to_withdraw_from(20)
+  _ = review.reject_next(160)
+  for item in reverse 10..20 { review.withdraw(item) }
+  review.set_way(each(Way.automatic, :ranking, :sampling))
+  step = review.next(200)
+  expect step.batch == List.filled_by(10, at => at + 10)
+  expect step.status.share == ShareRange { low: 0.5, high: 1 }
+  expect step.status.advice is :keep_reading and step.status.sample?.round == 0
+}
+
+test "items outside the sample come before its draws in the automatic way, and else after them" {
+  var review = review_told_to_stop()
+  draws = review.next(200).batch
+  for item in [30, 3] { review.withdraw(item) }
+  step = review.next(200)
+  expect step.batch == [3, 30] + draws and step.phase is :sampling
+  review.set_way(:sampling)
+  expect review.next(200).batch == draws + [3, 30]
+}
+
+test "a find outside the sample isn't one of those that its draws show are left" {
+  var review = review_between_samples(10)
+  before = review.status()
+  expect before.sample?.fewest_left == 8
+  review.withdraw(0)
+  review.judge(0, :relevant)
+  expect review.status() == before
+}
+
+test "an item that's withdrawn from between two freezes is only outside the later sample" {
+  var review = review_between_samples(1)
+  _ = review.reject_next(10)
+  review.withdraw(41)
+  status = review.status()
+  expect status.tightest is some(SampleReport { round: 0, most_left: 32, .. })
+  expect status.sample is some(SampleReport { round: 1, drawn: 10, most_left: 53, .. })
+}
+
+test "a fresh sample takes in an item that was withdrawn from before the latest" {
+  var review = review_to_withdraw_from(20)
+  draw = review.next(1).batch[0]
+  review.withdraw(30)
+  has_drawn = each(false, true)
+  if has_drawn { review.judge(draw, :irrelevant) }
+  review.set_way(:fresh_sample)
+  step = review.next(200)
+  expect step.status.sample?.round == 1 and step.status.sample?.frozen == 161 - Int(has_drawn)
+}
+
+test "a fresh sample is the latest again, if the same items are unread as at its freeze" {
+  var review = review_to_withdraw_from(20)
+  draws = review.reject_next(1)
+  for item in draws + [30] { review.withdraw(item) }
+  review.judge(30, :irrelevant)
+  review.set_way(:fresh_sample)
+  step = review.next(1)
+  expect step.batch == draws and step.status.sample?.round == 0
+}
+
 fn saved_mid_sample() -> Text {
   var review = Review(papers, Settings { seed: 1, patience: 1 })
   review.judge(1, :relevant)
