@@ -14,12 +14,26 @@ pub type Sample {
   pub readonly withdrawn: List<Int> = [],
 }
 
-pub fn Sample.freeze(pile_size: Size, verdicts: Verdicts, seed: Int, round: Size) -> Sample {
-  claim lists_the_unread(result.order, pile_size, verdicts) and result.withdrawn.is_empty()
+// Freezes the unread items. A save that's resumed gives the verdicts that still stand from before
+// the freeze, and the items whose verdicts were `withdrawn`, and so gets the same draws again.
+pub fn Sample.freeze(
+  pile_size: Size,
+  verdicts: Verdicts,
+  seed: Int,
+  round: Size,
+  withdrawn: [Int] = [],
+) -> Sample {
+  claim result.withdrawn == withdrawn and result.order.all_distinct(item => item)
+  claim every item: Int {
+    result.order.has(item)
+      == (0 <= item < pile_size and not verdicts.has(item) and not withdrawn.has(item))
+  }
 
-  var order = unread_items(pile_size, verdicts), rng = random.stream(seed, round)
+  left_out = Set.of(withdrawn)
+  var order = unread_items(pile_size, verdicts).filter(item => not left_out.has(item))
+  var rng = random.stream(seed, round)
   rng.shuffle(edit order)
-  Sample { order, round }
+  Sample { order, round, withdrawn }
 }
 
 // Returns how many items had been judged at the freeze.

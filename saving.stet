@@ -36,13 +36,18 @@ data Saved {
 
 Saved is Json { is_saved = true }
 
-// A freeze came after this many items had been judged. Its draws follow from the seed.
-data Freeze { round: Size, judged: Size }
+// A freeze came after this many items had been judged. Those are the first of the saved verdicts,
+// and any whose verdicts have been `withdrawn` since. Its draws follow from the seed.
+data Freeze { round: Size, judged: Size, withdrawn: List<Int>? = none }
 
 // Returns the review's settings and progress as JSON. The texts aren't included.
 pub fn Review.save(self) -> Text {
-  var earlier =
-    @samples.map(sample => Freeze { round: sample.round, judged: sample.judged_before(@size()) })
+  var earlier = @samples.map(sample => Freeze {
+    round: sample.round,
+    judged: sample.judged_before(@size()),
+    withdrawn: if sample.withdrawn.is_empty() { none } else { sample.withdrawn },
+  })
+
   freeze = earlier.pop()
   json.encode(Saved {
     pile: @fingerprint,
@@ -79,18 +84,26 @@ pub fn Review.resume(texts: [Text], saved: Str) -> Review fails ResumeError {
   judged = verdicts.into_list()
   var freezes = earlier, replayed = 0
   if freeze is some(latest) { freezes.push(latest) }
-  for Freeze { round, judged: before } in freezes {
-    // There's a first verdict between any two freezes. Only the oldest saves leave rounds out, and
-    // those never froze before the first verdict.
+  for Freeze { round, judged: before, withdrawn: listed } in freezes {
+    withdrawn = listed else []
+    standing = before - withdrawn.size
+
+    // No freeze has the same items as the one before it. Only the oldest saves leave rounds out,
+    // and those never froze before the first verdict.
     is_in_turn = round == review.next_round() or review.next_round() < round < before
-    is_later = review.samples.is_empty() or replayed < before
-    if not (is_in_turn and is_later and before <= judged.size) {
+    is_repeated =
+      standing == replayed and review.samples.last() is some(last) and last.withdrawn == withdrawn
+    if not is_in_turn or is_repeated or not (replayed <= standing <= judged.size) {
       fail :damaged("its samples don't fit its verdicts")
     }
 
-    review.replay(judged[replayed..before])
-    review.freeze(round)
-    replayed = before
+    review.replay(judged[replayed..standing])
+    if not review.could_have_withdrawn(withdrawn) {
+      fail :damaged("its withdrawals don't fit its verdicts")
+    }
+
+    review.freeze(round, withdrawn)
+    replayed = standing
   }
 
   review.replay(judged[replayed..])
@@ -106,6 +119,13 @@ pub fn Review.resume(texts: [Text], saved: Str) -> Review fails ResumeError {
   review.counted = counted
   review.way = way
   review
+}
+
+// Whether these are unread items of the pile, once each and in its order.
+fn Review.could_have_withdrawn(self, items: [Int]) -> Bool {
+  items.is_sorted()
+    and Set.of(items).size == items.size
+    and items.all(item => 0 <= item < @size() and not @verdicts.has(item))
 }
 
 // Whether `counted` has the first items to be judged, in any order, and `batch` has other items of

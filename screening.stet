@@ -381,11 +381,13 @@ fn Review.next_round(self) -> Size {
   if @samples.last() is some(latest) { latest.round + 1 } else { 0 }
 }
 
-fn Review.freeze(edit self, round: Size) {
+fn Review.freeze(edit self, round: Size, withdrawn: [Int] = []) {
   proved require every earlier in @samples { earlier.round < round }
+  proved require withdrawn.all_distinct(item => item)
+  proved require every item in withdrawn { 0 <= item < @size() and not @verdicts.has(item) }
 
-  sample = Sample.freeze(@size(), @verdicts, @settings.seed, round)
-  proof verdicts.counts_the_unread(sample.order, @size(), @verdicts)
+  sample = Sample.freeze(@size(), @verdicts, @settings.seed, round, withdrawn)
+  proof verdicts.counts_the_unread(sample.order + withdrawn, @size(), @verdicts)
   @samples.push(sample)
   @current = @samples.size - 1
 }

@@ -989,6 +989,52 @@ test "a review that was saved without its batch gets its old sample's range, and
   expect resumed.next(20).batch == draws
 }
 
+fn saved_after_withdrawals() -> Text {
+  var review = Review.resume(papers, saved_mid_sample())
+  for item in [4, 1] { review.withdraw(item) }
+  review.judge(4, :irrelevant)
+  review.save()
+}
+
+test "withdrawals from before a freeze resume with the same draws" {
+  saved = `{"pile":"d4148c0fb2b2b5e6",`
+    + `"settings":{"seed":1,"target":0.9500,"confidence":0.9500,"patience":1},`
+    + `"verdicts":[[0,"irrelevant"],[4,"irrelevant"]],`
+    + `"freeze":{"round":0,"judged":2,"withdrawn":[1,4]},`
+    + `"earlier":[],"current":0,"batch":[0],"counted":[],"way":"automatic"}`
+  expect saved_after_withdrawals() == saved
+
+  var review = Review.resume(papers, saved)
+  expect review.next(5).batch == [1, 2, 3]
+  expect review.status().sample is some(SampleReport { frozen: 3, drawn: 1, most_left: 3, .. })
+}
+
+test "a fresh sample for every withdrawal, down to no verdicts, can be resumed" {
+  var review = Review(List.filled(6, "paper"), Settings { seed: 1 })
+  for item in 0..6 { review.judge(item, :irrelevant) }
+  for round in 0..6 {
+    review.withdraw(round)
+    review.set_way(:fresh_sample)
+    step = review.next(6)
+    expect step.status.sample?.round == round and step.batch.size == round + 1
+    review = review.after_a_break()
+    expect review.next(6) == step
+  }
+}
+
+test "a review that was saved without its earlier samples can have every verdict withdrawn" {
+  saved = review_before_round(2).save().cut_text(`,"earlier"`).0 + "}"
+  var review = Review.resume(List.filled(1000, "paper"), saved)
+  for item in 0..1000 { review.withdraw(item) }
+  var resumed = review.after_a_break()
+  expect resumed.next(1000) == review.next(1000) and resumed.status().sample?.round == 1
+}
+
+test "a review with damaged withdrawals is refused" {
+  bad = each("[4,1]", "[1,1]", "[-1,4]", "[1,5]", "[0]", "[1,2,4]")
+  expect Review.resume(papers, saved_after_withdrawals().replace("[1,4]", bad)) fails :damaged(_)
+}
+
 test "a review can't be resumed on another pile" {
   saved = saved_mid_sample()
   expect Review.resume(papers.reversed(), saved) fails :other_pile
