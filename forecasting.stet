@@ -18,7 +18,7 @@ TooManyFinds is Shown {
   }
 }
 
-// Returns the least reading that meets `target`, if just `finds` of the draws that are read are
+// Returns the least reading that meets `target`, if just `finds` of the items that are read are
 // accepted. Supposing none is the hopeful case, so compare a few.
 pub fn Review.forecast(self, target: Target, finds: Size) -> Forecast fails TooManyFinds {
   claim fails == (finds > @unread())
@@ -41,7 +41,11 @@ fn Review.reading_needed(self, sample: Sample, target: Target, finds: Size) -> S
 
   claim @needs(result, sample, target, finds)
 
-  proof verdicts.counts_the_unread(sample.unread(@verdicts), @size(), @verdicts)
+  proof verdicts.counts_the_unread(
+    sample.unread(@verdicts) + sample.outside(@verdicts),
+    @size(),
+    @verdicts,
+  )
   allowed = allowed_misses(count_relevant(@verdicts) + finds, target)
   sample.reading_needed(@verdicts, finds, allowed, @risk(sample))
 }

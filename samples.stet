@@ -97,9 +97,8 @@ pub fn Sample.most_left(self, verdicts: Verdicts, risk: F64) -> Size {
   @tally(verdicts).most_left(risk) + @outside(verdicts).size
 }
 
-// Returns the fewest unread draws, `finds` of them relevant, that bring the upper bound down to
-// `allowed`. Every count is tried in turn, since the bound goes back up whenever the draws reach a
-// find that was judged out of turn.
+// Returns the fewest unread items, `finds` of them relevant, that bring the upper bound down to
+// `allowed`, if those outside the sample are read after all its draws.
 pub fn Sample.reading_needed(
   self,
   verdicts: Verdicts,
@@ -107,7 +106,24 @@ pub fn Sample.reading_needed(
   allowed: Size,
   risk: F64,
 ) -> Size {
-  claim if finds <= @unread(verdicts).size { @needs(result, verdicts, finds, allowed, risk) }
+  claim if finds <= @unread(verdicts).size + @outside(verdicts).size {
+    @needs(result, verdicts, finds, allowed, risk)
+  }
+
+  (draws, outside) = (@unread(verdicts).size, @outside(verdicts).size)
+  if finds <= draws and outside <= allowed {
+    return @draws_needed(verdicts, finds, allowed - outside, risk)
+  }
+
+  // It takes every draw, and the bound is then just the number unread.
+  max(finds, draws + outside - allowed)
+}
+
+// Returns the fewest unread draws, `finds` of them relevant, that bring their own bound down to
+// `allowed`. Every count is tried in turn, since the bound goes back up whenever the draws reach a
+// find that was judged out of turn.
+fn Sample.draws_needed(self, verdicts: Verdicts, finds: Size, allowed: Size, risk: F64) -> Size {
+  claim if finds <= @unread(verdicts).size { @needs_draws(result, verdicts, finds, allowed, risk) }
 
   var reading = 0, found = finds
   for drawn, item in @order {
@@ -151,6 +167,28 @@ pub spec fn Sample.leads_to(
 
 // Whether that much reading brings the upper bound down to `allowed`, and no less does.
 pub spec fn Sample.needs(
+  self,
+  reading: Int,
+  verdicts: Verdicts,
+  finds: Int,
+  allowed: Size,
+  risk: F64,
+) -> Bool {
+  draws = @order.count(item => not verdicts.has(item))
+  outside = @withdrawn.count(item => not verdicts.has(item))
+  if finds <= draws and outside <= allowed {
+    @needs_draws(reading, verdicts, finds, allowed - outside, risk)
+  } else {
+    left = draws + outside - reading
+    reading > draws
+      and reading >= finds
+      and 0 <= left <= allowed
+      and (reading == finds or left == allowed)
+  }
+}
+
+// The same, for just the draws and the bound that they give.
+spec fn Sample.needs_draws(
   self,
   reading: Int,
   verdicts: Verdicts,

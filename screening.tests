@@ -920,6 +920,23 @@ test "a fresh sample is the latest again, if the same items are unread as at its
   expect step.batch == draws and step.status.sample?.round == 0
 }
 
+test "a forecast for carrying on allows for the items outside the sample" {
+  // 82 draws have been read. By exact counting, it takes 93 to leave at most 4 among the frozen
+  // items, and 159 to leave none. With over 5 outside, it takes all 160 and then the excess.
+  var review = review_told_to_stop()
+  (outside, carrying_on) = each((1, 11), (5, 77), (6, 79), (20, 93))
+  for item in 20..20 + outside { review.withdraw(item) }
+  expect review.forecast(0.8, 0).carrying_on == carrying_on
+  expect review.forecast(0.8, 78 + outside).carrying_on == 78 + outside
+  expect review.forecast(0.8, 79 + outside) fails TooManyFinds { .. }
+
+  review.set_way(:sampling)
+  _ = review.reject_next(carrying_on - 1)
+  expect review.status().advice is :keep_reading
+  _ = review.reject_next(1)
+  expect review.status().advice is :stop
+}
+
 fn saved_mid_sample() -> Text {
   var review = Review(papers, Settings { seed: 1, patience: 1 })
   review.judge(1, :relevant)

@@ -120,10 +120,12 @@ fn follow(take review: Review, way: Way, target: Target, count: Size, finds: Siz
   review.status()
 }
 
-// The reviewer steers, picks and corrects, and follows a forecast from each point along the way.
+// The reviewer steers, picks, corrects and may withdraw, and follows a forecast from each point
+// along the way.
 test "a forecast is enough to be told to stop, and no smaller count would do" (
   seed: Int,
   confidence: Confidence,
+  withdraws: Bool,
 ) {
   var review = Review(List.filled(30, ""), Settings { seed, confidence, patience: 2 })
   var rng = random.stream(seed, -1)
@@ -149,6 +151,8 @@ test "a forecast is enough to be told to stop, and no smaller count would do" (
       item = if rng.chance(0.4) { rng.below(review.size()) } else { offered }
       review.judge(item, if rng.chance(0.4) { :relevant } else { :irrelevant })
     }
+
+    if withdraws and rng.chance(0.4) { review.withdraw(rng.below(review.size())) }
   }
 }
 
