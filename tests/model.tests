@@ -16,13 +16,15 @@ type Model {
   orders: List<List<Int>> = [],
   round: Size = 0,
   way: Way = :automatic,
-  has_read_since_freeze: Bool = true,
 
   // The latest batch, whether it was of draws, and the items first judged since that stopped being
   // so, in the order that they count.
   batch: List<Int> = [],
   offers_draws: Bool = false,
   since_draws: List<Int> = [],
+
+  // The items first judged since the latest batch, as they were recorded.
+  recorded: List<Int> = [],
 }
 
 fn Model.draws(self) -> List<Int> { @orders.get(@round) else [] }
@@ -34,6 +36,16 @@ fn choose(n: Int, k: Int) -> i128 {
 }
 
 fn Model.unread(self) -> Int { size - @verdicts.size }
+
+fn Model.unread_items(self) -> List<Int> {
+  List.filled_by(size, item => item).filter(item => not @verdicts.has(item))
+}
+
+fn Model.outside(self) -> List<Int> { @unread_items().filter(item => not @draws().has(item)) }
+
+fn Model.is_latest_fresh(self) -> Bool {
+  @orders.last() is some(latest) and latest.sorted() == @unread_items()
+}
 
 fn Model.finds_in(self, items: [Int]) -> Int {
   items.count(item => @verdicts.get(item) == :relevant)
@@ -63,7 +75,14 @@ fn Model.report(self) -> SampleReport? {
   }
 
   fewest_left = max(fewest - @finds_in(@draws()[drawn..]), 0)
-  SampleReport { round: @round, frozen, drawn, found, fewest_left, most_left: most }
+  SampleReport {
+    round: @round,
+    frozen,
+    drawn,
+    found,
+    fewest_left,
+    most_left: most + @outside().size,
+  }
 }
 
 fn Model.status(self) -> Status {
@@ -115,7 +134,7 @@ fn Model.should_freeze(self) -> Bool {
   status = @status()
   if status.unread == 0 or @way is :ranking { return false }
   if @way is :sampling { return @orders.is_empty() }
-  if @way is :fresh_sample { return @has_read_since_freeze }
+  if @way is :fresh_sample { return not @is_latest_fresh() }
   if status.advice is :stop or @has_a_good_sample() { return false }
 
   patience = @settings.patience else max(30, status.unread / (@allowed_misses(status.found) + 20))
@@ -127,6 +146,13 @@ fn Model.ranked(self) -> List<Int> {
   var fresh = Review(texts, Settings { seed: 0, patience: size + 1 })
   for item in @verdicts.keys().sorted() { fresh.judge(item, @verdicts[item]) }
   fresh.next(size).batch
+}
+
+fn Model.queue(self) -> List<Int> {
+  if not @is_sampling() { return @ranked() }
+
+  draws = @draws().filter(item => not @verdicts.has(item))
+  if @way is :automatic { @outside() + draws } else { draws + @outside() }
 }
 
 // An item takes the last place, and then trades it with each that its batch offered after it.
@@ -144,9 +170,26 @@ fn Model.take_a_place(edit self, item: Int) {
 
 fn Model.judge(edit self, edit review: Review, item: Int, verdict: Verdict) {
   review.judge(item, verdict)
-  if not @offers_draws and not @verdicts.has(item) { @take_a_place(item) }
-  if not @verdicts.has(item) { @has_read_since_freeze = true }
+  if not @offers_draws and not @verdicts.has(item) {
+    @recorded.push(item)
+    @take_a_place(item)
+  }
+
   @verdicts[item] = verdict
+  @compare(review)
+}
+
+// The latest batch's other verdicts take their places again, as if this one had never been given.
+fn Model.withdraw(edit self, edit review: Review, item: Int) {
+  review.withdraw(item)
+  @verdicts = @verdicts.filter((other, _) => other != item)
+  @since_draws = @since_draws.filter(other => other != item and not @recorded.has(other))
+  @recorded.retain(other => other != item)
+  for other in copy @recorded { @take_a_place(other) }
+  @compare(review)
+}
+
+fn Model.compare(self, review: Review) {
   expect review.status() == @status()
   expect review.accepted() == @verdicts.keys().filter(each => @verdicts[each] is :relevant)
 }
@@ -188,34 +231,33 @@ fn Model.next(edit self, edit review: Review, batch_size: Size) -> List<Int> {
   if @should_freeze() {
     @round = @orders.size
     @orders.push(step.batch)
-    @has_read_since_freeze = false
   }
 
   if @way is :fresh_sample {
     @way = :sampling
-    if not @has_read_since_freeze { @round = @orders.size - 1 }
+    if @is_latest_fresh() { @round = @orders.size - 1 }
   }
 
   @offers_draws = @is_sampling()
   if @offers_draws { @since_draws.clear() }
+  @recorded.clear()
 
   expect step.status == @status() and (step.phase is :sampling) == @is_sampling()
-  expect step.batch
-    == if @is_sampling() { @draws().filter(item => not @verdicts.has(item)) } else { @ranked() }
-
+  expect step.batch == @queue()
   step.batch
 }
 
 type Percent = Int where 0 <= it <= 100
 
-// How often a reviewer accepts an item, judges any item but the one offered, and steers.
-type Habits { accepts: Percent, picks: Percent, steers: Percent = 0 }
+// How often a reviewer accepts an item, judges any item but the one offered, steers and withdraws.
+type Habits { accepts: Percent, picks: Percent, steers: Percent = 0, withdraws: Percent = 0 }
 
 // Reads the whole pile, whatever the advice, with picks, corrections and breaks along the way, and
 // with some batches out of order. Returns how many samples were drawn.
 fn compare_a_review(settings: Settings, habits: Habits) -> Size {
   var review = Review(texts, settings), model = Model { settings }
   var rng = random.stream(settings.seed, -1)
+  var withdrawals_left = size  // The review has to end.
   loop {
     if habits.steers > 0 and rng.below(100) < habits.steers { model.steer(edit review, edit rng) }
     if rng.chance(0.1) { review = Review.resume(texts, review.save()) }
@@ -232,6 +274,11 @@ fn compare_a_review(settings: Settings, habits: Habits) -> Size {
         item,
         if rng.below(100) < habits.accepts { :relevant } else { :irrelevant },
       )
+
+      if habits.withdraws > 0 and withdrawals_left > 0 and rng.below(100) < habits.withdraws {
+        withdrawals_left -= 1
+        model.withdraw(edit review, if rng.chance(0.3) { suggestions[0] } else { rng.below(size) })
+      }
     }
   }
 }
@@ -251,6 +298,15 @@ test "a review that soon freezes agrees with the model" (
 
 test "a review that's steered agrees with the model" (settings: Settings, patience: ShortPatience) {
   habits = Habits { accepts: 30, picks: 20, steers: 30 }
+  _ = compare_a_review(Settings { ..settings, patience }, habits)
+}
+
+test "a review with withdrawals agrees with the model" (
+  settings: Settings,
+  patience: ShortPatience,
+  steers: Bool,
+) {
+  habits = Habits { accepts: 30, picks: 20, steers: if steers { 30 } else { 0 }, withdraws: 40 }
   _ = compare_a_review(Settings { ..settings, patience }, habits)
 }
 

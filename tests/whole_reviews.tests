@@ -203,6 +203,47 @@ test "the order in which a batch is recorded changes nothing that follows" (
   }
 }
 
+// A twin also judges items by mistake, whether or not they were offered, and withdraws those
+// verdicts before the next batch. They both pick, correct, withdraw and steer in the meantime.
+test "a verdict that's withdrawn before the next batch changes nothing that follows" (
+  seed: Int,
+  patience: ShortPatience,
+) {
+  pile = List.filled_by(40, item => "a{item % 3} b{item % 5} c{item % 7}")
+  var review = Review(pile, Settings { seed, target: 0.9, patience })
+  var twin = copy review, rng = random.stream(seed, -1)
+  while review.status().unread > 0 {
+    step = review.next(6)
+    expect twin.next(6) == step
+
+    var slips = Set<Int>()
+    for offered in step.batch {
+      item = if rng.chance(0.4) { rng.below(pile.size) } else { offered }
+      verdict: Verdict = if rng.chance(0.3) { :relevant } else { :irrelevant }
+      if slips.has(item) or (review.verdict(item) is none and rng.chance(0.3)) {
+        slips.add(item)
+        twin.judge(item, verdict)
+      } else if review.verdict(item) is not none and rng.chance(0.5) {
+        review.withdraw(item)
+        twin.withdraw(item)
+      } else {
+        review.judge(item, verdict)
+        twin.judge(item, verdict)
+      }
+
+      if rng.chance(0.1) { twin = Review.resume(pile, twin.save()) }
+      if rng.chance(0.05) {
+        way = Way.all[rng.below(Way.all.size)]
+        review.set_way(way)
+        twin.set_way(way)
+      }
+    }
+
+    for item in slips { twin.withdraw(item) }
+    expect twin.status() == review.status() and twin.save() == review.save()
+  }
+}
+
 // The ranking is no help here, since the texts are alike. 40 finds come first, and `hidden` more
 // are strewn among the other items. The reviewer takes every chance to stop.
 test "the range is seldom wrong at any time in a review" {
@@ -339,6 +380,38 @@ test "a reviewer who steers seldom makes the range too high" {
   }
 
   expect too_high <= most_wrong and with_many_samples >= 250
+}
+
+// This reviewer rejects some relevant items unread, and withdraws those verdicts after the freeze.
+// They go on withdrawing others at random, and look after every verdict.
+test "a reviewer who withdraws seldom makes the range wrong" {
+  set_time_limit(120s)
+  (reviews, relevant_count) = (300, 20 + 6 + 4)
+  var rng = random.new(1), too_high = 0, too_low = 0
+  for seed in 0..reviews {
+    relevant = Set.of(rng.sample(List.filled_by(54, i => i + 26), 4))
+    var review = Review(List.filled(80, ""), Settings { seed, confidence: 0.8 })
+    var was_too_high = false, was_too_low = false
+    for item in 0..26 {
+      review.judge(item, if item < 20 { :relevant } else { :irrelevant })
+    }
+
+    review.set_way(:sampling)
+    _ = review.next(0)
+    for item in 20..26 { review.withdraw(item) }
+    while review.next(1).batch is [item] {
+      review.judge(item, if item < 26 or relevant.has(item) { :relevant } else { :irrelevant })
+      if rng.chance(0.3) { review.withdraw(rng.below(80)) }
+      Status { found, share, .. } = review.status()
+      if share.low.units * relevant_count > found * 10_000 { was_too_high = true }
+      if share.high.units * relevant_count < found * 10_000 { was_too_low = true }
+    }
+
+    too_high += Int(was_too_high)
+    too_low += Int(was_too_low)
+  }
+
+  expect too_high <= reviews / 5 and too_low <= reviews / 5
 }
 
 // Reads a pile with slips, corrections and skips. Whenever a sample starts, a twin splits off that
