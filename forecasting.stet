@@ -28,6 +28,9 @@ pub fn Review.forecast(self, target: Target, finds: Size) -> Forecast fails TooM
   }
 
   claim if succeeds { @needs(result.fresh_sample, @fresh_sample(), target, finds) }
+  claim if succeeds {
+    max(result.fresh_sample, result.carrying_on else 0) <= @unread()
+  }
 
   if finds > @unread() { fail TooManyFinds { finds, unread: @unread() } }
   Forecast {
@@ -39,7 +42,7 @@ pub fn Review.forecast(self, target: Target, finds: Size) -> Forecast fails TooM
 fn Review.reading_needed(self, sample: Sample, target: Target, finds: Size) -> Size {
   proved require sample.covers(@size(), @verdicts), finds <= @unread()
 
-  claim @needs(result, sample, target, finds)
+  claim @needs(result, sample, target, finds) and result <= @unread()
 
   proof verdicts.counts_the_unread(
     sample.unread(@verdicts) + sample.outside(@verdicts),
@@ -59,7 +62,7 @@ fn Review.fresh_sample(self) -> Sample {
 }
 
 spec fn Review.needs(self, reading: Int, sample: Sample, target: Target, finds: Size) -> Bool {
-  allowed = allowed_misses(count_relevant(@verdicts) + finds, target)
+  allowed = Size.of(allowed_misses(count_relevant(@verdicts) + finds, target)) else return false
   sample.needs(
     reading,
     @verdicts,
@@ -80,10 +83,11 @@ pub spec fn Review.has_only_judged(self, before: Review, items: [Int], finds: In
     and count_relevant(@verdicts) == count_relevant(before.verdicts) + finds
 }
 
-// Whether `batch` is the next draws of the sample in use, and as many as a forecast calls for.
+// Whether `batch` is what the sampling way offers next, and as many items as a forecast calls for.
 pub spec fn Review.is_forecast_batch(self, batch: [Int], finds: Size) -> Bool {
   @sample() is some(sample)
-    and batch.is_prefix_of(sample.order.filter(item => not @verdicts.has(item)))
+    and @way is :sampling
+    and batch.is_prefix_of(@sampling_order(sample))
     and @needs(batch.size, sample, @settings.target, finds)
 }
 
@@ -93,6 +97,9 @@ pub proof fn forecast_batch_is_enough(before: Review, after: Review, batch: [Int
   claim after.status().advice is :stop
 
   if before.sample() is some(sample) {
-    samples.reading_on(sample, before.verdicts, after.verdicts, batch)
+    spec allowed = allowed_misses(count_relevant(after.verdicts), after.settings.target)
+    spec risk = risk_of_round(after.settings.confidence, sample.round)
+    samples.reading_is_enough(sample, before.verdicts, after.verdicts, batch, allowed, risk)
+    prove after.bound_of(sample) <= allowed
   }
 }

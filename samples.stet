@@ -23,7 +23,9 @@ pub fn Sample.freeze(
   round: Size,
   withdrawn: [Int] = [],
 ) -> Sample {
-  claim result.withdrawn == withdrawn and result.order.all_distinct(item => item)
+  claim result.round == round
+    and result.withdrawn == withdrawn
+    and result.order.all_distinct(item => item)
   claim every item: Int {
     result.order.has(item)
       == (0 <= item < pile_size and not verdicts.has(item) and not withdrawn.has(item))
@@ -44,9 +46,29 @@ pub fn Sample.standing(self, pile_size: Size) -> Size {
   @judged_before(pile_size) - @withdrawn.size
 }
 
-// Notes that a verdict from before the freeze has been withdrawn.
-pub fn Sample.note_withdrawal(edit self, item: Int) {
-  @withdrawn.insert(@withdrawn.partition_point(other => other < item), item)
+// Notes that the verdict at `place` is being withdrawn, if that's from before the freeze.
+pub fn Sample.note_withdrawal(edit self, pile_size: Size, item: Int, place: Int) {
+  claim @follows_withdrawal(old self, pile_size, item, place)
+
+  if place < @standing(pile_size) {
+    @withdrawn.insert(@withdrawn.partition_point(other => other < item), item)
+  }
+}
+
+pub spec fn Sample.follows_withdrawal(
+  self,
+  before: Sample,
+  pile_size: Int,
+  item: Int,
+  place: Int,
+) -> Bool {
+  @order == before.order
+    and @round == before.round
+    and if place < pile_size - before.order.size - before.withdrawn.size {
+      is_permutation(@withdrawn, before.withdrawn + [item])
+    } else {
+      @withdrawn == before.withdrawn
+    }
 }
 
 // Whether it accounts for every unread item, and has only items of the pile, once each.
@@ -237,24 +259,68 @@ pub proof fn frozen_item_counts_once(sample: Sample, item: Int, before: Verdicts
     == Int(after.get(item) == :relevant) - Int(before.get(item) == :relevant)
 }
 
-// The finds in a sample's remainder are just those that were first judged after its freeze.
+// A verdict on an item outside the sample takes back what withdrawing it added to the bound.
+pub proof fn outside_item_counts_once(
+  sample: Sample,
+  item: Int,
+  before: Verdicts,
+  after: Verdicts,
+) {
+  require sample.withdrawn.all_distinct(each => each), after.has(item)
+  require every other: Int { other == item or after.get(other) == before.get(other) }
+
+  claim sample.withdrawn.count(each => not after.has(each))
+    == sample.withdrawn.count(each => not before.has(each))
+      - Int(sample.withdrawn.has(item) and not before.has(item))
+}
+
+pub proof fn fits_after_withdrawal(
+  was: Sample,
+  sample: Sample,
+  pile_size: Size,
+  before: Verdicts,
+  after: Verdicts,
+  item: Int,
+  place: Int,
+) {
+  require was.covers(pile_size, before), was.splits(pile_size, before)
+  require 0 <= item < pile_size, 0 <= place < before.size, before.keys()[place] == item
+  require after.keys() == before.keys().without(place)
+  require every other: Int { after.has(other) == (other != item and before.has(other)) }
+  require sample.follows_withdrawal(was, pile_size, item, place)
+
+  claim sample.covers(pile_size, after), sample.splits(pile_size, after)
+
+  prove every other: Int {
+    sample.withdrawn.has(other)
+      == (was.withdrawn.has(other) or (other == item and not was.order.has(item)))
+  }
+
+  permutation_distinct(sample.withdrawn, was.withdrawn + [item], each => each)
+  prove every at, key in after.keys() {
+    key != item and key == before.keys()[at + Int(at >= place)]
+  }
+}
+
+// The finds since a sample's freeze are among its remainder, or the items that were withdrawn.
 pub proof fn accepts_the_later_finds(sample: Sample, pile_size: Size, verdicts: Verdicts) {
   require sample.covers(pile_size, verdicts), sample.splits(pile_size, verdicts)
 
-  spec judged = pile_size - sample.order.size
+  spec standing = pile_size - sample.order.size - sample.withdrawn.size
   claim sample.count_accepted(verdicts)
+      + sample.withdrawn.count(item => verdicts.get(item) == :relevant)
     == verdicts.keys().count(item => verdicts.get(item) == :relevant)
-      - verdicts.keys()[..judged].count(item => verdicts.get(item) == :relevant)
+      - verdicts.keys()[..standing].count(item => verdicts.get(item) == :relevant)
 
   // Each of these lists has all of the other's items, and none twice, so they're the same size.
-  spec accepted = sample.order.filter(item => verdicts.get(item) == :relevant)
-  spec later = verdicts.keys()[judged..].filter(item => verdicts.get(item) == :relevant)
+  spec accepted = (sample.order + sample.withdrawn).filter(item => verdicts.get(item) == :relevant)
+  spec later = verdicts.keys()[standing..].filter(item => verdicts.get(item) == :relevant)
   pigeonhole(accepted, item => item, later)
   pigeonhole(later, item => item, accepted)
 }
 
 // Judging a sample's next draws gives the tally that a forecast supposes.
-pub proof fn reading_on(sample: Sample, before: Verdicts, after: Verdicts, batch: [Int]) {
+proof fn reading_on(sample: Sample, before: Verdicts, after: Verdicts, batch: [Int]) {
   require sample.order.all_distinct(item => item)
   require batch.is_prefix_of(sample.order.filter(item => not before.has(item)))
   require every item in batch { after.has(item) }
@@ -277,6 +343,49 @@ pub proof fn reading_on(sample: Sample, before: Verdicts, after: Verdicts, batch
 
   prove reached == batch
   finds_add_up(sample.order[..drawn], before, after)
+}
+
+// Following a forecast brings the upper bound down as far as it says.
+pub proof fn reading_is_enough(
+  sample: Sample,
+  before: Verdicts,
+  after: Verdicts,
+  batch: [Int],
+  allowed: Size,
+  risk: F64,
+) {
+  require (sample.order + sample.withdrawn).all_distinct(item => item)
+  require batch.is_prefix_of(sample.unread(before) + sample.outside(before))
+  require every item in batch { after.has(item) }
+  require every other: Int { batch.has(other) or after.get(other) == before.get(other) }
+  require sample.needs(
+    batch.size,
+    before,
+    batch.count(item => after.get(item) == :relevant),
+    allowed,
+    risk,
+  )
+
+  claim sample.tally(after).most_left(risk) + sample.withdrawn.count(item => not after.has(item))
+    <= allowed
+
+  spec draws = sample.unread(before)
+  spec outside = sample.outside(before)
+  if batch.size <= draws.size {
+    prove batch.is_prefix_of(draws)
+    reading_on(sample, before, after, batch)
+    prove every item in sample.withdrawn { not batch.has(item) }
+    count_same(sample.withdrawn, item => not before.has(item), item => not after.has(item))
+  } else {
+    prove every at, item in draws { batch[at] == item }
+    prove every item in sample.order { after.has(item) }
+    prove sample.tally(after).drawn == sample.order.size
+    spec reached = batch.size - draws.size
+    prove every at, item in outside[..reached] { batch[draws.size + at] == item }
+    spec left = sample.withdrawn.filter(item => not after.has(item))
+    prove every item in left { outside.has(item) and not outside[..reached].has(item) }
+    pigeonhole(left, item => item, outside[reached..])
+  }
 }
 
 proof fn finds_add_up(items: [Int], before: Verdicts, after: Verdicts) {

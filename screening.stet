@@ -160,9 +160,12 @@ pub fn Review.judge(edit self, item: Int, verdict: Verdict) fails NoSuchItem {
 
   claim identical(self, Review { ..old self, verdicts: @verdicts })
 
-  // Only an item that was drawn at random can move the bound on what's left.
+  // Only an item that was drawn at random can move the bound on what's left. One that's outside the
+  // sample just takes back what withdrawing it added.
   claim every sample in @samples {
-    sample.has_drawn(item, old @verdicts) or @bound_of(sample) == (old self).bound_of(sample)
+    was_outside = sample.withdrawn.has(item) and not (old @verdicts).has(item)
+    sample.has_drawn(item, old @verdicts)
+      or @bound_of(sample) == (old self).bound_of(sample) - Int(was_outside)
   }
 
   // Nor can a frozen item that wasn't drawn end the sampling, or send the review back to it.
@@ -179,6 +182,14 @@ pub fn Review.judge(edit self, item: Int, verdict: Verdict) fails NoSuchItem {
     if not sample.has_drawn(item, before) {
       samples.undrawn_item_is_ignored(sample, item, before, @verdicts)
     }
+  }
+
+  prove every sample in @samples {
+    sample.withdrawn.count(each => not @verdicts.has(each))
+      == sample.withdrawn.count(each => not before.has(each))
+        - Int(sample.withdrawn.has(item) and not before.has(item))
+  } by {
+    samples.outside_item_counts_once(sample, item, before, @verdicts)
   }
 
   prove if @sample() is some(sample) and sample.order.has(item) {
@@ -202,16 +213,49 @@ pub fn Review.withdraw(edit self, item: Int) fails NoSuchItem {
 
   claim if (old self).verdict(item) is none { identical(self, old self) }
 
-  if not (0 <= item < @size()) { fail NoSuchItem { item } }
-  place = @verdicts.position(item) else return
-  @verdicts.retain((other, _) => other != item)
-  @counted.retain(other => other != item)
-  pile_size = @size()
-  for edit sample in @samples {
-    if place < sample.standing(pile_size) { sample.note_withdrawal(item) }
+  // The other verdicts close up, in the same order.
+  claim identical(
+    @verdicts.entry_list(),
+    (old @verdicts).entry_list().filter(entry => entry.key != item),
+  )
+
+  // It keeps the way, the target, every sample's draws and the sample in use.
+  claim identical(self, Review {
+    ..old self,
+    verdicts: @verdicts,
+    samples: @samples,
+    ranked_from: @ranked_from,
+    counted: @counted,
+  })
+
+  claim @offered_draws() == (old self).offered_draws()
+  claim @samples.size == (old @samples).size and every at, sample in @samples {
+    sample.order == (old @samples)[at].order and sample.round == (old @samples)[at].round
   }
 
+  if not (0 <= item < @size()) { fail NoSuchItem { item } }
+  place = @verdicts.position(item) else return
+  pile_size = @size()
+  spec before = self
+  @verdicts.retain((other, _) => other != item)
+  @counted.retain(other => other != item)
   if @ranked_from is some(earlier) and place < earlier { @ranked_from = earlier - 1 }
+  for edit sample in @samples { sample.note_withdrawal(pile_size, item, place) }
+
+  proof verdicts.closes_up(before.verdicts, @verdicts, item, place)
+  prove every at, sample in @samples {
+    sample.covers(pile_size, @verdicts) and sample.splits(pile_size, @verdicts)
+  } by {
+    samples.fits_after_withdrawal(
+      before.samples[at],
+      sample,
+      pile_size,
+      before.verdicts,
+      @verdicts,
+      item,
+      place,
+    )
+  }
 }
 
 // Changes the target. The advice, which samples are given up and the default patience all follow
@@ -220,7 +264,9 @@ pub fn Review.set_target(edit self, target: Target) {
   claim identical(self, Review { ..old self, settings: Settings { ..old @settings, target } })
   claim @status().share == (old self).status().share
 
+  spec before = self
   @settings.target = target
+  proof range_is_kept(before, self)
 }
 
 // Chooses how to read. It takes effect at the next call of `next`, whatever the advice, and lasts
@@ -229,7 +275,9 @@ pub fn Review.set_way(edit self, way: Way) {
   claim identical(self, Review { ..old self, way })
   claim @status().share == (old self).status().share
 
+  spec before = self
   @way = way
+  proof range_is_kept(before, self)
 }
 
 // Returns the next `batch_size` items to read, or all that are unread if there are fewer. It first
@@ -266,6 +314,7 @@ pub fn Review.next(edit self, batch_size: Size) -> Step {
       and identical(@samples, old @samples + [sample])
       and (not was_automatic or every earlier in old @samples { @is_given_up(earlier) })
       and sample.round == ((old @samples).last()?.round else -1) + 1
+      and sample.withdrawn.is_empty()
       and lists_the_unread(sample.order, @size(), @verdicts))
 
   // No sample is started straight after a batch of draws, unless the reviewer asks for one.
@@ -298,7 +347,8 @@ pub fn Review.next(edit self, batch_size: Size) -> Step {
     if @unread() == 0 {
       @keeps_samples_of(old self)
     } else {
-      is_reused = (old @samples).last()?.order.size == @unread()
+      is_reused =
+        (old @samples).last() is some(latest) and lists_the_unread(latest.order, @size(), @verdicts)
       @samples.size == (old @samples).size + Int(not is_reused)
         and @current == @samples.size - 1
         and identical(@samples[@current], (old self).fresh_sample())
@@ -307,7 +357,7 @@ pub fn Review.next(edit self, batch_size: Size) -> Step {
 
   claim (result.phase is :sampling) == @is_sampling()
   claim if result.phase is :sampling and @sample() is some(sample) {
-    result.batch.is_prefix_of(sample.order.filter(item => not @verdicts.has(item)))
+    result.batch.is_prefix_of(@sampling_order(sample))
   }
 
   spec before = self
@@ -370,6 +420,17 @@ fn Review.best_sample(self) -> Size? {
 // Whether there's a sample, and the latest froze just the items that are unread. A new one would
 // then be no better, and would have less of the risk.
 fn Review.is_latest_fresh(self) -> Bool {
+  claim result
+    == (@samples.last() is some(latest) and lists_the_unread(latest.order, @size(), @verdicts))
+
+  if @samples.last() is some(latest) {
+    proof verdicts.counts_the_unread(
+      latest.unread(@verdicts) + latest.outside(@verdicts),
+      @size(),
+      @verdicts,
+    )
+  }
+
   @samples.last() is some(latest)
     and latest.judged_before(@size()) == @verdicts.size
     and latest.outside(@verdicts).is_empty()
@@ -397,7 +458,7 @@ fn Review.queue(self) -> (Phase, List<Int>) {
   claim lists_the_unread(result.1, @size(), @verdicts)
   claim (result.0 is :sampling) == @is_sampling()
   claim if result.0 is :sampling and @sample() is some(sample) {
-    result.1 == sample.order.filter(item => not @verdicts.has(item))
+    result.1 == @sampling_order(sample)
   }
 
   if @sample() is some(sample) and @draws_from(sample) {
@@ -597,11 +658,12 @@ spec fn Review.fewest_left(self) -> Int {
 // A sample with no draws says nothing but that the unread items may be relevant.
 proof fn range_is_kept(before: Review, after: Review) {
   require identical(after.verdicts, before.verdicts),
-    after.settings == before.settings,
+    after.settings.confidence == before.settings.confidence,
     after.size() == before.size()
   require identical(after.samples, before.samples)
     or (after.samples.last() is some(sample)
       and identical(after.samples, before.samples + [sample])
+      and sample.withdrawn.is_empty()
       and lists_the_unread(sample.order, after.size(), after.verdicts))
 
   claim after.most_left() == before.most_left() and after.fewest_left() == before.fewest_left()
@@ -636,6 +698,12 @@ spec fn Review.is_given_up(self, sample: Sample) -> Bool {
 spec fn Review.is_sampling(self) -> Bool {
   @sample() is some(sample)
     and (@way is :sampling | :fresh_sample or (@way is :automatic and not @is_given_up(sample)))
+}
+
+spec fn Review.sampling_order(self, sample: Sample) -> [Int] {
+  draws = sample.order.filter(item => not @verdicts.has(item))
+  outside = sample.withdrawn.filter(item => not @verdicts.has(item))
+  if @way is :automatic { outside + draws } else { draws + outside }
 }
 
 // Whether it has the same samples as `before`, and uses the same one.

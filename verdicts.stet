@@ -47,3 +47,17 @@ pub proof fn counts_the_unread(items: [Int], pile_size: Size, verdicts: Verdicts
   pigeonhole_in_range(all, item => item, 0, pile_size)
   pigeonhole(range_list(0, pile_size), item => item, all)
 }
+
+// Leaving out the one entry for an item closes up the others.
+pub proof fn closes_up(before: Verdicts, after: Verdicts, item: Int, place: Int) {
+  require before.position(item) == place
+  require identical(after.entry_list(), before.entry_list().filter(entry => entry.key != item))
+
+  claim after.keys() == before.keys().without(place)
+
+  spec entries = before.entry_list()
+  filter_all(entries[..place], entry => entry.key != item)
+  filter_all(entries[place + 1..], entry => entry.key != item)
+  prove identical(entries, entries[..place] + [entries[place]] + entries[place + 1..])
+  prove identical(after.entry_list(), entries.without(place))
+}
