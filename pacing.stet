@@ -16,7 +16,7 @@ pub fn default_patience(unread: Size, allowed_misses: Size) -> Patience {
 // Returns the items that were first judged after a batch was offered, in the order that they count.
 // The batch's items share out the places that they took, and the others keep theirs.
 pub fn in_batch_order(judged: [Int], batch: [Int]) -> List<Int> {
-  claim result.size == judged.size
+  claim result.size == judged.size and every item in result { judged.has(item) }
   claim every at, item in judged {
     if batch.has(item) { batch.has(result[at]) } else { result[at] == item }
   }

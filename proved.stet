@@ -1,6 +1,7 @@
 // Rules that span several calls. This file is only here for its proofs, and users can't import it.
 import ./pacing { in_batch_order }
 import ./screening { Confidence, Review, Target, Verdict, risk_of_round }
+import ./verdicts { leaving_out_commutes }
 
 // A verdict that's corrected leaves the review just as if it had been right the first time.
 pub fn correction_leaves_no_trace(
@@ -43,12 +44,38 @@ pub fn late_correction_leaves_no_trace(
   proof_only(corrected.is_same_as(direct))
 }
 
-// Whatever is judged after a batch of draws, the next call doesn't start a new sample by itself. So
-// the ranking always gets a turn first, to follow up what the sample found.
+// A verdict on an unread item that's withdrawn before the next batch leaves the review just as if
+// it had never been given, whatever else was judged in between.
+pub fn withdrawal_leaves_no_trace(
+  review: Review,
+  item: Int,
+  slip: Verdict,
+  between: [(Int, Verdict)],
+) -> ProofOnly<Bool> {
+  require review.verdict(item) is none
+
+  claim if succeeds { result }
+
+  var slipped = copy review, direct = copy review
+  slipped.judge(item, slip)
+  for (other, verdict) in between {
+    invariant slipped.is_recent(item) and slipped.only_adds(item, direct)
+
+    proof leaving_out_commutes(slipped.entries(), item, other, verdict)
+    slipped.judge(other, verdict)
+    if other != item { direct.judge(other, verdict) }
+  }
+
+  slipped.withdraw(item)
+  proof_only(slipped.is_same_as(direct))
+}
+
+// Whatever is judged or withdrawn after a batch of draws, the next call doesn't start a new sample
+// by itself. So the ranking always gets a turn first, to follow up what the sample found.
 pub fn ranking_comes_between_samples(
   review: Review,
   batch_size: Size,
-  between: [(Int, Verdict)],
+  between: [(Int, Verdict?)],
   next_batch_size: Size,
 ) -> ProofOnly<Bool> {
   claim if succeeds { result }
@@ -56,7 +83,9 @@ pub fn ranking_comes_between_samples(
   var before = copy review
   step = before.next(batch_size)
   var after = copy before
-  for (item, verdict) in between { after.judge(item, verdict) }
+  for (item, change) in between {
+    if change is some(verdict) { after.judge(item, verdict) } else { after.withdraw(item) }
+  }
 
   _ = after.next(next_batch_size)
   proof_only(step.phase is :ranking or after.sample_count() == before.sample_count())

@@ -108,7 +108,10 @@ pub fn Review.resume(texts: [Text], saved: Str) -> Review fails ResumeError {
 
   review.replay(judged[replayed..])
   if current >= max(review.samples.size, 1) { fail :damaged("its current sample is missing") }
-  if (ranked_from else 0) > judged.size { fail :damaged("its ranking doesn't fit its verdicts") }
+  if (ranked_from else 0) > review.verdicts.size {
+    fail :damaged("its ranking doesn't fit its verdicts")
+  }
+
   if not review.could_have_offered(batch, counted) {
     fail :damaged("its batch doesn't fit its verdicts")
   }

@@ -119,6 +119,8 @@ pub type Review {
   claim every sample in @samples { sample.covers(@vectors.rows.size, @verdicts) }
   claim every sample in @samples { sample.splits(@vectors.rows.size, @verdicts) }
   claim @current < max(@samples.size, 1)
+  claim (@ranked_from else 0) <= @verdicts.size
+  claim every item in @counted { @verdicts.has(item) }
 
   // No two samples spend the same part of the risk.
   claim every at, sample in @samples {
@@ -159,6 +161,9 @@ pub fn Review.judge(edit self, item: Int, verdict: Verdict) fails NoSuchItem {
   }
 
   claim identical(self, Review { ..old self, verdicts: @verdicts })
+  claim if succeeds {
+    @entries() == verdicts.with_verdict((old self).entries(), item, verdict)
+  }
 
   // Only an item that was drawn at random can move the bound on what's left. One that's outside the
   // sample just takes back what withdrawing it added.
@@ -212,6 +217,11 @@ pub fn Review.withdraw(edit self, item: Int) fails NoSuchItem {
   }
 
   claim if (old self).verdict(item) is none { identical(self, old self) }
+
+  // A first verdict since the latest batch has left its mark on nothing else.
+  claim if (old self).is_recent(item) {
+    identical(self, Review { ..old self, verdicts: @verdicts })
+  }
 
   // The other verdicts close up, in the same order.
   claim identical(
@@ -681,6 +691,20 @@ proof fn range_is_kept(before: Review, after: Review) {
   }
 }
 
+// A sample's upper bound allows for every unread item that it never froze, however that came about.
+pub proof fn no_unread_item_is_overlooked(review: Review, at: Size) {
+  require at < review.samples.size
+
+  spec sample = review.samples[at]
+  spec risk = risk_of_round(review.settings.confidence, sample.round)
+  spec unread_draws = sample.order.count(item => review.verdict(item) is none)
+  claim review.bound_of(sample)
+    == sample.tally(review.verdicts).most_left(risk) + review.unread() - unread_draws
+
+  spec unread = sample.unread(review.verdicts) + sample.outside(review.verdicts)
+  verdicts.counts_the_unread(unread, review.size(), review.verdicts)
+}
+
 // Whether no sample's lower bound is over `left`.
 pub spec fn Review.meets_lower_bounds(self, left: Int) -> Bool {
   every sample in @samples { @lower_bound_of(sample) <= left }
@@ -722,6 +746,22 @@ pub spec fn Review.is_same_as(self, other: Review) -> Bool {
   identical(@verdicts.entry_list(), other.verdicts.entry_list())
     and identical(self, Review { ..other, verdicts: @verdicts })
 }
+
+// Whether an item's verdict is later than every freeze, and than all that the ranking has counted.
+pub spec fn Review.is_recent(self, item: Int) -> Bool {
+  @verdicts.position(item) is some(place)
+    and place >= (@ranked_from else 0)
+    and not @counted.has(item)
+    and every sample in @samples { place >= @size() - sample.order.size - sample.withdrawn.size }
+}
+
+// Whether it would hold just the same as `other`, but for having a verdict on one more item.
+pub spec fn Review.only_adds(self, item: Int, other: Review) -> Bool {
+  identical(@verdicts.entry_list().filter(entry => entry.key != item), other.verdicts.entry_list())
+    and identical(self, Review { ..other, verdicts: @verdicts })
+}
+
+pub spec fn Review.entries(self) -> [verdicts.Entry] { @verdicts.entry_list() }
 
 pub spec fn Review.sample_count(self) -> Int { @samples.size }
 

@@ -61,3 +61,43 @@ pub proof fn closes_up(before: Verdicts, after: Verdicts, item: Int, place: Int)
   prove identical(entries, entries[..place] + [entries[place]] + entries[place + 1..])
   prove identical(after.entry_list(), entries.without(place))
 }
+
+pub type Entry = MapEntry<Int, Verdict>
+
+// A first verdict goes last, and a correction keeps its place.
+pub spec fn with_verdict(entries: [Entry], item: Int, verdict: Verdict) -> [Entry] {
+  if entries.any(entry => entry.key == item) {
+    entries.map(entry => if entry.key == item {
+      Entry { key: item, value: verdict }
+    } else {
+      entry
+    })
+  } else {
+    entries + [Entry { key: item, value: verdict }]
+  }
+}
+
+// Giving a verdict and leaving an item out can be done in either order.
+pub proof fn leaving_out_commutes(entries: [Entry], left_out: Int, item: Int, verdict: Verdict) {
+  spec rest = entries.filter(entry => entry.key != left_out)
+  claim with_verdict(entries, item, verdict).filter(entry => entry.key != left_out)
+    == if item == left_out { rest } else { with_verdict(rest, item, verdict) }
+
+  correction_commutes(entries, left_out, item, verdict)
+}
+
+proof fn correction_commutes(entries: [Entry], left_out: Int, item: Int, verdict: Verdict) {
+  spec rest = entries.filter(entry => entry.key != left_out)
+  claim entries
+      .map(entry => if entry.key == item { Entry { key: item, value: verdict } } else { entry })
+      .filter(entry => entry.key != left_out)
+    == if item == left_out {
+      rest
+    } else {
+      rest.map(entry => if entry.key == item { Entry { key: item, value: verdict } } else { entry })
+    }
+
+  if not entries.is_empty() {
+    correction_commutes(entries[..entries.size - 1], left_out, item, verdict)
+  }
+}
