@@ -506,7 +506,8 @@ fn Review.has_given_up(self, sample: Sample, found: Size) -> Bool {
   )
   spec counted = found - sample.count_accepted(@verdicts) + tally.found
   spec fewer = counted * (10_000 - @settings.target.units) / @settings.target.units
-  prove fewer * tally.drawn <= allowed * tally.drawn
+  prove fewer <= allowed
+  proof scaling_keeps_order(fewer, allowed, tally.drawn)
 
   // So most of a review's old samples are settled by their draws alone. There can be hundreds, and
   // the full test goes through the whole remainder.
