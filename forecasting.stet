@@ -100,6 +100,5 @@ pub proof fn forecast_batch_is_enough(before: Review, after: Review, batch: [Int
     spec allowed = allowed_misses(count_relevant(after.verdicts), after.settings.target)
     spec risk = risk_of_round(after.settings.confidence, sample.round)
     samples.reading_is_enough(sample, before.verdicts, after.verdicts, batch, allowed, risk)
-    prove after.bound_of(sample) <= allowed
   }
 }

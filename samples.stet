@@ -290,16 +290,6 @@ pub proof fn fits_after_withdrawal(
   require sample.follows_withdrawal(was, pile_size, item, place)
 
   claim sample.covers(pile_size, after), sample.splits(pile_size, after)
-
-  prove every other: Int {
-    sample.withdrawn.has(other)
-      == (was.withdrawn.has(other) or (other == item and not was.order.has(item)))
-  }
-
-  permutation_distinct(sample.withdrawn, was.withdrawn + [item], each => each)
-  prove every at, key in after.keys() {
-    key != item and key == before.keys()[at + Int(at >= place)]
-  }
 }
 
 // The finds since a sample's freeze are among its remainder, or the items that were withdrawn.
@@ -336,7 +326,6 @@ proof fn reading_on(sample: Sample, before: Verdicts, after: Verdicts, batch: [I
   // The draws can't get past the first unread item after the batch, nor stop short of it.
   prove unread.all_distinct(item => item)
   prove if batch.size < unread.size { not after.has(unread[batch.size]) }
-  prove every item in reached { after.has(item) }
   prove if drawn < sample.order.size {
     reached.size < unread.size and unread[reached.size] == sample.order[drawn]
   }

@@ -274,9 +274,7 @@ pub fn Review.set_target(edit self, target: Target) {
   claim identical(self, Review { ..old self, settings: Settings { ..old @settings, target } })
   claim @status().share == (old self).status().share
 
-  spec before = self
   @settings.target = target
-  proof range_is_kept(before, self)
 }
 
 // Chooses how to read. It takes effect at the next call of `next`, whatever the advice, and lasts
@@ -285,9 +283,7 @@ pub fn Review.set_way(edit self, way: Way) {
   claim identical(self, Review { ..old self, way })
   claim @status().share == (old self).status().share
 
-  spec before = self
   @way = way
-  proof range_is_kept(before, self)
 }
 
 // Returns the next `batch_size` items to read, or all that are unread if there are fewer. It first

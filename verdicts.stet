@@ -58,8 +58,6 @@ pub proof fn closes_up(before: Verdicts, after: Verdicts, item: Int, place: Int)
   spec entries = before.entry_list()
   filter_all(entries[..place], entry => entry.key != item)
   filter_all(entries[place + 1..], entry => entry.key != item)
-  prove identical(entries, entries[..place] + [entries[place]] + entries[place + 1..])
-  prove identical(after.entry_list(), entries.without(place))
 }
 
 pub type Entry = MapEntry<Int, Verdict>
