@@ -41,6 +41,7 @@ An item is known by its position in `texts`. demo/main.stet screens 20,000 made-
 |-|-|
 | `Review(texts, settings)` | Starts a review. |
 | `judge(item, verdict)` | Records or corrects a verdict, on any item. |
+| `withdraw(item)` | Takes back a verdict, so that the item is unread again. It does nothing if there's none, and fails for an item outside the pile. |
 | `next(batch_size)` | Returns the items to read, whether they were ranked or drawn, and the status. |
 | `forecast(target, finds)` | Returns how many more you'd have to read, with the sample in use and with a fresh one. It changes nothing, and fails if `finds` is more than are unread. |
 | `set_way(way)` | Chooses how to read, from the next batch on. |
@@ -89,17 +90,40 @@ shorten the reading a little, if it makes the target allow another miss.
 | `:automatic` | The default. It ranks until finds are scarce, then samples, and goes back to ranking if much is left. |
 | `:ranking` | Ranked batches. It never freezes, or changes the sample in use. Use it to hold off a freeze. |
 | `:sampling` | The draws of the sample in use, even if it's given up. If there's no sample yet, it freezes one. |
-| `:fresh_sample` | The draws of a new sample of what's unread, and the way then becomes `:sampling`. If nothing has had its first verdict since the latest freeze, it uses that sample, so asking twice wastes no risk. |
+| `:fresh_sample` | The draws of a new sample of what's unread, and the way then becomes `:sampling`. If the latest sample froze just the items that are unread now, it uses that one, so asking twice wastes no risk. |
 
 A way takes effect at the next call of `next`, whatever the advice, and lasts until you choose again.
 However you steer, the range and the advice keep their rules. But each new sample gets a smaller part
 of the risk, so it has to be longer than the last would have been.
+
+## Withdrawing a verdict
+If you judged the wrong paper, or can't decide without its full text, call `review.withdraw(item)`.
+The item is unread again, and is offered in its turn. The verdict counts for nothing in the ranking or
+among the rejections in a row, and the item's next verdict is a first verdict.
+
+The status and the forecasts follow at once, so advice to stop can turn back into advice to keep
+reading. Withdrawing doesn't freeze anything or undo a freeze, and keeps your way, your target and the
+sample in use.
+
+| The verdict was given | What withdrawing it does to a sample |
+|-|-|
+| After the freeze | The item is like a draw that you skipped. It keeps its place, and the draws after it wait until it's judged again. |
+| Before the freeze | The item is *outside* the sample, whose draws say nothing about it. It adds one to the sample's `most_left` until it's judged again. |
+
+While sampling, the automatic way offers the items outside the sample first, and `:sampling` offers
+them after the last draw. A fresh sample takes them in.
+
+**Judge the items outside a sample as soon as you can.** Each uses up one of the misses that your target
+allows. The forecast for carrying on follows `:sampling`, so it supposes that you leave them until last,
+and one item can add many draws to it. Ask for it again once you've judged them.
 
 ## What to expect
 - **Ranking** uses a linear support vector machine on TF-IDF vectors. With 20,000 abstracts, starting
   takes about half a second and 100 MB, and a batch takes from a millisecond to a fifth of a second.
 - **A forecast** with 20,000 items usually takes a few milliseconds, and about a tenth of a second if
   thousands of finds are supposed.
+- **A withdrawal** with 20,000 verdicts takes about a tenth of a millisecond. A sample, and its part of a
+  save, lists each item that's been withdrawn from before its freeze.
 - **Every status works out every sample's bounds.** That's quick with the usual few. A `patience` of 1
   can leave thousands, and a batch then takes about 10 ms, or up to 2 s once nearly all is read.
 - **The bound** is an exact hypergeometric one. Its risk is shared among all the looks that you might
@@ -126,12 +150,20 @@ of the risk, so it has to be longer than the last would have been.
 ## What's proved
 These hold for every call that returns.
 - A batch has no judged item and no item twice. It's as large as you asked, if that many are unread.
-  While sampling, it's the first of the sample's items that you haven't judged.
+  While sampling, it's the first of the sample's items that you haven't judged, with any that are
+  outside the sample ahead of them in the automatic way, and after them otherwise.
 - A verdict changes only that item's verdict. Judging an item wrongly and later correcting it leaves
-  the review just as if it had been right the first time, if you didn't call `next` in between.
+  the review just as if it had been right the first time, if you only gave other verdicts in between.
   `next` changes no verdict.
+- Withdrawing leaves the item with no verdict, and every other verdict as it was and in the same order.
+  It keeps the way, the target, every sample's draws and the sample in use. It fails just for an item
+  outside the pile, and changes nothing for an item that has no verdict.
+- Judging an unread item and withdrawing that verdict leaves the review just as if you had never judged
+  it, if you only gave other verdicts in between.
+- A sample's upper bound is what its draws give, plus one for each unread item that it never froze.
 - A sample counts just the draws ahead of its first unjudged one, by their current verdicts. A verdict
-  on any item that a sample's draws haven't reached doesn't move its bound on the most that are left.
+  on any item that a sample's draws haven't reached doesn't move its bound on the most that are left,
+  except that judging an unread item outside the sample takes back the one that it added.
   If the sample is in use and has that item, it doesn't change whether it's given up either.
 - A sample's bounds are worked out at its own part of the risk that your `confidence` allows. Those
   parts add up to no more than the whole, for up to 65,535 samples. That a bound keeps within the
@@ -148,16 +180,17 @@ These hold for every call that returns.
   advises stopping, it samples whenever some sample isn't given up, and its bound is as tight as that
   of any such sample.
 - After a batch of draws, the next call never starts a new sample unless you chose a fresh one,
-  whatever was judged in between.
+  whatever was judged or withdrawn in between.
 - Choosing a way or a target leaves the verdicts, the samples and the range as they are.
 - The ranking way ranks, and the sampling way draws. Neither changes the sample in use or freezes,
   except that sampling freezes a first sample if anything is unread. A fresh sample is a new round
-  just when something is unread, and the latest sample, if any, has items that have been read.
-- If you choose a forecast's way and target, read that many draws and accept the supposed number of
+  just when something is unread, and the latest sample, if any, didn't freeze exactly the unread items.
+- If you choose a forecast's way and target, read that many items and accept the supposed number of
   them, wherever those come, you're told to stop. A forecast fails just when it supposes more finds than
   are unread.
 - Every smaller count, down to the supposed finds, fails a quick test of that sample's bound. That the
-  quick test never turns down a count that the bound would accept is only tested.
+  quick test never turns down a count that the bound would accept is only tested. A count that goes past
+  the last draw is the least that covers the supposed finds and leaves no more unread than may be missed.
 - The step that puts a batch's verdicts in its order gives the same answer however they shared out
   their places, and moves no other verdict. That nothing later depends on how they were recorded is
   only tested.
@@ -166,14 +199,17 @@ These hold for every call that returns.
 - That the bound itself is right. It's compared with exact counting, and the chance of any wrong look
   is added up over every order of 80 items. Simulated reviews count how often the range is wrong, also
   with ten or more samples, and for reviewers who skip and pick items, or keep starting fresh samples,
-  to make it look good.
+  to make it look good, and for those who withdraw verdicts.
 - That no smaller count than a forecast would do. Generated reviews follow every smaller count, and
   the quick test is compared with the bound. A script times forecasts with 20,000 items.
 - That the draws are evenly random, and independent from one sample to the next.
 - Just when the automatic way freezes the remainder. tests/model.tests compares every status and phase
-  of whole reviews with a plain model, under generated settings, ways and targets.
+  of whole reviews with a plain model, under generated settings, ways, targets and withdrawals. That
+  covers how the rejections in a row close up, and the order of the items outside a sample.
+- That a verdict that's withdrawn before the next batch leaves no trace if you also withdraw others,
+  steer or take a break in between. Twin reviews compare their batches, statuses and saves.
 - That the order of recording a batch changes no later batch, range or advice. Twin reviews record
   each batch in different orders, among skips, picks, corrections and breaks.
-- The ranking, including that it forgets a verdict that's corrected after a call of `next`.
-- Saving and resuming.
+- The ranking, including that it forgets a verdict that's corrected or withdrawn after a call of `next`.
+- Saving and resuming. A script withdraws all of 20,000 verdicts, and resumes.
 - That every call returns. Some indexes and sums are checked at run time, and would panic if wrong.

@@ -45,7 +45,8 @@ NoSuchItem is Shown {
 
 pub type Advice = keep_reading | stop
 
-// Whether a batch has the most promising items, or ones that were drawn at random.
+// Whether a batch has the most promising items, or ones that were drawn at random. A batch of draws
+// may also have items whose verdicts from before the freeze were withdrawn.
 pub type Phase = ranking | sampling
 
 // How `next` chooses its batches.
