@@ -148,52 +148,63 @@ and one item can add many draws to it. Ask for it again once you've judged them.
   more are left than another allows.
 
 ## What's proved
-These hold for every call that returns.
+These hold for every call that returns. Three gaps apply to them all:
+- **How often the range is wrong isn't proved.** That rests on the bound's arithmetic and on the draws
+  being random, which are only tested, and on your verdicts being right.
+- **Nothing is proved about what a save keeps.** That resuming gives back your verdicts, your samples and
+  the risk that they've spent is only tested.
+- **The order of a ranked batch isn't proved.** That the most promising items come first is only tested.
+
+### Batches and verdicts
 - A batch has no judged item and no item twice. It's as large as you asked, if that many are unread.
-  While sampling, it's the first of the sample's items that you haven't judged, with any that are
-  outside the sample ahead of them in the automatic way, and after them otherwise.
-- A verdict changes only that item's verdict. Judging an item wrongly and later correcting it leaves
-  the review just as if it had been right the first time, if you only gave other verdicts in between.
-  `next` changes no verdict.
-- Withdrawing leaves the item with no verdict, and every other verdict as it was and in the same order.
-  It keeps the way, the target, every sample's draws and the sample in use. It fails just for an item
-  outside the pile, and changes nothing for an item that has no verdict.
-- Judging an unread item and withdrawing that verdict leaves the review just as if you had never judged
-  it, if you only gave other verdicts in between.
-- A sample's upper bound is what its draws give, plus one for each unread item that it never froze.
-- A sample counts just the draws ahead of its first unjudged one, by their current verdicts. A verdict
-  on any item that a sample's draws haven't reached doesn't move its bound on the most that are left,
-  except that judging an unread item outside the sample takes back the one that it added.
-  If the sample is in use and has that item, it doesn't change whether it's given up either.
-- A sample's bounds are worked out at its own part of the risk that your `confidence` allows. Those
-  parts add up to no more than the whole, for up to 65,535 samples. That a bound keeps within the
-  risk it's given is only tested.
-- The range is what follows from your finds, every sample's bounds and the number unread, rounded
-  outward. So it can only be wrong if one of those bounds is, and the same goes for advice to stop.
-  Calling `next` never changes it, even to start a sample or return to one.
+- While sampling, a batch has the sample's unjudged draws in order. Unread items outside the sample come
+  before them in the automatic way, and after them otherwise.
+- Judging or withdrawing an item changes no other item's verdict, and `next` changes none.
+- Withdrawing leaves the item unread. It keeps the order of the other verdicts, the way, the target, every
+  sample's draws and the sample in use. It fails just for an item outside the pile, and changes nothing
+  for an item that has no verdict.
+- A slip leaves no trace if all that you did since was to give other verdicts. Correcting it is just like
+  being right the first time, and withdrawing a first verdict is just like never giving it.
+- The order in which you record a batch's verdicts changes no later batch, range or advice. Only the
+  step that puts them back in the batch's order is proved, and the rest is tested.
+
+### The range and the advice
+- A sample counts just the draws ahead of its first unjudged one, by their current verdicts.
+- A sample's upper bound is what those draws give, plus one for each unread item outside it.
+- Judging an item that a sample's draws haven't reached doesn't move its upper bound, except to take back
+  the one that an item outside it added. If it's a frozen item of the sample in use, it doesn't change
+  whether that sample is given up either.
+- Each of a review's samples has its own part of the risk that your `confidence` allows. The parts add up
+  to no more than the whole, for up to 65,535 samples.
+- The range follows from your finds, every sample's bounds and the number unread, rounded outward. So the
+  range, or advice to stop, can only be wrong if one of those bounds is.
 - The advice is to stop exactly when everything has been read or some sample's upper bound meets the
-  target, and the range's low end then meets the target too. Calling `next` never takes that advice back.
+  target. The range's low end then meets the target too.
+- Calling `next` never changes the range or takes back advice to stop, even if it changes samples.
 - The status's `tightest` is the sample with the least upper bound, and the oldest in a tie.
-- `next` never drops a sample. A new one has just the items that are unread, and takes the next part
-  of the risk. No two samples have the same part, even after resuming.
-- The automatic way only draws a new sample once all are given up, by the rule in NOTES.md. Unless it
-  advises stopping, it samples whenever some sample isn't given up, and its bound is as tight as that
-  of any such sample.
+
+### Samples and ways
+- `next` never drops a sample. A new one has just the unread items, and takes the next part of the risk.
+- The automatic way only starts a new sample once all are given up, by the rule in NOTES.md.
+- If any sample isn't given up, the automatic way draws from the tightest of those, unless the advice is
+  to stop.
 - After a batch of draws, the next call never starts a new sample unless you chose a fresh one,
   whatever was judged or withdrawn in between.
 - Choosing a way or a target leaves the verdicts, the samples and the range as they are.
-- The ranking way ranks, and the sampling way draws. Neither changes the sample in use or freezes,
-  except that sampling freezes a first sample if anything is unread. A fresh sample is a new round
-  just when something is unread, and the latest sample, if any, didn't freeze exactly the unread items.
-- If you choose a forecast's way and target, read that many items and accept the supposed number of
-  them, wherever those come, you're told to stop. A forecast fails just when it supposes more finds than
-  are unread.
-- Every smaller count, down to the supposed finds, fails a quick test of that sample's bound. That the
-  quick test never turns down a count that the bound would accept is only tested. A count that goes past
-  the last draw is the least that covers the supposed finds and leaves no more unread than may be missed.
-- The step that puts a batch's verdicts in its order gives the same answer however they shared out
-  their places, and moves no other verdict. That nothing later depends on how they were recorded is
-  only tested.
+- The ranking way never samples, freezes or changes the sample in use.
+- The sampling way draws from the sample in use. It only freezes if there's no sample yet and something
+  is unread.
+- Choosing a fresh sample starts a new one, unless nothing is unread or the latest sample froze exactly
+  the items that are unread now.
+
+### Forecasts
+- Following a forecast brings the advice to stop. That means choosing its way and target, judging that
+  many of the items offered without skipping any, and accepting the supposed number of them, wherever
+  those come.
+- No smaller count would do for that sample. That's proved for a count that goes past the last draw.
+  Otherwise it's only proved that a quick test of the bound turns down each smaller count. That the
+  quick test agrees with the bound is only tested.
+- A forecast fails just when it supposes more finds than are unread.
 
 ## What's only tested
 - That the bound itself is right. It's compared with exact counting, and the chance of any wrong look
