@@ -67,6 +67,11 @@ pub data SampleReport {
   found: Size,
   fewest_left: Size,
   most_left: Size,
+
+  // The draw that the sample is waiting for, which is none once every draw is judged. `waiting`
+  // later draws have verdicts already, and don't count until this one has too.
+  first_unread: Int? = none,
+  waiting: Size = 0,
 }
 
 // How far a review has got.

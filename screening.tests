@@ -937,6 +937,26 @@ test "a forecast for carrying on allows for the items outside the sample" {
   expect review.status().advice is :stop
 }
 
+test "a stalled sample names the draw that it's waiting for" {
+  var review = review_to_steer()
+  draws = review.next(82).batch
+  for item in draws[1..] { review.judge(item, :irrelevant) }
+  expect review.status().sample
+    is some(SampleReport { drawn: 0, first_unread: some(99), waiting: 81, .. })
+  expect review.status().advice is :keep_reading
+
+  review.judge(99, :irrelevant)
+  expect review.status().sample is some(SampleReport { first_unread: some(165), waiting: 0, .. })
+  expect review.status().advice is :stop
+
+  expect draws[41 - 1] == 125
+  review.withdraw(125)
+  expect review.status().sample is some(SampleReport { first_unread: some(125), waiting: 41, .. })
+
+  _ = review.reject_next(200)
+  expect review.status().sample is some(SampleReport { first_unread: none, waiting: 0, .. })
+}
+
 fn saved_mid_sample() -> Text {
   var review = Review(papers, Settings { seed: 1, patience: 1 })
   review.judge(1, :relevant)
