@@ -658,6 +658,8 @@ spec fn Review.is_report_of(self, report: SampleReport, sample: Sample) -> Bool 
     and report.found == tally.found
     and report.fewest_left == @lower_bound_of(sample)
     and report.most_left == @bound_of(sample)
+    and report.first_unread == sample.order.filter(item => not @verdicts.has(item)).first()
+    and report.drawn + report.waiting == sample.order.count(item => @verdicts.has(item))
 }
 
 spec fn Review.most_left(self) -> Int {

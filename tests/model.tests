@@ -82,6 +82,8 @@ fn Model.report(self) -> SampleReport? {
     found,
     fewest_left,
     most_left: most + @outside().size,
+    first_unread: @draws().filter(item => not @verdicts.has(item)).first(),
+    waiting: @draws()[drawn..].count(item => @verdicts.has(item)),
   }
 }
 
