@@ -96,10 +96,27 @@ A way takes effect at the next call of `next`, whatever the advice, and lasts un
 However you steer, the range and the advice keep their rules. But each new sample gets a smaller part
 of the risk, so it has to be longer than the last would have been.
 
+## A paper that you can't decide
+**Accept it, and correct that if you learn more.** The price is that it counts as a find, which can
+lengthen the sample. Leaving it unjudged costs far more. If it's a draw, the draws after it don't count
+until it's judged, so you may read everything else and never be told to stop.
+
+Each sample's report shows such a stall. `first_unread` is its first unread draw, or none, and `waiting`
+counts the later draws that already have verdicts.
+
+```stet
+fn warn_of_a_stall(review: Review) {
+  sample = review.status().sample else return
+  if sample.waiting > 0 and sample.first_unread is some(item) {
+    Console.print("{sample.waiting} of your verdicts won't count until you judge item {item}")
+  }
+}
+```
+
 ## Withdrawing a verdict
-If you judged the wrong paper, or can't decide without its full text, call `review.withdraw(item)`.
-The item is unread again, and is offered in its turn. The verdict counts for nothing in the ranking or
-among the rejections in a row, and the item's next verdict is a first verdict.
+If you judged the wrong paper, call `review.withdraw(item)`. The item is unread again, and is offered in
+its turn. The verdict counts for nothing in the ranking or among the rejections in a row, and the item's
+next verdict is a first verdict.
 
 The status and the forecasts follow at once, so advice to stop can turn back into advice to keep
 reading. Withdrawing doesn't freeze anything or undo a freeze, and keeps your way, your target and the
@@ -169,7 +186,8 @@ These hold for every call that returns. Three gaps apply to them all:
   step that puts them back in the batch's order is proved, and the rest is tested.
 
 ### The range and the advice
-- A sample counts just the draws ahead of its first unjudged one, by their current verdicts.
+- A sample counts just the draws ahead of its first unjudged one, by their current verdicts. Its report
+  names that draw, and counts the later draws that have verdicts.
 - A sample's upper bound is what those draws give, plus one for each unread item outside it.
 - Judging an item that a sample's draws haven't reached doesn't move its upper bound, except to take back
   the one that an item outside it added. If it's a frozen item of the sample in use, it doesn't change

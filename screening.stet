@@ -70,8 +70,8 @@ pub data SampleReport {
 
   // The draw that the sample is waiting for, which is none once every draw is judged. `waiting`
   // later draws have verdicts already, and don't count until this one has too.
-  first_unread: Int? = none,
-  waiting: Size = 0,
+  first_unread: Int?,
+  waiting: Size,
 }
 
 // How far a review has got.
@@ -614,6 +614,8 @@ fn Review.risk(self, sample: Sample) -> F64 {
 
 // `accepted` is how many of the sample's items are relevant, whether or not they've been drawn.
 fn Review.report(self, sample: Sample, accepted: Size) -> SampleReport {
+  proved require sample.covers(@size(), @verdicts)
+
   claim if accepted == sample.count_accepted(@verdicts) { @is_report_of(result, sample) }
 
   (tally, risk) = (sample.tally(@verdicts), @risk(sample))
@@ -628,7 +630,25 @@ fn Review.report(self, sample: Sample, accepted: Size) -> SampleReport {
     found: tally.found,
     fewest_left: max(tally.fewest_left(risk) - undrawn_finds, 0),
     most_left: tally.most_left(risk) + sample.outside(@verdicts).size,
+    first_unread: sample.order.get(tally.drawn),
+    waiting: @count_waiting(sample, tally.drawn),
   }
+}
+
+// Counts the verdicts on a sample's later draws. Every unread item is a draw or is outside, so
+// there's no need to go through the remainder.
+fn Review.count_waiting(self, sample: Sample, drawn: Size) -> Size {
+  proved require sample.covers(@size(), @verdicts), drawn <= sample.order.size
+  proved require every item in sample.order[..drawn] { @verdicts.has(item) }
+
+  claim drawn + result == sample.order.count(item => @verdicts.has(item))
+  claim never panics
+
+  outside = sample.outside(@verdicts)
+  proof verdicts.counts_the_unread(sample.unread(@verdicts) + outside, @size(), @verdicts)
+  proof count_join(sample.order[..drawn], sample.order[drawn..], item => @verdicts.has(item))
+  unread_draws = @unread() - outside.size
+  sample.order.size - drawn - unread_draws
 }
 
 // The claims are written in terms of these definitions.
