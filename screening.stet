@@ -83,6 +83,10 @@ pub data Status {
   share: ShareRange,
   advice: Advice,
 
+  // Whether some sample says that more are left than another allows, or than are unread. A bound is
+  // then wrong, however sure the range looks, so recheck the verdicts before stopping.
+  has_contradiction: Bool = false,
+
   // The target that the advice goes by, and the way that the next batch will be chosen.
   target: Target,
   way: Way,

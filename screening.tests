@@ -957,6 +957,43 @@ test "a stalled sample names the draw that it's waiting for" {
   expect review.status().sample is some(SampleReport { first_unread: none, waiting: 0, .. })
 }
 
+// Returns a review whose first ten draws were all finds, so that at least 61 should be left.
+fn review_with_many_left() -> Review {
+  var review = review_to_steer()
+  for item in review.next(10).batch { review.judge(item, :relevant) }
+  expect review.status().sample?.fewest_left == 61
+  review
+}
+
+test "samples that contradict each other are flagged, until the verdicts are corrected" {
+  var review = review_with_many_left()
+  review.set_way(:fresh_sample)
+  _ = review.reject_next(10)
+  expect review.status().sample?.most_left == 61 and not review.status().has_contradiction
+  _ = review.reject_next(1)
+  expect review.status().sample?.most_left == 56 and review.status().has_contradiction
+
+  _ = review.reject_next(80 - 11)
+  sure = review.status()
+  expect sure.has_contradiction and sure.advice is :stop
+  expect sure.share == ShareRange { low: 0.8333, high: 0.8334 }
+
+  for item in review.accepted()[20..] { review.judge(item, :irrelevant) }
+  corrected = review.status()
+  expect not corrected.has_contradiction and corrected.advice is :keep_reading
+  expect corrected.share == ShareRange { low: 0.7692, high: 1 }
+}
+
+test "a sample that says that more are left than are unread is flagged" {
+  var review = review_with_many_left()
+  review.set_way(:sampling)
+  draws = review.next(150).batch
+  for item in draws.last_items(89) { review.judge(item, :irrelevant) }
+  expect review.status().unread == 61 and not review.status().has_contradiction
+  review.judge(draws[60], :irrelevant)
+  expect review.status().unread == 60 and review.status().has_contradiction
+}
+
 fn saved_mid_sample() -> Text {
   var review = Review(papers, Settings { seed: 1, patience: 1 })
   review.judge(1, :relevant)
