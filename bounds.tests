@@ -88,6 +88,15 @@ test "the quick test of a limit agrees with the bound, in a large pile" (seed: I
   expect_the_quick_test_agrees(Tally { frozen: 20_000, drawn, found }, risk)
 }
 
+// Or else one sample would be flagged as contradicting itself.
+test "a tally's lower bound is never over its upper bound" (seed: Int) {
+  var rng = random.new(seed)
+  frozen = rng.between(0, if rng.chance(0.5) { 30 } else { 20_000 })
+  drawn = rng.between(0, frozen)
+  (fewest, most) = bounds_of(frozen, drawn, rng.between(0, drawn), each(0.49995, 0.025, 1e-7))
+  expect fewest <= most
+}
+
 // Follows every order in which the items can be drawn, with a look after each draw. Returns the
 // chance that some look is wrong. `is_wrong` is given the numbers drawn and found.
 fn chance_of_a_wrong_look(frozen: Size, relevant: Size, is_wrong: fn(Int, Int) -> Bool) -> F64 {

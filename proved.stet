@@ -195,6 +195,15 @@ pub proof fn only_a_wrong_bound_misleads(review: Review, left: Size) {
   }
 }
 
+// A contradiction is flagged just when no number of relevant items left would fit every bound.
+pub proof fn contradiction_is_never_hidden(review: Review, left: Size) {
+  spec status = review.status()
+  spec most_left = min(status.tightest?.most_left else status.unread, status.unread)
+
+  claim if left <= most_left and review.meets_lower_bounds(left) { not status.has_contradiction }
+  claim status.has_contradiction or review.meets_lower_bounds(most_left)
+}
+
 // The risks of a review's samples add up to no more than the reviewer accepted. The proof allows
 // for the worst rounding at each step, which is why it stops at 65,535 samples.
 pub fn samples_share_the_risk(confidence: Confidence, rounds: u16) -> ProofOnly<Bool> {

@@ -576,6 +576,11 @@ pub fn Review.status(self) -> Status {
 
   claim if result.advice is :stop { result.share.low >= @settings.target }
 
+  claim result.has_contradiction == any sample in @samples {
+    @lower_bound_of(sample) > result.unread
+      or any other in @samples { @lower_bound_of(sample) > @bound_of(other) }
+  }
+
   unread = @unread()
   found = count_relevant(@verdicts)
   reports = @reports()

@@ -101,6 +101,11 @@ fn Model.status(self) -> Status {
     if report.most_left <= @allowed_misses(found) { should_stop = true }
   }
 
+  has_contradiction = reports.any(report => {
+    others = reports.filter(other => other.round != report.round)
+    report.fewest_left > unread or others.any(other => report.fewest_left > other.most_left)
+  })
+
   fewest = min(fewest, most)
   low = if most == 0 { 10_000 } else { found * 10_000 / (found + most) }
   high = if fewest == 0 { 10_000 } else { 10_000 - fewest * 10_000 / (found + fewest) }
@@ -110,6 +115,7 @@ fn Model.status(self) -> Status {
     found,
     share,
     advice: if should_stop { :stop } else { :keep_reading },
+    has_contradiction,
     target: @settings.target,
     way: @way,
     sample,
@@ -310,6 +316,24 @@ test "a review with withdrawals agrees with the model" (
 ) {
   habits = Habits { accepts: 30, picks: 20, steers: if steers { 30 } else { 0 }, withdraws: 40 }
   _ = compare_a_review(Settings { ..settings, patience }, habits)
+}
+
+// Right verdicts seldom contradict each other, so this reviewer accepts draws and then turns
+// strict.
+test "a review that grows stricter agrees with the model" (settings: Settings) {
+  var review = Review(texts, settings), model = Model { settings }
+  var rng = random.stream(settings.seed, -1)
+  finds = rng.between(1, 12)
+  for read in 0..size {
+    if read == 0 or rng.chance(0.1) {
+      model.way = :fresh_sample
+      review.set_way(model.way)
+    }
+
+    offered = model.next(edit review, 1)
+    item = offered[if rng.chance(0.2) { offered.size - 1 } else { 0 }]
+    model.judge(edit review, item, if read < finds { :relevant } else { :irrelevant })
+  }
 }
 
 test "reviews with many samples agree with the model" {
