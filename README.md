@@ -23,7 +23,11 @@ fn main() {
     step = review.next(10)
     share = step.status.share
     Console.print("Found {step.status.found}, which is {share.low} to {share.high} of them")
-    if step.status.advice is :stop { break }
+    if step.status.has_contradiction {
+      Console.print("That range can't be trusted. Recheck your verdicts before you stop.")
+    } else if step.status.advice is :stop {
+      break
+    }
 
     for item in step.batch {
       is_relevant = texts[item].contains("stroke")  // Ask the reviewer here.
@@ -46,7 +50,7 @@ An item is known by its position in `texts`. demo/main.stet screens 20,000 made-
 | `forecast(target, finds)` | Returns how many more you'd have to read, with the sample in use and with a fresh one. It changes nothing, and fails if `finds` is more than are unread. |
 | `set_way(way)` | Chooses how to read, from the next batch on. |
 | `set_target(target)` | Changes the target. The samples and the range stay as they are. |
-| `status()` | Returns the counts, a range for the share found, the advice, the `target` and `way`, the `sample` in use and the `tightest` one. |
+| `status()` | Returns the counts, a range for the share found, the advice, `has_contradiction`, the `target` and `way`, the `sample` in use and the `tightest` one. |
 | `verdict(item)`, `accepted()`, `size()` | Read the verdicts and the pile's size. |
 | `save()`, `Review.resume(texts, saved)` | Write the progress as JSON, and carry on from it. Save after `next` too, since that's what starts a sample and notes the batch's order. |
 
@@ -160,9 +164,11 @@ and one item can add many draws to it. Ask for it again once you've judged them.
 - **The range and the advice use every sample,** given up or not, so a new one never widens the range.
   `status().tightest` is the sample with the least upper bound, and the oldest in a tie. Cite that one
   for what advice to stop rests on.
-- **Samples that contradict each other shrink the range to about a point,** such as 0.5254 to 0.5255.
-  That looks very sure, but one of their bounds is then wrong. It happens when one sample says that
-  more are left than another allows.
+- **If `has_contradiction` is true, recheck your verdicts before you stop.** Some sample's `fewest_left`
+  is then more than another's `most_left`, or more than the number unread, so a bound is wrong. That's
+  rare with right verdicts, but can follow if you've grown stricter. The range shrinks to about a point,
+  such as 0.8333 to 0.8334, which looks very sure, and the advice may still be to stop. The flag clears
+  once the bounds agree, as they always do when everything has been read.
 
 ## What's proved
 These hold for every call that returns. Three gaps apply to them all:
@@ -198,6 +204,8 @@ These hold for every call that returns. Three gaps apply to them all:
   range, or advice to stop, can only be wrong if one of those bounds is.
 - The advice is to stop exactly when everything has been read or some sample's upper bound meets the
   target. The range's low end then meets the target too.
+- A contradiction is flagged exactly when some sample's lower bound is over any sample's upper bound, or
+  over the number unread. That a sample never contradicts itself is only tested.
 - Calling `next` never changes the range or takes back advice to stop, even if it changes samples.
 - The status's `tightest` is the sample with the least upper bound, and the oldest in a tie.
 

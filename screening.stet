@@ -85,7 +85,7 @@ pub data Status {
 
   // Whether some sample says that more are left than another allows, or than are unread. A bound is
   // then wrong, however sure the range looks, so recheck the verdicts before stopping.
-  has_contradiction: Bool = false,
+  has_contradiction: Bool,
 
   // The target that the advice goes by, and the way that the next batch will be chosen.
   target: Target,
@@ -583,16 +583,27 @@ pub fn Review.status(self) -> Status {
 
   unread = @unread()
   found = count_relevant(@verdicts)
+  prove found == @accepted().size
   reports = @reports()
   (sample, tightest) = (reports.get(@current), reports.min_by(report => report.most_left))
   most_left = min(tightest?.most_left else unread, unread)
-  fewest_left = min(reports.map(report => report.fewest_left).max() else 0, most_left)
+  fewest_left = reports.map(report => report.fewest_left).max() else 0
+  prove most_left == @most_left() and min(fewest_left, most_left) == @fewest_left()
   is_enough =
     tightest is some(report) and report.most_left <= allowed_misses(found, @settings.target)
   advice: Advice = if is_enough or unread == 0 { :stop } else { :keep_reading }
   prove if is_enough { meets_target(found, most_left, @settings.target) }
-  share = share_range(found, fewest_left, most_left)
-  Status { unread, found, share, advice, target: @settings.target, way: @way, sample, tightest }
+  Status {
+    unread,
+    found,
+    share: share_range(found, min(fewest_left, most_left), most_left),
+    advice,
+    has_contradiction: fewest_left > most_left,
+    target: @settings.target,
+    way: @way,
+    sample,
+    tightest,
+  }
 }
 
 // A sample's accepted items are the finds since its freeze, less those that it never held. There

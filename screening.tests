@@ -49,6 +49,7 @@ test "without a sample, any unread item might be relevant" {
     found: 1,
     share,
     advice: :keep_reading,
+    has_contradiction: false,
     target: 0.95,
     way: :automatic,
     sample: none,

@@ -15,7 +15,12 @@ fn screen(pile: papers.Papers, seed: Int) {
   var phase: screening.Phase? = none
   loop {
     step = review.next(25)
-    if step.status.advice is :stop { break }
+    if step.status.has_contradiction {
+      Console.print("The samples' bounds can't all be right, so recheck the verdicts.")
+    } else if step.status.advice is :stop {
+      break
+    }
+
     if phase != step.phase { print_status(step.phase.name, review.size(), step.status) }
     phase = step.phase
 
