@@ -1,0 +1,71 @@
+import json { Tree }
+
+const like_papers: List<Text> = List.filled(200, "paper")
+
+// Returns a review that's told to stop, after 20 finds, 20 rejections and 82 rejected draws.
+fn review_with_draws(seed: Int) -> Review {
+  var review = Review(like_papers, Settings { seed, target: 0.8, patience: 5 })
+  for item in 0..20 { review.judge(item, :relevant) }
+  for item in 20..40 { review.judge(item, :irrelevant) }
+  for item in review.next(82).batch { review.judge(item, :irrelevant) }
+  review
+}
+
+fn tree_of(text: Str) -> Tree {
+  json.parse(text).tree() catch e { panic("{e}") }
+}
+
+// Does what a JSON tool does if it holds numbers as floats. A terse one prints 40 and 0.95, and
+// others print 40.0 and 0.94999999999999996.
+fn round_numbers(edit tree: Tree, is_terse: Bool) {
+  match edit tree {
+    :number(number) => {
+      float = number.float() else panic("a save has no number that large")
+      places = if float == float.floor() { 1 } else { 17 }
+      printed = if is_terse { "{float}" } else { float.to_fixed(places) }
+      number = json.Number.of(printed) else panic("a float prints as a number")
+    }
+    :list(items) => for edit item in items { round_numbers(edit item, is_terse) }
+    :object(fields) => fields.edit_each((_, value) => round_numbers(edit value, is_terse))
+    else => {}
+  }
+}
+
+test "a large seed comes through a tool that rounds numbers" {
+  var tree = tree_of(review_with_draws(2305843009213706297).save())
+  round_numbers(edit tree, is_terse: true)
+  review = Review.resume(like_papers, tree.json())
+  status = review.status()
+  expect review.settings.seed == 2305843009213706297 and status.sample?.drawn == 82
+  expect status.share == ShareRange { low: 0.8, high: 1 } and status.advice is :stop
+}
+
+test "a save is refused if its seed or its freeze has been changed" {
+  var review = review_with_draws(1)
+  review.withdraw(25)
+  var tree = tree_of(review.save())
+  expect Review.resume(like_papers, tree.json()).status() == review.status()
+
+  match each(0..4) {
+    0 => expect tree.put_at(["settings", "seed"], tree_of("2"))
+    1 => expect tree.put_at(["freeze", "judged"], tree_of("41"))
+    2 => expect tree.put_at(["freeze", "round"], tree_of("1"))
+    else => expect tree.remove_at(["freeze", "withdrawn"]) is not none
+  }
+
+  expect Review.resume(like_papers, tree.json()) fails :damaged(_)
+}
+
+test "two freezes that differ only in what was withdrawn are resumed" {
+  var review = Review(like_papers, Settings { seed: 1, target: 0.8, patience: 5 })
+  for item in [0, 1] {
+    review.judge(item, :irrelevant)
+    review.set_way(:fresh_sample)
+    _ = review.next(10)
+    review.withdraw(item)
+  }
+
+  status = Review.resume(like_papers, review.save()).status()
+  expect status == review.status()
+  expect status.sample is some(SampleReport { round: 1, frozen: 199, most_left: 200, .. })
+}
