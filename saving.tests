@@ -1,4 +1,5 @@
 import json { Tree }
+import random
 
 const like_papers: List<Text> = List.filled(200, "paper")
 
@@ -68,4 +69,83 @@ test "two freezes that differ only in what was withdrawn are resumed" {
   status = Review.resume(like_papers, review.save()).status()
   expect status == review.status()
   expect status.sample is some(SampleReport { round: 1, frozen: 199, most_left: 200, .. })
+}
+
+const few_papers: List<Text> = List.filled(16, "paper")
+
+// Returns a review that has been read, steered and withdrawn from at random.
+fn any_review(settings: Settings, edit rng: random.Rng) -> Review {
+  var review = Review(few_papers, settings)
+  for _ in 0..rng.below(12) {
+    if rng.chance(0.5) { review.set_way(Way.all[rng.below(Way.all.size)]) }
+    for offered in review.next(rng.below(4)).batch {
+      item = if rng.chance(0.3) { rng.below(review.size()) } else { offered }
+      review.judge(item, if rng.chance(0.3) { :relevant } else { :irrelevant })
+    }
+
+    if rng.chance(0.5) { review.withdraw(rng.below(review.size())) }
+  }
+
+  review
+}
+
+test "any save comes through a tool that rounds numbers and sorts names" (
+  settings: Settings,
+  seed: Int,
+  is_terse: Bool,
+) {
+  var rng = random.new(seed)
+  review = any_review(settings, edit rng)
+  var tree = tree_of(review.save())
+  round_numbers(edit tree, is_terse)
+  tree.sort()
+  resumed = Review.resume(few_papers, json.pretty(tree.json()))
+  expect resumed.settings == settings and resumed.save() == review.save()
+  expect resumed.samples == review.samples
+}
+
+// Changes one value somewhere in the tree, or drops, repeats or moves it.
+fn change_anything(edit tree: Tree, edit rng: random.Rng) {
+  match edit tree {
+    :list(items) if not items.is_empty() => {
+      at = rng.below(items.size)
+      match rng.below(6) {
+        0 => _ = items.remove(at)
+        1 => items.push(items[at])
+        2 => items.swap(at, rng.below(items.size))
+        else => change_anything(edit items[at], edit rng)
+      }
+    }
+    :object(fields) if not fields.names.is_empty() => {
+      name = copy fields.names[rng.below(fields.names.size)]
+      var value = tree.remove(name) else panic("it has that name")
+      change_anything(edit value, edit rng)
+      if rng.chance(0.8) { _ = tree.put(name, value) }
+    }
+    else => {
+      near = (tree.as_int() else 0) % 100 + rng.between(-2, 2)
+      tree = tree_of(if rng.chance(0.8) { "{near}" } else { json.quote("{near}") })
+    }
+  }
+}
+
+test "any save that's changed has the very draws that it had, or is refused" (
+  settings: Settings,
+  seed: Int,
+) {
+  var rng = random.new(seed)
+  review = any_review(settings, edit rng)
+  saved = tree_of(review.save())
+  for _ in 0..100 {
+    var tree = copy saved
+    for _ in 0..rng.between(1, 2) { change_anything(edit tree, edit rng) }
+    resumed = Review.resume(few_papers, tree.json()) catch e {
+      expect e is :damaged(_) or tree.get("pile") != saved.get("pile")
+      continue
+    }
+
+    expect resumed.settings.seed == settings.seed
+    expect resumed.samples.map(sample => (sample.round, sample.order))
+      == review.samples.map(sample => (sample.round, sample.order))
+  }
 }
