@@ -30,6 +30,8 @@
 12. Withdrawing a verdict changes no other item's verdict.
 13. If I judge an unread item and withdraw that verdict before I ask for the next batch, every later
     batch, range and advice is as if I had never judged it.
+14. A save resumes with the very draws that it had, or is refused. A JSON tool that holds numbers as
+    64-bit floats does it no harm. Saves from before this rule resume unchecked.
 
 ## Other rules
 - A term is a run of letters and digits, whatever its case. There's no stemming. In scripts without
@@ -80,3 +82,5 @@
 - Judging or withdrawing an item that's outside the pile fails, and changes nothing. Withdrawing from
   one that has no verdict succeeds, and changes nothing.
 - Resuming fails if the texts or their order have changed.
+- A save whose seed has changed is refused even if it has no sample yet. Other changes that leave the
+  draws alone, such as a verdict that's turned round, aren't noticed.

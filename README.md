@@ -161,6 +161,10 @@ and one item can add many draws to it. Ask for it again once you've judged them.
   learned, and later draws a new sample. The old sample is kept, at 8 bytes for each frozen item. If a
   correction, a skipped draw's verdict or a lower target makes it good again, and its bound is tighter,
   the automatic way returns to it, unless the advice is to stop.
+- **A save can go through other JSON tools,** even those that round numbers. If a change to it would alter
+  any sample's draws, `resume` fails with `:damaged`. That guards against accidents, and not forgery. A save
+  from an earlier version isn't checked until it's saved again, and those versions can't read a new one.
+  Saving takes about a millisecond, or 30 ms with 500 samples.
 - **The range and the advice use every sample,** given up or not, so a new one never widens the range.
   `status().tightest` is the sample with the least upper bound, and the oldest in a tie. Cite that one
   for what advice to stop rests on.
@@ -248,5 +252,7 @@ These hold for every call that returns. Three gaps apply to them all:
 - That the order of recording a batch changes no later batch, range or advice. Twin reviews record
   each batch in different orders, among skips, picks, corrections and breaks.
 - The ranking, including that it forgets a verdict that's corrected or withdrawn after a call of `next`.
-- Saving and resuming. A script withdraws all of 20,000 verdicts, and resumes.
+- Saving and resuming. Generated saves go through tools that round numbers, and have any part changed,
+  dropped or moved. A 64-bit fingerprint of the draws is checked whenever a new save is resumed. A script
+  withdraws all of 20,000 verdicts, and resumes.
 - That every call returns. Some indexes and sums are checked at run time, and would panic if wrong.

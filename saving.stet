@@ -1,7 +1,7 @@
 // Saves a review's progress, since reading thousands of items takes more than one sitting.
 part of screening
 
-import json { Json }
+import json { Json, QuotedInt }
 import xxh
 
 // `other_pile` means that the texts, or their order, differ from those that were being reviewed.
@@ -18,7 +18,7 @@ ResumeError is Shown {
 
 data Saved {
   pile: Text,
-  settings: Settings,
+  settings: SavedSettings,
   verdicts: Verdicts,
 
   // The latest freeze, those before it, and the position among them all of the one that's in use.
@@ -32,9 +32,51 @@ data Saved {
   counted: List<Int> = [],
 
   way: Way = :automatic,
+
+  // The draws aren't saved, but made again, so this shows whether they've come out the same.
+  draws: Text? = none,
 }
 
 Saved is Json { is_saved = true }
+
+// Many JSON tools hold numbers as floats, which would round a large seed or patience, and may print
+// 0.95 as 0.94999999999999996. So these are all in quotes.
+data SavedSettings {
+  seed: QuotedInt,
+  target: Text,
+  confidence: Text,
+  patience: QuotedInt?,
+
+  // Older saves have plain numbers, and they alone may lack a fingerprint of their `draws`.
+  is_older: Bool = false,
+}
+
+SavedSettings is Json {
+  version = 2
+  skip is_older
+
+  fn upgrade(take old: Settings) -> SavedSettings {
+    SavedSettings { ..SavedSettings.of(old), is_older: true }
+  }
+}
+
+fn SavedSettings.of(settings: Settings) -> SavedSettings {
+  SavedSettings {
+    seed: QuotedInt(settings.seed),
+    target: "{settings.target}",
+    confidence: "{settings.confidence}",
+    patience: settings.patience.map(patience => QuotedInt(patience)),
+  }
+}
+
+fn SavedSettings.unquoted(self) -> Settings? {
+  Settings {
+    seed: Int(@seed),
+    target: try json.try_decode<Target>(@target),
+    confidence: try json.try_decode<Confidence>(@confidence),
+    patience: if @patience is some(patience) { try Patience.of(Int(patience)) } else { none },
+  }
+}
 
 // A freeze came after this many items had been judged. Those are the first of the saved verdicts,
 // and any whose verdicts have been `withdrawn` since. Its draws follow from the seed.
@@ -51,7 +93,7 @@ pub fn Review.save(self) -> Text {
   freeze = earlier.pop()
   json.encode(Saved {
     pile: @fingerprint,
-    settings: @settings,
+    settings: SavedSettings.of(@settings),
     verdicts: @verdicts,
     freeze,
     earlier,
@@ -60,6 +102,7 @@ pub fn Review.save(self) -> Text {
     batch: @batch,
     counted: @counted,
     way: @way,
+    draws: @fingerprint_of_draws(),
   })
 }
 
@@ -76,9 +119,11 @@ pub fn Review.resume(texts: [Text], saved: Str) -> Review fails ResumeError {
     batch,
     counted,
     way,
+    draws,
   } = json.decode<Saved>(saved) catch e { fail :damaged("{e}") }
 
-  var review = Review(texts, settings)
+  unquoted = settings.unquoted() else fail :damaged("its settings aren't valid")
+  var review = Review(texts, unquoted)
   if review.fingerprint != pile { fail :other_pile }
 
   judged = verdicts.into_list()
@@ -116,6 +161,11 @@ pub fn Review.resume(texts: [Text], saved: Str) -> Review fails ResumeError {
     fail :damaged("its batch doesn't fit its verdicts")
   }
 
+  is_unchecked = settings.is_older and draws is none
+  if not is_unchecked and draws != review.fingerprint_of_draws() {
+    fail :damaged("its draws aren't those that were saved")
+  }
+
   review.current = current
   review.ranked_from = ranked_from
   review.batch = batch
@@ -151,6 +201,18 @@ fn fingerprint_of(texts: [Text]) -> Text {
   for text in texts {
     hash.add(u64(text.size).le_bytes())
     hash.add(text)
+  }
+
+  hash.digest().hex(16)
+}
+
+// This covers the seed too, which decides the draws of the samples that are still to come.
+fn Review.fingerprint_of_draws(self) -> Text {
+  var hash = xxh.Xxh64.new(u64.wrap(@settings.seed))
+  for sample in @samples {
+    hash.add(u64(sample.round).le_bytes())
+    hash.add(u64(sample.order.size).le_bytes())
+    for item in sample.order { hash.add(u64(item).le_bytes()) }
   }
 
   hash.digest().hex(16)

@@ -995,6 +995,17 @@ test "a sample that says that more are left than are unread is flagged" {
   expect review.status().unread == 60 and review.status().has_contradiction
 }
 
+// Returns the save as it was written before it had a fingerprint of its draws.
+fn Review.older_save(self) -> Text {
+  Settings { seed, target, confidence, patience } = @settings
+  var plain = "\"seed\":{seed},\"target\":{target},\"confidence\":{confidence}"
+  if patience is some(count) { plain += ",\"patience\":{count}" }
+
+  saved = @save().cut_text(`,"draws"`).0 + "}"
+  rest = saved.cut('}').1 else panic("the settings end at the first brace")
+  saved.cut_text(`"stet_version"`).0 + plain + "}" + rest
+}
+
 fn saved_mid_sample() -> Text {
   var review = Review(papers, Settings { seed: 1, patience: 1 })
   review.judge(1, :relevant)
@@ -1002,6 +1013,13 @@ fn saved_mid_sample() -> Text {
   _ = review.reject_next(1)
   review.save()
 }
+
+const plain_settings = `"seed":1,"target":0.9500,"confidence":0.9500,"patience":1`
+
+const quoted_settings =
+  `"stet_version":2,"seed":"1","target":"0.9500","confidence":"0.9500","patience":"1"`
+
+const draws_of_three = `,"draws":"6fa24df15b6b6188"`
 
 // A change that breaks this test would lose the samples of the reviews that are under way.
 test "a saved review resumes with the same draws" {
@@ -1012,11 +1030,13 @@ test "a saved review resumes with the same draws" {
 
   (samples, batch) = (`,"earlier":[],"current":0`, `,"batch":[0],"counted":[1,4]`)
   way = `,"way":"automatic"`
-  expect saved_mid_sample() == saved + samples + batch + way + "}"
+  latest = saved.replace(plain_settings, quoted_settings) + samples + batch + way + draws_of_three
+  expect saved_mid_sample() == latest + "}"
 
-  // Earlier versions didn't write those fields.
-  fields = each(samples + batch + way, samples + batch, samples, "")
-  var review = Review.resume(papers, saved + fields + "}")
+  // Earlier versions had plain numbers, and didn't write those fields.
+  text =
+    each(latest, saved + samples + batch + way, saved + samples + batch, saved + samples, saved)
+  var review = Review.resume(papers, text + "}")
   expect review.status().way is :automatic
   expect review.next(5).batch == [2, 3] and review.status().sample?.drawn == 1
 }
@@ -1032,7 +1052,7 @@ test "a later sample resumes with the same draws" {
 
 test "a review that was saved without its earlier samples doesn't use their risk again" {
   var review = review_before_round(2)
-  saved = review.save()
+  saved = review.older_save()
   var resumed = Review.resume(List.filled(1000, "paper"), saved.cut_text(`,"earlier"`).0 + "}")
 
   // Such a save doesn't say how long the ranking has run, so its patience starts again.
@@ -1050,7 +1070,7 @@ test "a review that was saved without its batch counts its verdicts as they were
   var review = review_with_a_batch()
   review.judge(9, :relevant)
   for item in 0..=8 { review.judge(item, :irrelevant) }
-  saved = review.save().cut_text(`,"batch"`).0 + "}"
+  saved = review.older_save().cut_text(`,"batch"`).0 + "}"
   var resumed = Review.resume(List.filled(200, "paper"), saved)
   expect resumed.next(10).status.sample?.frozen == 190
 }
@@ -1058,7 +1078,7 @@ test "a review that was saved without its batch counts its verdicts as they were
 test "a review that was saved without its batch gets its old sample's range, and the same draws" {
   var review = review_between_samples(1)
   draws = review.next(20).batch
-  saved = review.save().cut_text(`,"batch"`).0 + "}"
+  saved = review.older_save().cut_text(`,"batch"`).0 + "}"
   var resumed = Review.resume(List.filled(200, "paper"), saved)
   expect resumed.status() == review.status() and resumed.status().share.low == 0.0588
   expect resumed.next(20).batch == draws
@@ -1076,10 +1096,11 @@ test "withdrawals from before a freeze resume with the same draws" {
     + `"settings":{"seed":1,"target":0.9500,"confidence":0.9500,"patience":1},`
     + `"verdicts":[[0,"irrelevant"],[4,"irrelevant"]],`
     + `"freeze":{"round":0,"judged":2,"withdrawn":[1,4]},`
-    + `"earlier":[],"current":0,"batch":[0],"counted":[],"way":"automatic"}`
-  expect saved_after_withdrawals() == saved
+    + `"earlier":[],"current":0,"batch":[0],"counted":[],"way":"automatic"`
+  latest = saved.replace(plain_settings, quoted_settings) + draws_of_three
+  expect saved_after_withdrawals() == latest + "}"
 
-  var review = Review.resume(papers, saved)
+  var review = Review.resume(papers, each(latest, saved) + "}")
   expect review.next(5).batch == [1, 2, 3]
   expect review.status().sample is some(SampleReport { frozen: 3, drawn: 1, most_left: 3, .. })
 }
@@ -1098,7 +1119,7 @@ test "a fresh sample for every withdrawal, down to no verdicts, can be resumed" 
 }
 
 test "a review that was saved without its earlier samples can have every verdict withdrawn" {
-  saved = review_before_round(2).save().cut_text(`,"earlier"`).0 + "}"
+  saved = review_before_round(2).older_save().cut_text(`,"earlier"`).0 + "}"
   var review = Review.resume(List.filled(1000, "paper"), saved)
   for item in 0..1000 { review.withdraw(item) }
   var resumed = review.after_a_break()
@@ -1107,7 +1128,10 @@ test "a review that was saved without its earlier samples can have every verdict
 
 test "a review with damaged withdrawals is refused" {
   bad = each("[4,1]", "[1,1]", "[-1,4]", "[1,5]", "[0]", "[1,2,4]")
-  expect Review.resume(papers, saved_after_withdrawals().replace("[1,4]", bad)) fails :damaged(_)
+  latest = saved_after_withdrawals()
+  for saved in [latest, Review.resume(papers, latest).older_save()] {
+    expect Review.resume(papers, saved.replace("[1,4]", bad)) fails :damaged(_)
+  }
 }
 
 test "a review can't be resumed on another pile" {
@@ -1153,5 +1177,27 @@ test "a damaged review is refused" {
     (`0,"judged":2},"earlier":[]`, `1,"judged":0},"earlier":[{"round":0,"judged":0}]`),
   )
 
-  expect Review.resume(papers, saved_mid_sample().replace(good, bad)) fails :damaged(_)
+  older = Review.resume(papers, saved_mid_sample()).older_save()
+  expect Review.resume(papers, older).save() == saved_mid_sample()
+  expect Review.resume(papers, older.replace(good, bad)) fails :damaged(_)
+  if saved_mid_sample().contains(good) {
+    expect Review.resume(papers, saved_mid_sample().replace(good, bad)) fails :damaged(_)
+  }
+}
+
+test "a new save can't pass for an older one, or have settings that are out of range" {
+  (good, bad) = each(
+    (draws_of_three, ""),
+    (`"stet_version":2,`, ""),
+    (`"seed":"1"`, `"seed":"one"`),
+    (`"target":"0.9500"`, `"target":"1.95"`),
+    (`"confidence":"0.9500"`, `"confidence":"1"`),
+    (`"patience":"1"`, `"patience":"0"`),
+  )
+
+  saved = saved_mid_sample().replace(good, bad)
+  expect Review.resume(papers, saved) fails :damaged(_)
+
+  posing = saved.replace(draws_of_three, "").replace(`"seed"`, `"is_older":true,"seed"`)
+  expect Review.resume(papers, posing) fails :damaged(_)
 }
