@@ -938,6 +938,17 @@ test "a forecast for carrying on allows for the items outside the sample" {
   expect review.status().advice is :stop
 }
 
+test "a forecast is short when reading the items outside the sample is enough" {
+  var review = review_told_to_stop()
+  review.withdraw(25)
+  expect [0, 1, 2].map(finds => review.forecast(0.8, finds).carrying_on else -1) == [1, 1, 43]
+  review.set_way(:sampling)
+  expect review.next(3).batch == [25, 165, 149]
+
+  for item in 20..=22 { review.withdraw(item) }
+  expect review.forecast(0.8, each(0, 2)).carrying_on == 4
+}
+
 test "a stalled sample names the draw that it's waiting for" {
   var review = review_to_steer()
   draws = review.next(82).batch
