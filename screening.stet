@@ -772,7 +772,7 @@ spec fn Review.is_sampling(self) -> Bool {
 spec fn Review.sampling_order(self, sample: Sample) -> [Int] {
   draws = sample.order.filter(item => not @verdicts.has(item))
   outside = sample.withdrawn.filter(item => not @verdicts.has(item))
-  if @way is :automatic { outside + draws } else { draws + outside }
+  outside + draws
 }
 
 // Whether it has the same samples as `before`, and uses the same one.

@@ -159,8 +159,7 @@ fn Model.ranked(self) -> List<Int> {
 fn Model.queue(self) -> List<Int> {
   if not @is_sampling() { return @ranked() }
 
-  draws = @draws().filter(item => not @verdicts.has(item))
-  if @way is :automatic { @outside() + draws } else { draws + @outside() }
+  @outside() + @draws().filter(item => not @verdicts.has(item))
 }
 
 // An item takes the last place, and then trades it with each that its batch offered after it.

@@ -156,6 +156,57 @@ test "a forecast is enough to be told to stop, and no smaller count would do" (
   }
 }
 
+// Whether the sample in use meets the target after reading these items, whichever `finds` of them
+// are accepted.
+fn is_sure(review: Review, items: [Int], finds: Size) -> Bool {
+  [item, ..] = items else {
+    Status { found, target, sample, .. } = review.status()
+    left = sample?.most_left else panic("there's a sample")
+    return found * 10_000 >= target.units * (found + left)
+  }
+
+  var accepted = copy review, rejected = copy review
+  accepted.judge(item, :relevant)
+  rejected.judge(item, :irrelevant)
+  (finds == 0 or is_sure(accepted, items[1..], finds - 1))
+    and (finds == items.size or is_sure(rejected, items[1..], finds))
+}
+
+// Reading an item outside the sample takes one off its bound, so they're the place to start.
+test "a forecast is the least that's sure to do, starting with the items outside the sample" (
+  seed: Int,
+  confidence: Confidence,
+) {
+  var rng = random.stream(seed, -1)
+  target = Target.units(rng.between(40, 100) * 100)
+  var review = Review(List.filled(26, ""), Settings { seed, target, confidence })
+  for item in 0..12 {
+    review.judge(item, if rng.chance(0.7) { :relevant } else { :irrelevant })
+  }
+
+  review.set_way(:sampling)
+  draws = review.next(14).batch
+  in_turn = rng.below(14)
+  for at, item in draws {
+    if at < in_turn or rng.chance(0.3) {
+      review.judge(item, if rng.chance(0.2) { :relevant } else { :irrelevant })
+    }
+  }
+
+  outside = rng.sample(List.filled_by(12, item => item), rng.between(1, 6)).sorted()
+  for item in outside { review.withdraw(item) }
+  unread = outside + draws.filter(item => review.verdict(item) is none)
+  for finds in 0..=min(unread.size, 3) {
+    count = review.forecast(target, finds).carrying_on else panic("there's a sample")
+    expect count >= finds
+    for reading in finds..=count {
+      expect is_sure(review, unread[..reading], finds) == (reading == count)
+    }
+  }
+
+  expect review.next(26).batch == unread
+}
+
 // A twin records each batch in another order, and takes breaks. They both skip some of its items,
 // correct some, judge others in between, and may choose a way partway through.
 test "the order in which a batch is recorded changes nothing that follows" (
