@@ -1,10 +1,6 @@
 # Notes
 
 ## Open questions about the spec
-- **When is the turn of a paper whose verdict from before a freeze is withdrawn?** That sample never
-  held it, so it has no turn among the draws. For now the automatic way offers it ahead of them, since
-  that's the quickest way to stop. The sampling way offers it after them, since a forecast couldn't be
-  exact (rule 11) if a supposed find might fall either on it or on a draw.
 - **Does rule 8 cover a verdict that's withdrawn before the next batch?** For now it doesn't, since by
   rule 13 that verdict was never recorded. It only matters if an item from outside the batch was judged
   partway through: recording A, X, B or B, X, A and withdrawing A counts as X, B or as B, X.
@@ -26,7 +22,7 @@
 9. Starting a new sample, or returning to an old one, never widens my range.
 10. Choosing a way or a target never changes my range or loses a sample.
 11. A forecast is exact. If I choose that way and target, read that many, and accept the supposed
-    number, I'm told to stop. No smaller count would do it for that sample.
+    number, whichever they are, I'm told to stop. No smaller count is sure to do it for that sample.
 12. Withdrawing a verdict changes no other item's verdict.
 13. If I judge an unread item and withdraw that verdict before I ask for the next batch, every later
     batch, range and advice is as if I had never judged it.
@@ -62,7 +58,7 @@
 - An item whose verdict from before a freeze is withdrawn is outside that sample, whose draws say nothing
   about it. It adds one to the sample's upper bound for as long as it's unread. It doesn't count toward
   the lower bound, or toward giving the sample up.
-- Unread items outside the sample are offered in the pile's order, in batches that count as sampling.
+- Batches with items from outside the sample count as sampling.
 - After a sample, the ranking's patience only counts what's judged once `next` has gone back to ranking.
 - If a sample shows that much is left, it's given up. The automatic way goes back to ranking, and later
   freezes a new remainder.

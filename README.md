@@ -131,18 +131,15 @@ sample in use.
 | After the freeze | The item is like a draw that you skipped. It keeps its place, and the draws after it wait until it's judged again. |
 | Before the freeze | The item is *outside* the sample, whose draws say nothing about it. It adds one to the sample's `most_left` until it's judged again. |
 
-While sampling, the automatic way offers the items outside the sample first, and `:sampling` offers
-them after the last draw. A fresh sample takes them in.
-
-**Judge the items outside a sample as soon as you can.** Each uses up one of the misses that your target
-allows. The forecast for carrying on follows `:sampling`, so it supposes that you leave them until last,
-and one item can add many draws to it. Ask for it again once you've judged them.
+Every way that samples offers the items outside the sample first, in the pile's order. A fresh sample
+takes them in. The forecast for carrying on counts them, and is enough whether the supposed finds fall
+on them or on draws, so you may be told to stop sooner than it says.
 
 ## What to expect
 - **Ranking** uses a linear support vector machine on TF-IDF vectors. With 20,000 abstracts, starting
   takes about half a second and 100 MB, and a batch takes from a millisecond to a fifth of a second.
 - **A forecast** with 20,000 items usually takes a few milliseconds, and about a tenth of a second if
-  thousands of finds are supposed.
+  thousands of finds are supposed. That's up to three tenths if thousands of items are outside the sample.
 - **A withdrawal** with 20,000 verdicts takes about a tenth of a millisecond. A sample, and its part of a
   save, lists each item that's been withdrawn from before its freeze.
 - **Every status works out every sample's bounds.** That's quick with the usual few. A `patience` of 1
@@ -185,7 +182,7 @@ These hold for every call that returns. Three gaps apply to them all:
 ### Batches and verdicts
 - A batch has no judged item and no item twice. It's as large as you asked, if that many are unread.
 - While sampling, a batch has the sample's unjudged draws in order. Unread items outside the sample come
-  before them in the automatic way, and after them otherwise.
+  before them.
 - Judging or withdrawing an item changes no other item's verdict, and `next` changes none.
 - Withdrawing leaves the item unread. It keeps the order of the other verdicts, the way, the target, every
   sample's draws and the sample in use. It fails just for an item outside the pile, and changes nothing
@@ -231,9 +228,9 @@ These hold for every call that returns. Three gaps apply to them all:
 - Following a forecast brings the advice to stop. That means choosing its way and target, judging that
   many of the items offered without skipping any, and accepting the supposed number of them, wherever
   those come.
-- No smaller count would do for that sample. That's proved for a count that goes past the last draw.
-  Otherwise it's only proved that a quick test of the bound turns down each smaller count. That the
-  quick test agrees with the bound is only tested.
+- No smaller count is sure to do for that sample. That's proved for the counts that end before the last
+  item outside it. For each of the others, it's only proved that a quick test of the bound turns it down
+  for some placing of the finds. That the quick test agrees with the bound is only tested.
 - A forecast fails just when it supposes more finds than are unread.
 
 ## What's only tested
@@ -241,7 +238,7 @@ These hold for every call that returns. Three gaps apply to them all:
   is added up over every order of 80 items. Simulated reviews count how often the range is wrong, also
   with ten or more samples, and for reviewers who skip and pick items, or keep starting fresh samples,
   to make it look good, and for those who withdraw verdicts.
-- That no smaller count than a forecast would do. Generated reviews follow every smaller count, and
+- That no smaller count than a forecast is sure to do. Generated reviews follow every smaller count, and
   the quick test is compared with the bound. A script times forecasts with 20,000 items.
 - That the draws are evenly random, and independent from one sample to the next.
 - Just when the automatic way freezes the remainder. tests/model.tests compares every status and phase

@@ -19,7 +19,7 @@ TooManyFinds is Shown {
 }
 
 // Returns the least reading that meets `target`, if just `finds` of the items that are read are
-// accepted. Supposing none is the hopeful case, so compare a few.
+// accepted, whichever they are. Supposing none is the hopeful case, so compare a few.
 pub fn Review.forecast(self, target: Target, finds: Size) -> Forecast fails TooManyFinds {
   claim fails == (finds > @unread())
   claim if succeeds { (result.carrying_on is none) == @samples.is_empty() }

@@ -119,8 +119,8 @@ pub fn Sample.most_left(self, verdicts: Verdicts, risk: F64) -> Size {
   @tally(verdicts).most_left(risk) + @outside(verdicts).size
 }
 
-// Returns the fewest unread items, `finds` of them relevant, that bring the upper bound down to
-// `allowed`, if those outside the sample are read after all its draws.
+// Returns the fewest unread items that are sure to bring the upper bound down to `allowed`, if any
+// `finds` of them are relevant. Those outside the sample are read first.
 pub fn Sample.reading_needed(
   self,
   verdicts: Verdicts,
@@ -132,29 +132,36 @@ pub fn Sample.reading_needed(
     @needs(result, verdicts, finds, allowed, risk)
   }
 
-  (draws, outside) = (@unread(verdicts).size, @outside(verdicts).size)
-  if finds <= draws and outside <= allowed {
-    return @draws_needed(verdicts, finds, allowed - outside, risk)
-  }
+  // Each item outside the sample takes one off the bound, whatever its verdict.
+  outside = @outside(verdicts).size
+  without_draws = max(finds, @most_left(verdicts, risk) - allowed)
+  if without_draws < outside { return without_draws }
 
-  // It takes every draw, and the bound is then just the number unread.
-  max(finds, draws + outside - allowed)
+  outside + @draws_needed(verdicts, max(finds - outside, 0), finds, allowed, risk)
 }
 
-// Returns the fewest unread draws, `finds` of them relevant, that bring their own bound down to
-// `allowed`. Every count is tried in turn, since the bound goes back up whenever the draws reach a
-// find that was judged out of turn.
-fn Sample.draws_needed(self, verdicts: Verdicts, finds: Size, allowed: Size, risk: F64) -> Size {
-  claim if finds <= @unread(verdicts).size { @needs_draws(result, verdicts, finds, allowed, risk) }
+// Returns the fewest unread draws that bring their own bound down to `allowed`, if from `fewest` to
+// `most` of them are relevant. Every count is tried in turn, since the bound goes back up whenever
+// the draws reach a find that was judged out of turn.
+fn Sample.draws_needed(
+  self,
+  verdicts: Verdicts,
+  fewest: Size,
+  most: Size,
+  allowed: Size,
+  risk: F64,
+) -> Size {
+  claim if fewest <= @unread(verdicts).size {
+    @needs_draws(result, verdicts, fewest, most, allowed, risk)
+  }
 
-  var reading = 0, found = finds
+  var reading = 0, found = 0
   for drawn, item in @order {
     invariant reading == @order[..drawn].count(each => not verdicts.has(each))
-    invariant found == finds + @order[..drawn].count(each => verdicts.get(each) == :relevant)
-    invariant every tally: Tally {
-      every fewer in finds..reading {
-        not @leads_to(tally, verdicts, fewer, finds) or not tally.leaves_at_most(allowed, risk)
-      }
+    invariant found == @order[..drawn].count(each => verdicts.get(each) == :relevant)
+    invariant found + reading <= drawn
+    invariant every fewer in fewest..reading {
+      not @is_sure(fewer, verdicts, fewest, most, allowed, risk)
     }
 
     if verdicts.get(item) is some(verdict) {
@@ -162,8 +169,9 @@ fn Sample.draws_needed(self, verdicts: Verdicts, finds: Size, allowed: Size, ris
       continue
     }
 
-    if reading >= finds
-        and Tally { frozen: @order.size, drawn, found }.leaves_at_most(allowed, risk) {
+    tally = Tally { frozen: @order.size, drawn, found }
+    if reading >= fewest
+        and tally.surely_leaves_at_most(fewest, min(most, reading), allowed, risk) {
       break
     }
 
@@ -187,7 +195,7 @@ pub spec fn Sample.leads_to(
     and tally.found == finds + @order[..tally.drawn].count(item => verdicts.get(item) == :relevant)
 }
 
-// Whether that much reading brings the upper bound down to `allowed`, and no less does.
+// Whether that much reading is sure to bring the upper bound down to `allowed`, and no less is.
 pub spec fn Sample.needs(
   self,
   reading: Int,
@@ -196,17 +204,14 @@ pub spec fn Sample.needs(
   allowed: Size,
   risk: F64,
 ) -> Bool {
-  draws = @order.count(item => not verdicts.has(item))
   outside = @withdrawn.count(item => not verdicts.has(item))
-  if finds <= draws and outside <= allowed {
-    @needs_draws(reading, verdicts, finds, allowed - outside, risk)
-  } else {
-    left = draws + outside - reading
-    reading > draws
-      and reading >= finds
-      and 0 <= left <= allowed
-      and (reading == finds or left == allowed)
-  }
+  bound = @tally(verdicts).most_left(risk) + outside
+  (every fewer in finds..min(reading, outside) { bound - fewer > allowed })
+    and if reading < outside {
+      finds <= reading and bound - reading <= allowed
+    } else {
+      @needs_draws(reading - outside, verdicts, max(finds - outside, 0), finds, allowed, risk)
+    }
 }
 
 // The same, for just the draws and the bound that they give.
@@ -214,19 +219,33 @@ spec fn Sample.needs_draws(
   self,
   reading: Int,
   verdicts: Verdicts,
-  finds: Int,
+  fewest: Int,
+  most: Int,
   allowed: Size,
   risk: F64,
 ) -> Bool {
-  finds <= reading <= @order.count(item => not verdicts.has(item))
-    and (every tally: Tally {
-      not @leads_to(tally, verdicts, reading, finds) or tally.most_left(risk) <= allowed
-    })
-    and every tally: Tally {
-      every fewer in finds..reading {
-        not @leads_to(tally, verdicts, fewer, finds) or not tally.leaves_at_most(allowed, risk)
-      }
+  fewest <= reading <= @order.count(item => not verdicts.has(item))
+    and @is_sure(reading, verdicts, fewest, most, allowed, risk)
+    and every fewer in fewest..reading {
+      not @is_sure(fewer, verdicts, fewest, most, allowed, risk)
     }
+}
+
+// Whether that many draws do it, however many are finds, from `fewest` to `most`.
+spec fn Sample.is_sure(
+  self,
+  reading: Int,
+  verdicts: Verdicts,
+  fewest: Int,
+  most: Int,
+  allowed: Size,
+  risk: F64,
+) -> Bool {
+  every tally: Tally {
+    every finds in fewest..=min(most, reading) {
+      not @leads_to(tally, verdicts, reading, finds) or tally.leaves_at_most(allowed, risk)
+    }
+  }
 }
 
 // Counts the frozen items that have been accepted, whether or not they've been drawn.
@@ -314,7 +333,7 @@ proof fn reading_on(sample: Sample, before: Verdicts, after: Verdicts, batch: [I
   require sample.order.all_distinct(item => item)
   require batch.is_prefix_of(sample.order.filter(item => not before.has(item)))
   require every item in batch { after.has(item) }
-  require every other: Int { batch.has(other) or after.get(other) == before.get(other) }
+  require every other in sample.order { batch.has(other) or after.get(other) == before.get(other) }
 
   spec finds = batch.count(item => after.get(item) == :relevant)
   claim sample.leads_to(sample.tally(after), before, batch.size, finds)
@@ -344,7 +363,7 @@ pub proof fn reading_is_enough(
   risk: F64,
 ) {
   require (sample.order + sample.withdrawn).all_distinct(item => item)
-  require batch.is_prefix_of(sample.unread(before) + sample.outside(before))
+  require batch.is_prefix_of(sample.outside(before) + sample.unread(before))
   require every item in batch { after.has(item) }
   require every other: Int { batch.has(other) or after.get(other) == before.get(other) }
   require sample.needs(
@@ -360,21 +379,17 @@ pub proof fn reading_is_enough(
 
   spec draws = sample.unread(before)
   spec outside = sample.outside(before)
-  if batch.size <= draws.size {
-    prove batch.is_prefix_of(draws)
-    reading_on(sample, before, after, batch)
-    prove every item in sample.withdrawn { not batch.has(item) }
-    count_same(sample.withdrawn, item => not before.has(item), item => not after.has(item))
-  } else {
-    prove every at, item in draws { batch[at] == item }
-    prove every item in sample.order { after.has(item) }
-    prove sample.tally(after).drawn == sample.order.size
-    spec reached = batch.size - draws.size
-    prove every at, item in outside[..reached] { batch[draws.size + at] == item }
-    spec left = sample.withdrawn.filter(item => not after.has(item))
-    prove every item in left { outside.has(item) and not outside[..reached].has(item) }
-    pigeonhole(left, item => item, outside[reached..])
-  }
+  spec reached = min(batch.size, outside.size)
+  prove every at, item in outside[..reached] { batch[at] == item }
+  spec left = sample.withdrawn.filter(item => not after.has(item))
+  prove every item in left { outside.has(item) and not outside[..reached].has(item) }
+  pigeonhole(left, item => item, outside[reached..])
+
+  spec drawn = batch[reached..]
+  prove drawn.is_prefix_of(draws)
+  prove every item in sample.order { batch.has(item) == drawn.has(item) }
+  reading_on(sample, before, after, drawn)
+  count_join(batch[..reached], drawn, item => after.get(item) == :relevant)
 }
 
 proof fn finds_add_up(items: [Int], before: Verdicts, after: Verdicts) {

@@ -478,11 +478,8 @@ fn Review.queue(self) -> (Phase, List<Int>) {
   }
 
   if @sample() is some(sample) and @draws_from(sample) {
-    // Reading an item outside the sample takes one off its bound, so the automatic way starts with
-    // those. The sampling way leaves them until last, or a forecast would depend on whether its
-    // finds were among them or among the draws.
-    (draws, outside) = (sample.unread(@verdicts), sample.outside(@verdicts))
-    return (:sampling, if @way is :automatic { outside + draws } else { draws + outside })
+    // Reading an item outside the sample takes one off its bound, so those come first.
+    return (:sampling, sample.outside(@verdicts) + sample.unread(@verdicts))
   }
 
   (:ranking, ranking.rank(@vectors, @verdicts))

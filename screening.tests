@@ -872,14 +872,14 @@ test "a sample that's been read to its end doesn't hide the finds that are withd
   expect step.status.advice is :keep_reading and step.status.sample?.round == 0
 }
 
-test "items outside the sample come before its draws in the automatic way, and else after them" {
+test "items outside the sample come before its draws, in every way that samples" {
   var review = review_told_to_stop()
   draws = review.next(200).batch
   for item in [30, 3] { review.withdraw(item) }
   step = review.next(200)
   expect step.batch == [3, 30] + draws and step.phase is :sampling
   review.set_way(:sampling)
-  expect review.next(200).batch == draws + [3, 30]
+  expect review.next(200).batch == [3, 30] + draws
 }
 
 test "a find outside the sample isn't one of those that its draws show are left" {
@@ -922,17 +922,17 @@ test "a fresh sample is the latest again, if the same items are unread as at its
 }
 
 test "a forecast for carrying on allows for the items outside the sample" {
-  // 82 draws have been read. By exact counting, it takes 93 to leave at most 4 among the frozen
-  // items, and 159 to leave none. With over 5 outside, it takes all 160 and then the excess.
+  // The 82 draws that have been read leave just the 5 misses that are allowed, so it takes every
+  // item that's outside.
   var review = review_told_to_stop()
-  (outside, carrying_on) = each((1, 11), (5, 77), (6, 79), (20, 93))
+  outside = each(1, 5, 6, 20)
   for item in 20..20 + outside { review.withdraw(item) }
-  expect review.forecast(0.8, 0).carrying_on == carrying_on
+  expect review.forecast(0.8, 0).carrying_on == outside
   expect review.forecast(0.8, 78 + outside).carrying_on == 78 + outside
   expect review.forecast(0.8, 79 + outside) fails TooManyFinds { .. }
 
   review.set_way(:sampling)
-  _ = review.reject_next(carrying_on - 1)
+  _ = review.reject_next(outside - 1)
   expect review.status().advice is :keep_reading
   _ = review.reject_next(1)
   expect review.status().advice is :stop

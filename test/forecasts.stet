@@ -1,5 +1,6 @@
 // Checks that a forecast takes under a second with 20,000 papers, however many finds are supposed
-// or were judged out of turn, and that following one brings the advice to stop just when it says.
+// or were judged out of turn, and however many papers are outside the sample. Also checks that
+// following one brings the advice to stop just when it says.
 import screening { Review, Settings, Target }
 
 const size = 20_000
@@ -14,7 +15,14 @@ fn main() -> u8 {
   var picked = copy review
   for at in 1..draws.size by 2 { picked.judge(draws[at], :relevant) }
 
-  slowest = max(slowest_forecast(review), slowest_forecast(picked))
+  // The supposed finds can be split in thousands of ways between these and the draws.
+  var reopened = Review(List.filled(size, "paper"), Settings { seed: 1 })
+  for item in 0..2000 { reopened.judge(item, :irrelevant) }
+  reopened.set_way(:sampling)
+  _ = reopened.next(0)
+  for item in 0..2000 { reopened.withdraw(item) }
+
+  slowest = max(max(slowest_forecast(review), slowest_forecast(picked)), slowest_forecast(reopened))
   Console.print("The slowest forecast took {slowest}")
   if slowest < 1s and [0, 5, 5000].all(finds => is_exact(copy review, finds)) { 0 } else { 1 }
 }

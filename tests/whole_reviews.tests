@@ -105,14 +105,21 @@ test "resuming after every action changes nothing" (seed: Int, actions: List<Act
   expect resumed.next(size) == review.next(size)
 }
 
-// Chooses a way and a target, reads `count` draws, and accepts `finds` of them at random. Returns
-// the status after that.
-fn follow(take review: Review, way: Way, target: Target, count: Size, finds: Size) -> Status {
+// Chooses a way and a target, reads `count` items, and accepts `finds` of them. Those are the last
+// if it `is_unlucky`, so that as many as can be are draws, and otherwise any. Returns the status.
+fn follow(
+  take review: Review,
+  way: Way,
+  target: Target,
+  count: Size,
+  finds: Size,
+  is_unlucky: Bool,
+) -> Status {
   review.set_way(way)
   review.set_target(target)
   var batch = review.next(count).batch, rng = random.new(count)
   expect batch.size == count
-  rng.shuffle(edit batch)
+  if is_unlucky { batch.reverse() } else { rng.shuffle(edit batch) }
   for at, item in batch {
     review.judge(item, if at < finds { :relevant } else { :irrelevant })
   }
@@ -122,7 +129,7 @@ fn follow(take review: Review, way: Way, target: Target, count: Size, finds: Siz
 
 // The reviewer steers, picks, corrects and may withdraw, and follows a forecast from each point
 // along the way.
-test "a forecast is enough to be told to stop, and no smaller count would do" (
+test "a forecast is enough to be told to stop, and no smaller count is sure to do" (
   seed: Int,
   confidence: Confidence,
   withdraws: Bool,
@@ -138,9 +145,10 @@ test "a forecast is enough to be told to stop, and no smaller count would do" (
     counts = [(Way.sampling, forecast.carrying_on), (Way.fresh_sample, some(forecast.fresh_sample))]
     for (way, needed) in counts {
       count = needed else continue
-      expect count >= finds and follow(review, way, target, count, finds).advice is :stop
+      expect count >= finds
+        and follow(review, way, target, count, finds, is_unlucky: false).advice is :stop
       for reading in finds..=count {
-        Status { found, sample, .. } = follow(review, way, target, reading, finds)
+        Status { found, sample, .. } = follow(review, way, target, reading, finds, is_unlucky: true)
         left = sample?.most_left else panic("both ways have a sample")
         expect (found * 10_000 >= target.units * (found + left)) == (reading == count)
       }
@@ -434,7 +442,7 @@ test "a reviewer who steers seldom makes the range too high" {
 }
 
 // This reviewer rejects some relevant items unread, and withdraws those verdicts after the freeze.
-// They go on withdrawing others at random, and look after every verdict.
+// They leave those until last, go on withdrawing others at random, and look after every verdict.
 test "a reviewer who withdraws seldom makes the range wrong" {
   set_time_limit(120s)
   (reviews, relevant_count) = (300, 20 + 6 + 4)
@@ -450,7 +458,8 @@ test "a reviewer who withdraws seldom makes the range wrong" {
     review.set_way(:sampling)
     _ = review.next(0)
     for item in 20..26 { review.withdraw(item) }
-    while review.next(1).batch is [item] {
+    while review.status().unread > 0 {
+      item = review.status().sample?.first_unread else review.next(1).batch[0]
       review.judge(item, if item < 26 or relevant.has(item) { :relevant } else { :irrelevant })
       if rng.chance(0.3) { review.withdraw(rng.below(80)) }
       Status { found, share, .. } = review.status()
