@@ -1,9 +1,7 @@
 # Notes
 
 ## Open questions about the spec
-- **Does rule 8 cover a verdict that's withdrawn before the next batch?** For now it doesn't, since by
-  rule 13 that verdict was never recorded. It only matters if an item from outside the batch was judged
-  partway through: recording A, X, B or B, X, A and withdrawing A counts as X, B or as B, X.
+None.
 
 ## Rules that must always hold
 1. I'm never offered an item that I've judged, nor one item twice in a batch.
@@ -18,7 +16,7 @@
 7. No sample is lost. If a correction, or a verdict that I put off, makes one good again, the automatic
    way gives it back to me.
 8. The order in which I record a batch's verdicts, before I ask for the next, changes no later batch,
-   range or advice.
+   range or advice. A verdict that's withdrawn before the next batch was never recorded.
 9. Starting a new sample, or returning to an old one, never widens my range.
 10. Choosing a way or a target never changes my range or loses a sample.
 11. A forecast is exact. If I choose that way and target, read that many, and accept the supposed

@@ -150,7 +150,8 @@ on them or on draws, so you may be told to stop sooner than it says.
   stays at the head of the batch for as long as its sample is being drawn from.
 - **Record a batch's verdicts in any order, before you ask for the next.** Rejections in a row are
   counted in the order that the batch was offered. Only the latest batch is remembered, and every
-  call of `next` replaces it, so use `status()` for a look in between.
+  call of `next` replaces it, so use `status()` for a look in between. A verdict that's withdrawn before
+  the next batch was never recorded.
 - **Being sure takes more reading than finding does.** With 200 finds and the default settings, a
   sample that finds nothing needs a third of the remainder, and one with a single find needs half.
   With under 19 finds, a target of 0.95 allows no miss, and you'll read nearly everything.
