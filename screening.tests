@@ -14,6 +14,22 @@ test "what resembles an accepted item is offered first" {
   expect review.next(10).batch == [4, 3, 2]
 }
 
+fn is_ranked_up(accepted: Text, other: Text) -> Bool {
+  var review = Review([accepted, "zzz", other], Settings { seed: 1 })
+  review.judge(0, :relevant)
+  review.next(2).batch == [2, 1]
+}
+
+test is_ranked_up {
+  "πρωτεΐνη", "ΠΡΩΤΕ\u{399}\u{308}\u{301}ΝΗ" => true
+  "πρωτεΐνη", "ΠΡΩΤΕ\u{3aa}\u{301}ΝΗ"        => true
+  "İnme", "inme"                             => true
+  "ılık", "ILIK"                             => true
+  "bak\u{ad}teri", "bakteri"                 => true
+  "Sjögren", "Sjogren"                       => false
+  "stroke¹", "stroke"                        => false
+}
+
 test "an item stays on offer until it's judged" {
   var review = Review(papers, Settings { seed: 1 })
   expect review.next(2).batch == [0, 1]
