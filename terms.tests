@@ -1,3 +1,5 @@
+import random
+
 fn terms_of(text: Str) -> Text {
   var terms = List<Text>()
   each_term(text, term => terms.push(term))
@@ -26,11 +28,59 @@ test terms_of {
   "レーザーDNA"      => "レ ー ザ ー dna"
 }
 
-test "all but letters, marks and numbers just separate terms, even when shown as emoji" {
+test "all but letters, marks, numbers and soft hyphens just separate terms, even when shown as emoji" {
   for code in u32(0)..0x20000 {
     c = Char.of(code) else continue
-    if unicode.category(c).label[0] is 'L' | 'M' | 'N' { continue }
+    if unicode.category(c).label[0] is 'L' | 'M' | 'N' or c == '\u{ad}' { continue }
     expect terms_of("x{c}y{c}\u{fe0f}z") == "x y z"
+  }
+}
+
+fn expect_a_match_in_every_case(word: Str) {
+  terms = terms_of(word)
+  for cased in [Text(word), unicode.upper(word), unicode.lower(word)] {
+    for encoded in [cased, unicode.nfc(cased), unicode.nfd(cased)] {
+      expect terms_of(encoded) == terms
+    }
+  }
+}
+
+test "every character matches its upper and lower case, however it's encoded" {
+  for code in u32(0)..0x20000 {
+    c = Char.of(code) else continue
+    expect_a_match_in_every_case("a{c}b")
+  }
+}
+
+const awkward_letters = "aIiİıíịįÏjǰßẞﬁĳǅσςΐΰάᾳᾷῒЁйև한が".char_list()
+const accents = "\u{300}\u{301}\u{304}\u{307}\u{308}\u{323}\u{328}\u{342}".char_list()
+
+test "a word matches in every case and encoding, with soft hyphens anywhere" (seed: Int) {
+  var rng = random.new(seed), word = ""
+  for _ in 0..rng.between(1, 6) {
+    word.push_char(awkward_letters[rng.below(awkward_letters.size)])
+    while rng.chance(0.4) { word.push_char(accents[rng.below(accents.size)]) }
+  }
+
+  // An iota subscript is a letter of its own in upper case, so Unicode has it go after the accents.
+  ordered = unicode.nfd(word)
+  expect terms_of(ordered) == terms_of(word)
+  expect_a_match_in_every_case(if ordered.contains("\u{345}") { ordered } else { word })
+
+  var hyphenated = ""
+  for c in ordered.chars {
+    hyphenated.add(if rng.chance(0.5) { "{c}\u{ad}" } else { "{c}" })
+  }
+
+  expect terms_of(hyphenated) == terms_of(word)
+}
+
+test "I, i, İ and ı are one letter, and any other accent makes another word" {
+  accent = each(accents)
+  expect terms_of("{each("I", "i", "İ", "ı")}{accent}") == terms_of("i{accent}")
+  for letter in "aeijzαιи".chars {
+    is_dotted_i = letter == 'i' and accent == '\u{307}'
+    expect (terms_of("i{letter}{accent}") == terms_of("i{letter}")) == is_dotted_i
   }
 }
 
