@@ -30,6 +30,8 @@ None.
 ## Other rules
 - A term is a run of letters and digits, whatever its case. There's no stemming. In scripts without
   spaces, such as Chinese and Thai, each character is a term.
+- A dot above an i is ignored, whatever other accents it has. An iota subscript counts as an iota that
+  comes after its letter's accents.
 - Items that rank the same are offered in the pile's order, as all are before the first verdict.
 - Only `next` freezes the remainder or changes the sample in use. A way that I choose takes effect at
   the next call, even `next(0)`, and whatever the advice. Only my latest choice counts.

@@ -138,6 +138,9 @@ on them or on draws, so you may be told to stop sooner than it says.
 ## What to expect
 - **Ranking** uses a linear support vector machine on TF-IDF vectors. With 20,000 abstracts, starting
   takes about half a second and 100 MB, and a batch takes from a millisecond to a fifth of a second.
+- **A word matches its upper and lower case,** however its accents are encoded. I, i, İ and ı are one
+  letter, and soft hyphens are ignored. Other spellings stay different: a missing accent, as in "Sjogren"
+  for "Sjögren", or an attached footnote number, as in "stroke¹", makes another word.
 - **A forecast** with 20,000 items usually takes a few milliseconds, and about a tenth of a second if
   thousands of finds are supposed. That's up to three tenths if thousands of items are outside the sample.
 - **A withdrawal** with 20,000 verdicts takes about a tenth of a millisecond. A sample, and its part of a
@@ -250,6 +253,7 @@ These hold for every call that returns. Three gaps apply to them all:
 - That the order of recording a batch changes no later batch, range or advice. Twin reviews record
   each batch in different orders, among skips, picks, corrections and breaks.
 - The ranking, including that it forgets a verdict that's corrected or withdrawn after a call of `next`.
+- That words match. Every character, and generated words, are tried in each case and encoding.
 - Saving and resuming. Generated saves go through tools that round numbers, and have any part changed,
   dropped or moved. A 64-bit fingerprint of the draws is checked whenever a new save is resumed. A script
   withdraws all of 20,000 verdicts, and resumes.

@@ -58,15 +58,42 @@ fn each_term(text: Str, visit: fn(Str)) {
   if not term.is_empty() { visit(term) }
 }
 
+const soft_hyphen = '\u{ad}'
+const dot_above = '\u{307}'
+
 // Symbols are blanked first, since normalizing would turn some into letters, such as ™ into TM.
 fn fold(text: Str) -> Text {
-  var words = ""
+  var words = "", has_marks = false
   for c in text.chars {
-    is_kept = unicode.is_letter(c) or is_mark(c) or is_number(c)
-    words.push_char(if is_kept { c } else { ' ' })
+    if unicode.is_letter(c) or is_number(c) {
+      words.push_char(c)
+    } else if is_mark(c) {
+      words.push_char(c)
+      has_marks = true
+    } else if c != soft_hyphen {
+      words.push(' ')
+    }
   }
 
-  unicode.fold_full(unicode.nfkc(words))
+  // A loose mark has to be sorted among its letter's own before case is folded. Taking every letter
+  // apart for that is slow, so it's only done if there is one.
+  normal = if has_marks { unicode.nfkd(words) } else { unicode.nfkc(words) }
+
+  // Folding can take a letter apart too, as it does ΐ.
+  unicode.nfc(with_one_i(unicode.fold_full(normal)))
+}
+
+// Turkish pairs I with ı and İ with i, where others pair I with i, so all four have to be one
+// letter. By now an İ is an i with a dot among its marks.
+fn with_one_i(folded: Str) -> Text {
+  var text = "", is_on_i = false
+  for c in folded.chars {
+    is_on_i = c is 'i' | 'ı' or (is_on_i and is_mark(c))
+    if is_on_i and c == dot_above { continue }
+    text.push_char(if c == 'ı' { 'i' } else { c })
+  }
+
+  text
 }
 
 // A mark, such as an accent, belongs to the character before it. So it can't start a term.
