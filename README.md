@@ -162,10 +162,10 @@ on them or on draws, so you may be told to stop sooner than it says.
   learned, and later draws a new sample. The old sample is kept, at 8 bytes for each frozen item. If a
   correction, a skipped draw's verdict or a lower target makes it good again, and its bound is tighter,
   the automatic way returns to it, unless the advice is to stop.
-- **A save can go through other JSON tools,** even those that round numbers. If a change to it would alter
-  any sample's draws, `resume` fails with `:damaged`. That guards against accidents, and not forgery. A save
-  from an earlier version isn't checked until it's saved again, and those versions can't read a new one.
-  Saving takes about a millisecond, or 30 ms with 500 samples.
+- **A save can go through other JSON tools,** even those that round numbers. If a change to it would
+  alter any sample's draws, `resume` fails with `:damaged`. That guards against accidents, and not
+  forgery. A save from an earlier version isn't checked until it's saved again, and those versions can't
+  read a new one. With 20,000 items, saving takes about a millisecond, or 30 ms with 500 samples.
 - **The range and the advice use every sample,** given up or not, so a new one never widens the range.
   `status().tightest` is the sample with the least upper bound, and the oldest in a tie. Cite that one
   for what advice to stop rests on.
