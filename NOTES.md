@@ -79,4 +79,4 @@ None.
   one that has no verdict succeeds, and changes nothing.
 - Resuming fails if the texts or their order have changed.
 - A save whose seed has changed is refused even if it has no sample yet. Other changes that leave the
-  draws alone, such as a verdict that's turned round, aren't noticed.
+  draws alone, such as a verdict that's turned round, may go unnoticed.
