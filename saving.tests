@@ -1,17 +1,6 @@
 import json { Tree }
 import random
 
-const like_papers: List<Text> = List.filled(200, "paper")
-
-// Returns a review that's told to stop, after 20 finds, 20 rejections and 82 rejected draws.
-fn review_with_draws(seed: Int) -> Review {
-  var review = Review(like_papers, Settings { seed, target: 0.8, patience: 5 })
-  for item in 0..20 { review.judge(item, :relevant) }
-  for item in 20..40 { review.judge(item, :irrelevant) }
-  for item in review.next(82).batch { review.judge(item, :irrelevant) }
-  review
-}
-
 fn tree_of(text: Str) -> Tree {
   json.parse(text).tree() catch e { panic("{e}") }
 }
@@ -33,19 +22,19 @@ fn round_numbers(edit tree: Tree, is_terse: Bool) {
 }
 
 test "a large seed comes through a tool that rounds numbers" {
-  var tree = tree_of(review_with_draws(2305843009213706297).save())
+  var tree = tree_of(review_told_to_stop(seed: 2305843009213706297).save())
   round_numbers(edit tree, is_terse: true)
-  review = Review.resume(like_papers, tree.json())
+  review = Review.resume(like_papers(200), tree.json())
   status = review.status()
   expect review.settings.seed == 2305843009213706297 and status.sample?.drawn == 82
   expect status.share == ShareRange { low: 0.8, high: 1 } and status.advice is :stop
 }
 
 test "a save is refused if its seed or its freeze has been changed" {
-  var review = review_with_draws(1)
+  var review = review_told_to_stop()
   review.withdraw(25)
   var tree = tree_of(review.save())
-  expect Review.resume(like_papers, tree.json()).status() == review.status()
+  expect Review.resume(like_papers(200), tree.json()).status() == review.status()
 
   match each(0..4) {
     0 => expect tree.put_at(["settings", "seed"], tree_of("2"))
@@ -54,11 +43,11 @@ test "a save is refused if its seed or its freeze has been changed" {
     else => expect tree.remove_at(["freeze", "withdrawn"]) is not none
   }
 
-  expect Review.resume(like_papers, tree.json()) fails :damaged(_)
+  expect Review.resume(like_papers(200), tree.json()) fails :damaged(_)
 }
 
 test "two freezes that differ only in what was withdrawn are resumed" {
-  var review = Review(like_papers, Settings { seed: 1, target: 0.8, patience: 5 })
+  var review = Review(like_papers(200), Settings { seed: 1, target: 0.8, patience: 5 })
   for item in [0, 1] {
     review.judge(item, :irrelevant)
     review.set_way(:fresh_sample)
@@ -66,16 +55,14 @@ test "two freezes that differ only in what was withdrawn are resumed" {
     review.withdraw(item)
   }
 
-  status = Review.resume(like_papers, review.save()).status()
+  status = review.after_a_break().status()
   expect status == review.status()
   expect status.sample is some(SampleReport { round: 1, frozen: 199, most_left: 200, .. })
 }
 
-const few_papers: List<Text> = List.filled(16, "paper")
-
 // Returns a review that has been read, steered and withdrawn from at random.
 fn any_review(settings: Settings, edit rng: random.Rng) -> Review {
-  var review = Review(few_papers, settings)
+  var review = Review(like_papers(16), settings)
   for _ in 0..rng.below(12) {
     if rng.chance(0.5) { review.set_way(Way.all[rng.below(Way.all.size)]) }
     for offered in review.next(rng.below(4)).batch {
@@ -99,7 +86,7 @@ test "any save comes through a tool that rounds numbers and sorts names" (
   var tree = tree_of(review.save())
   round_numbers(edit tree, is_terse)
   tree.sort()
-  resumed = Review.resume(few_papers, json.pretty(tree.json()))
+  resumed = Review.resume(like_papers(review.size()), json.pretty(tree.json()))
   expect resumed.settings == settings and resumed.save() == review.save()
   expect resumed.samples == review.samples
 }
@@ -139,7 +126,7 @@ test "any save that's changed has the very draws that it had, or is refused" (
   for _ in 0..100 {
     var tree = copy saved
     for _ in 0..rng.between(1, 2) { change_anything(edit tree, edit rng) }
-    resumed = Review.resume(few_papers, tree.json()) catch e {
+    resumed = Review.resume(like_papers(review.size()), tree.json()) catch e {
       expect e is :damaged(_) or tree.get("pile") != saved.get("pile")
       continue
     }

@@ -6,6 +6,78 @@ const papers: List<Text> = [
   "recovery from stroke with aspirin",
 ]
 
+// Returns a pile whose items are all alike, so that the ranking offers them in order.
+fn like_papers(count: Size) -> List<Text> { List.filled(count, "paper") }
+
+fn Review.reject_next(edit self, count: Size) -> List<Int> {
+  batch = @next(count).batch
+  for item in batch { @judge(item, :irrelevant) }
+  batch
+}
+
+// Saves a review of like papers, and resumes it.
+fn Review.after_a_break(self) -> Review { Review.resume(like_papers(@size()), @save()) }
+
+// Returns a review of 200 like items, with 20 finds and then `rejections` rejections.
+fn small_review(rejections: Size = 20, seed: Int = 1) -> Review {
+  var review = Review(like_papers(200), Settings { seed, target: 0.8, patience: 5 })
+  for item in 0..20 { review.judge(item, :relevant) }
+  for item in 20..20 + rejections { review.judge(item, :irrelevant) }
+  review
+}
+
+// Returns the small review just as it's told to stop, by 82 draws from 160 that allow 5 misses.
+fn review_told_to_stop(seed: Int = 1) -> Review {
+  var review = small_review(seed: seed)
+  _ = review.reject_next(82)
+  expect review.status().advice is :stop and review.status().sample?.most_left == 5
+  review
+}
+
+// Returns a review of 1000 like items, with 100 finds and then `rejections` rejections.
+fn review_after(rejections: Size, seed: Int = 1, confidence: Confidence = 0.95) -> Review {
+  var review = Review(like_papers(1000), Settings { seed, confidence, patience: 10 })
+  for item in 0..100 { review.judge(item, :relevant) }
+  for item in 100..100 + rejections { review.judge(item, :irrelevant) }
+  review
+}
+
+// Returns a review that's about to freeze, after `round` samples that each ended with a first find.
+fn review_before_round(round: Size, confidence: Confidence = 0.95) -> Review {
+  var review = review_after(10, confidence: confidence)
+  for _ in 0..round {
+    review.judge(review.next(1).batch[0], :relevant)
+    _ = review.reject_next(10)
+  }
+
+  review
+}
+
+// Returns a review whose first sample, of 160 frozen items, was given up after 30 draws that ended
+// with `finds` finds. Its ranking has just run dry again.
+fn review_between_samples(finds: Size) -> Review {
+  var review = Review(like_papers(200), Settings { seed: 1, target: 0.5, patience: 1 })
+  review.judge(0, :relevant)
+  for item in 1..=39 { review.judge(item, :irrelevant) }
+  step = review.next(30)
+  expect step.status.sample?.frozen == 160
+  for at, item in step.batch {
+    review.judge(item, if at < 30 - finds { :irrelevant } else { :relevant })
+  }
+
+  ranked = review.next(1)
+  expect ranked.batch == [41] and ranked.phase is :ranking
+  review.judge(41, :irrelevant)
+  review
+}
+
+// Returns a review of 200 like items that has offered its first ten.
+fn review_with_a_batch() -> Review {
+  var review = Review(like_papers(200), Settings { seed: 1, patience: 5 })
+  expect review.next(10).batch == [0, 1, 2, 3, 4, 5, 6, 7, 8, 9]
+  review
+}
+
 test "what resembles an accepted item is offered first" {
   var review = Review(papers, Settings { seed: 1 })
   review.judge(1, :relevant)
@@ -92,20 +164,6 @@ test "any pile can be read to its end" (pile: List<(Text, Verdict)>, settings: S
   expect step.batch.is_empty() and step.status.advice is :stop
 }
 
-// Returns a review of 1000 like items, with 100 finds and then `rejections` rejections.
-fn review_after(rejections: Size, seed: Int = 1, confidence: Confidence = 0.95) -> Review {
-  var review = Review(List.filled(1000, "paper"), Settings { seed, confidence, patience: 10 })
-  for item in 0..100 { review.judge(item, :relevant) }
-  for item in 100..100 + rejections { review.judge(item, :irrelevant) }
-  review
-}
-
-fn Review.reject_next(edit self, count: Size) -> List<Int> {
-  batch = @next(count).batch
-  for item in batch { @judge(item, :irrelevant) }
-  batch
-}
-
 test "the remainder is frozen when finds have become scarce" {
   var review = review_after(9)
   expect review.next(1).phase is :ranking and review.status().sample is none
@@ -118,8 +176,7 @@ test "the remainder is frozen when finds have become scarce" {
 test "by default, the ranking gets more patience when fewer misses are allowed" {
   // 100 finds allow 0, 5 or 100 misses. So it's 858 / 20, then 866 / 25, and then the least, 30.
   (target, patience) = each((10_000, 42), (9500, 34), (5000, 30))
-  var review =
-    Review(List.filled(1000, "paper"), Settings { seed: 1, target: Target.units(target) })
+  var review = Review(like_papers(1000), Settings { seed: 1, target: Target.units(target) })
   for item in 0..100 { review.judge(item, :relevant) }
   _ = review.reject_next(patience - 1)
   expect review.next(1).phase is :ranking
@@ -131,13 +188,6 @@ test "a rejection that's corrected in time doesn't freeze the remainder" {
   var review = review_after(10)
   review.judge(105, :relevant)
   expect review.next(1).phase is :ranking
-}
-
-// Returns a review of 200 like items that has offered its first ten.
-fn review_with_a_batch() -> Review {
-  var review = Review(List.filled(200, "paper"), Settings { seed: 1, patience: 5 })
-  expect review.next(10).batch == [0, 1, 2, 3, 4, 5, 6, 7, 8, 9]
-  review
 }
 
 test "recording a batch's last item first doesn't make a run of rejections" {
@@ -159,7 +209,7 @@ test "recording a batch's first item last doesn't hide a run of rejections" {
 test "a batch's order outlasts a break, and the finds are listed as they were judged" {
   var review = review_with_a_batch()
   review.judge(9, :relevant)
-  review = Review.resume(List.filled(200, "paper"), review.save())
+  review = review.after_a_break()
   review.judge(7, :relevant)
   for item in [0, 1, 2, 3, 4, 5, 6, 8] { review.judge(item, :irrelevant) }
   expect review.next(10).phase is :ranking and review.accepted() == [9, 7]
@@ -184,7 +234,7 @@ test "a batch's order still holds for a correction, after later batches and a br
   var review = review_with_a_batch()
   for item in reverse 7..10 { review.judge(item, :irrelevant) }
   _ = review.reject_next(4)
-  review = Review.resume(List.filled(200, "paper"), review.save())
+  review = review.after_a_break()
 
   // They count as 7, 8 and 9, and four rejections follow them.
   (item, phase) = each((8, Phase.sampling), (9, :ranking))
@@ -316,17 +366,6 @@ test "a later sample has to be longer, since it has less of the risk" {
   expect review.status().advice is :stop
 }
 
-// Returns a review that's about to freeze, after `round` samples that each ended with a first find.
-fn review_before_round(round: Size, confidence: Confidence = 0.95) -> Review {
-  var review = review_after(10, confidence: confidence)
-  for _ in 0..round {
-    review.judge(review.next(1).batch[0], :relevant)
-    _ = review.reject_next(10)
-  }
-
-  review
-}
-
 fn rejections_before_stopping(confidence: Confidence, round: Size) -> Int {
   var review = review_before_round(round, confidence)
   for drawn, item in review.next(1000).batch {
@@ -413,7 +452,7 @@ test "nothing is frozen once the whole pile has been read" {
 }
 
 test "asking for more doesn't take back the advice to stop" {
-  var review = Review(List.filled(1000, "paper"), Settings { seed: 1, target: 1, patience: 1 })
+  var review = Review(like_papers(1000), Settings { seed: 1, target: 1, patience: 1 })
   review.judge(0, :irrelevant)
   draws = review.next(999).batch
 
@@ -426,24 +465,6 @@ test "asking for more doesn't take back the advice to stop" {
   before = review.status()
   expect before.advice is :stop and before.unread == 1
   expect review.next(10) == Step { batch: [draws[997]], phase: :ranking, status: before }
-}
-
-// Returns a review whose first sample, of 160 frozen items, was given up after 30 draws that ended
-// with `finds` finds. Its ranking has just run dry again.
-fn review_between_samples(finds: Size) -> Review {
-  var review = Review(List.filled(200, "paper"), Settings { seed: 1, target: 0.5, patience: 1 })
-  review.judge(0, :relevant)
-  for item in 1..=39 { review.judge(item, :irrelevant) }
-  step = review.next(30)
-  expect step.status.sample?.frozen == 160
-  for at, item in step.batch {
-    review.judge(item, if at < 30 - finds { :irrelevant } else { :relevant })
-  }
-
-  ranked = review.next(1)
-  expect ranked.batch == [41] and ranked.phase is :ranking
-  review.judge(41, :irrelevant)
-  review
 }
 
 test "an old sample's upper bound holds the range until a new one does better" {
@@ -478,14 +499,14 @@ test "corrections can make an old sample's bound meet the target" {
   status = review.status()
   expect status.found == 41 and status.share == ShareRange { low: 0.5616, high: 1 }
   expect status.advice is :stop and status.tightest?.round == 0 and status.sample?.round == 1
-  expect Review.resume(List.filled(200, "paper"), review.save()).status() == status
+  expect review.after_a_break().status() == status
 
   // Round 0 is good again, but `next` never changes samples while the advice is to stop.
   expect review.next(1).status == status
 }
 
 test "of two samples with the same upper bound, the older is reported" {
-  var review = Review(List.filled(200, "paper"), Settings { seed: 1, patience: 1 })
+  var review = Review(like_papers(200), Settings { seed: 1, patience: 1 })
   review.judge(0, :irrelevant)
   review.judge(review.next(1).batch[0], :relevant)
   _ = review.reject_next(1)
@@ -505,18 +526,8 @@ test "the fewest left are never more than the most, even if two samples disagree
   expect status.share == ShareRange { low: 0.5254, high: 0.5255 }
 }
 
-// Returns a review of 200 like items, with 20 finds and then 20 rejections.
-fn review_to_steer() -> Review {
-  var review = Review(List.filled(200, "paper"), Settings { seed: 1, target: 0.8, patience: 5 })
-  for item in 0..20 { review.judge(item, :relevant) }
-  for item in 20..40 { review.judge(item, :irrelevant) }
-  review
-}
-
-fn Review.after_a_break(self) -> Review { Review.resume(List.filled(@size(), "paper"), @save()) }
-
 test "the advice follows a new target, and the range stays" {
-  var review = review_to_steer()
+  var review = small_review()
   _ = review.reject_next(40)
   before = review.status()
   expect before.share == ShareRange { low: 0.5882, high: 1 }
@@ -533,7 +544,7 @@ test "the advice follows a new target, and the range stays" {
 
 test "which samples are given up follows a new target" {
   // 1 find in 10 draws suggests 15 more. 21 finds allow 5 misses at 0.8, and 9 at 0.7.
-  var review = review_to_steer()
+  var review = small_review()
   _ = review.reject_next(9)
   review.judge(review.next(1).batch[0], :relevant)
   expect review.next(1).phase is :ranking
@@ -544,7 +555,7 @@ test "which samples are given up follows a new target" {
 }
 
 test "the default patience follows a new target" {
-  var review = Review(List.filled(1000, "paper"), Settings { seed: 1, target: 1 })
+  var review = Review(like_papers(1000), Settings { seed: 1, target: 1 })
   for item in 0..100 { review.judge(item, :relevant) }
   _ = review.reject_next(30)
   expect review.next(1).phase is :ranking
@@ -553,7 +564,7 @@ test "the default patience follows a new target" {
 }
 
 test "the ranking way never freezes, and the automatic way takes over where it left off" {
-  var review = review_to_steer()
+  var review = small_review()
   review.set_way(:ranking)
   for first in [40, 50] {
     step = review.next(10)
@@ -569,7 +580,7 @@ test "the ranking way never freezes, and the automatic way takes over where it l
 }
 
 test "the sampling way stays with a sample that's given up" {
-  var review = review_to_steer()
+  var review = small_review()
   review.set_way(:sampling)
   review.judge(review.next(1).batch[0], :relevant)
 
@@ -588,7 +599,7 @@ test "the sampling way stays with a sample that's given up" {
 }
 
 test "the sampling way freezes even before any verdict" {
-  var review = Review(List.filled(200, "paper"), Settings { seed: 1, target: 0.8, patience: 5 })
+  var review = Review(like_papers(200), Settings { seed: 1, target: 0.8, patience: 5 })
   review.set_way(:sampling)
   step = review.next(10)
   expect step.phase is :sampling and step.batch.size == 10
@@ -609,7 +620,7 @@ test "only the automatic way goes back to a sample that's good again" {
 }
 
 test "after a sample, the automatic way counts the rejections that were ranked, and not draws" {
-  var review = review_to_steer()
+  var review = small_review()
   review.judge(review.next(1).batch[0], :relevant)
   (way, round) = each((Way.ranking, 1), (:sampling, 0))
   review.set_way(way)
@@ -619,7 +630,7 @@ test "after a sample, the automatic way counts the rejections that were ranked, 
 }
 
 test "a fresh sample is the next round, and asking twice wastes no risk" {
-  var review = review_to_steer()
+  var review = small_review()
   expect review.next(40).phase is :sampling
   _ = review.reject_next(40)
   share = ShareRange { low: 0.5882, high: 1 }
@@ -639,7 +650,7 @@ test "a fresh sample is the next round, and asking twice wastes no risk" {
 }
 
 test "a fresh sample waits for the next batch, even through a break" {
-  var review = review_to_steer()
+  var review = small_review()
   review.set_way(:ranking)
   batch = review.next(10).batch
   for item in batch[..5] { review.judge(item, :irrelevant) }
@@ -665,7 +676,7 @@ test "a fresh sample is the latest again after a correction, even if another is 
 }
 
 test "a fresh sample is frozen even when the advice is to stop" {
-  var review = review_to_steer()
+  var review = small_review()
   _ = review.reject_next(100)
   expect review.status().advice is :stop
   review.set_way(:fresh_sample)
@@ -674,7 +685,7 @@ test "a fresh sample is frozen even when the advice is to stop" {
 }
 
 test "a fresh sample for every verdict, from before the first, can be resumed" {
-  var review = Review(List.filled(6, "paper"), Settings { seed: 1 })
+  var review = Review(like_papers(6), Settings { seed: 1 })
   for round in 0..=6 {
     review.set_way(:fresh_sample)
     step = review.next(1)
@@ -686,7 +697,7 @@ test "a fresh sample for every verdict, from before the first, can be resumed" {
 }
 
 test "before the first freeze, only a fresh sample has a forecast" {
-  review = review_to_steer()
+  review = small_review()
   saved = review.save()
   (finds, fresh_sample) = each((0, 82), (1, 110), (2, 124), (160, 160))
   expect review.forecast(0.8, finds) == Forecast { carrying_on: none, fresh_sample }
@@ -696,7 +707,7 @@ test "before the first freeze, only a fresh sample has a forecast" {
 }
 
 test "draws that were judged out of turn cost no reading, and count once they're reached" {
-  var review = review_to_steer()
+  var review = small_review()
   step = review.next(160)
   expect step.phase is :sampling and step.batch.size == 160
   (accepted, carrying_on) = each((84, 81), (83, 108))
@@ -707,14 +718,14 @@ test "draws that were judged out of turn cost no reading, and count once they're
 
 test "a supposed find that allows another miss can shorten the reading" {
   // At 0.95, 18 finds allow no miss and 19 allow one.
-  var review = Review(List.filled(1000, "paper"), Settings { seed: 1 })
+  var review = Review(like_papers(1000), Settings { seed: 1 })
   for item in 0..18 { review.judge(item, :relevant) }
   expect review.forecast(0.95, 0).fresh_sample == 970
   expect review.forecast(0.95, 1).fresh_sample == 945
 }
 
 test "a pile that has been read needs no more reading" {
-  var review = review_to_steer()
+  var review = small_review()
   has_sample = each(false, true)
   if has_sample { _ = review.next(0) }
   for item in 40..200 { review.judge(item, :irrelevant) }
@@ -725,7 +736,7 @@ test "a pile that has been read needs no more reading" {
 
 test "a target that allows every unread item to be missed takes only the supposed finds" {
   finds = each(0, 3)
-  expect review_to_steer().forecast(0.0001, finds).fresh_sample == finds
+  expect small_review().forecast(0.0001, finds).fresh_sample == finds
 }
 
 test "no way freezes a pile that has been read" {
@@ -735,16 +746,8 @@ test "no way freezes a pile that has been read" {
   expect step.batch.is_empty() and step.phase is :ranking and step.status.sample is none
 }
 
-// Returns a review of 200 like items, with 20 finds and then `rejections` rejections.
-fn review_to_withdraw_from(rejections: Size) -> Review {
-  var review = Review(List.filled(200, "paper"), Settings { seed: 1, target: 0.8, patience: 5 })
-  for item in 0..20 { review.judge(item, :relevant) }
-  for item in 20..20 + rejections { review.judge(item, :irrelevant) }
-  review
-}
-
 test "a withdrawn find is unread, and is the last to be accepted if it's found again" {
-  var review = review_to_withdraw_from(20)
+  var review = small_review()
   review.withdraw(3)
   status = review.status()
   expect review.verdict(3) is none and status.unread == 161 and status.found == 19
@@ -758,7 +761,7 @@ test "a withdrawn find is unread, and is the last to be accepted if it's found a
 }
 
 test "withdrawing from an unread item, or from one outside the pile, changes nothing" {
-  var review = review_to_withdraw_from(0)
+  var review = small_review(rejections: 0)
   review.withdraw(3)
   saved = review.save()
   for item in [3, 100] {
@@ -773,7 +776,7 @@ test "withdrawing from an unread item, or from one outside the pile, changes not
 }
 
 test "a withdrawn rejection isn't one of those in a row" {
-  var review = review_to_withdraw_from(5)
+  var review = small_review(rejections: 5)
   review.withdraw(22)
   ranked = review.next(3)
   expect ranked.batch == [22, 25, 26] and ranked.phase is :ranking and ranked.status.sample is none
@@ -783,7 +786,7 @@ test "a withdrawn rejection isn't one of those in a row" {
 }
 
 test "the rejections on either side of a withdrawn find close up" {
-  var review = review_to_withdraw_from(3)
+  var review = small_review(rejections: 3)
   review.judge(23, :relevant)
   for item in [24, 25] { review.judge(item, :irrelevant) }
   if each(false, true) { expect review.next(0).phase is :ranking }
@@ -794,7 +797,7 @@ test "the rejections on either side of a withdrawn find close up" {
 }
 
 test "the draws after a withdrawn one wait until it's judged again" {
-  var review = review_to_withdraw_from(20)
+  var review = small_review()
   expect review.next(82).phase is :sampling
   draws = review.reject_next(82)
   expect review.status().share == ShareRange { low: 0.8, high: 1 }
@@ -812,7 +815,7 @@ test "the draws after a withdrawn one wait until it's judged again" {
 }
 
 test "a withdrawn find doesn't give a sample up" {
-  var review = review_to_withdraw_from(20)
+  var review = small_review()
   draws = review.next(10).batch
   review.judge(draws[0], :relevant)
   review.withdraw(draws[0])
@@ -835,7 +838,7 @@ test "a withdrawal takes back what was learned" {
 }
 
 test "a withdrawal reopens a pile that had been read" {
-  var review = Review(List.filled(3, "paper"), Settings { seed: 1, target: 0.8, patience: 5 })
+  var review = Review(like_papers(3), Settings { seed: 1, target: 0.8, patience: 5 })
   review.judge(0, :relevant)
   for item in [1, 2] { review.judge(item, :irrelevant) }
   expect review.status().share == ShareRange { low: 1, high: 1 } and review.status().advice is :stop
@@ -848,21 +851,13 @@ test "a withdrawal reopens a pile that had been read" {
 }
 
 test "after a sample, withdrawing a ranked rejection delays a freeze, and a drawn one does not" {
-  var review = review_to_withdraw_from(20)
+  var review = small_review()
   draws = review.reject_next(3)
   review.judge(draws[0], :relevant)
   ranked = review.reject_next(5)
   (item, round) = each((draws[2], 1), (ranked[0], 0))
   review.withdraw(item)
   expect review.next(1).status.sample?.round == round
-}
-
-// Returns a review that has just been told to stop, by 82 draws from 160 that allow 5 misses.
-fn review_told_to_stop() -> Review {
-  var review = review_to_withdraw_from(20)
-  _ = review.reject_next(82)
-  expect review.status().advice is :stop and review.status().sample?.most_left == 5
-  review
 }
 
 test "an item that's withdrawn from before the freeze may be relevant, whatever was drawn" {
@@ -878,7 +873,7 @@ test "an item that's withdrawn from before the freeze may be relevant, whatever 
 }
 
 test "a sample that's been read to its end doesn't hide the finds that are withdrawn" {
-  var review = review_to_withdraw_from(20)
+  var review = small_review()
   _ = review.reject_next(160)
   for item in reverse 10..20 { review.withdraw(item) }
   review.set_way(each(Way.automatic, :ranking, :sampling))
@@ -917,7 +912,7 @@ test "an item that's withdrawn from between two freezes is only outside the late
 }
 
 test "a fresh sample takes in an item that was withdrawn from before the latest" {
-  var review = review_to_withdraw_from(20)
+  var review = small_review()
   draw = review.next(1).batch[0]
   review.withdraw(30)
   has_drawn = each(false, true)
@@ -928,7 +923,7 @@ test "a fresh sample takes in an item that was withdrawn from before the latest"
 }
 
 test "a fresh sample is the latest again, if the same items are unread as at its freeze" {
-  var review = review_to_withdraw_from(20)
+  var review = small_review()
   draws = review.reject_next(1)
   for item in draws + [30] { review.withdraw(item) }
   review.judge(30, :irrelevant)
@@ -966,7 +961,7 @@ test "a forecast is short when reading the items outside the sample is enough" {
 }
 
 test "a stalled sample names the draw that it's waiting for" {
-  var review = review_to_steer()
+  var review = small_review()
   draws = review.next(82).batch
   for item in draws[1..] { review.judge(item, :irrelevant) }
   expect review.status().sample
@@ -987,7 +982,7 @@ test "a stalled sample names the draw that it's waiting for" {
 
 // Returns a review whose first ten draws were all finds, so that at least 61 should be left.
 fn review_with_many_left() -> Review {
-  var review = review_to_steer()
+  var review = small_review()
   for item in review.next(10).batch { review.judge(item, :relevant) }
   expect review.status().sample?.fewest_left == 61
   review
@@ -1072,7 +1067,7 @@ test "a saved review resumes with the same draws" {
 test "a later sample resumes with the same draws" {
   var review = review_before_round(5, confidence: 0.99)
   _ = review.reject_next(20)
-  var resumed = Review.resume(List.filled(1000, "paper"), review.save())
+  var resumed = review.after_a_break()
   expect resumed.next(4) == review.next(4) and resumed.status().sample?.round == 5
   expect resumed.next(4).batch == [336, 885, 921, 283]
 }
@@ -1080,7 +1075,7 @@ test "a later sample resumes with the same draws" {
 test "a review that was saved without its earlier samples doesn't use their risk again" {
   var review = review_before_round(2)
   saved = review.older_save()
-  var resumed = Review.resume(List.filled(1000, "paper"), saved.cut_text(`,"earlier"`).0 + "}")
+  var resumed = Review.resume(like_papers(1000), saved.cut_text(`,"earlier"`).0 + "}")
 
   // Such a save doesn't say how long the ranking has run, so its patience starts again.
   for item in resumed.reject_next(10) { review.judge(item, :irrelevant) }
@@ -1098,7 +1093,7 @@ test "a review that was saved without its batch counts its verdicts as they were
   review.judge(9, :relevant)
   for item in 0..=8 { review.judge(item, :irrelevant) }
   saved = review.older_save().cut_text(`,"batch"`).0 + "}"
-  var resumed = Review.resume(List.filled(200, "paper"), saved)
+  var resumed = Review.resume(like_papers(200), saved)
   expect resumed.next(10).status.sample?.frozen == 190
 }
 
@@ -1106,7 +1101,7 @@ test "a review that was saved without its batch gets its old sample's range, and
   var review = review_between_samples(1)
   draws = review.next(20).batch
   saved = review.older_save().cut_text(`,"batch"`).0 + "}"
-  var resumed = Review.resume(List.filled(200, "paper"), saved)
+  var resumed = Review.resume(like_papers(200), saved)
   expect resumed.status() == review.status() and resumed.status().share.low == 0.0588
   expect resumed.next(20).batch == draws
 }
@@ -1133,7 +1128,7 @@ test "withdrawals from before a freeze resume with the same draws" {
 }
 
 test "a fresh sample for every withdrawal, down to no verdicts, can be resumed" {
-  var review = Review(List.filled(6, "paper"), Settings { seed: 1 })
+  var review = Review(like_papers(6), Settings { seed: 1 })
   for item in 0..6 { review.judge(item, :irrelevant) }
   for round in 0..6 {
     review.withdraw(round)
@@ -1147,7 +1142,7 @@ test "a fresh sample for every withdrawal, down to no verdicts, can be resumed" 
 
 test "a review that was saved without its earlier samples can have every verdict withdrawn" {
   saved = review_before_round(2).older_save().cut_text(`,"earlier"`).0 + "}"
-  var review = Review.resume(List.filled(1000, "paper"), saved)
+  var review = Review.resume(like_papers(1000), saved)
   for item in 0..1000 { review.withdraw(item) }
   var resumed = review.after_a_break()
   expect resumed.next(1000) == review.next(1000) and resumed.status().sample?.round == 1
