@@ -684,49 +684,6 @@ test "a fresh sample is frozen even when the advice is to stop" {
   expect status.sample?.round == 1 and status.advice is :stop and status.tightest?.round == 0
 }
 
-test "before the first freeze, only a fresh sample has a forecast" {
-  review = small_review()
-  saved = review.save()
-  (finds, fresh_sample) = each((0, 82), (1, 110), (2, 124), (160, 160))
-  expect review.forecast(0.8, finds) == Forecast { carrying_on: none, fresh_sample }
-  expect review.forecast(0.8, 161) fails TooManyFinds { finds: 161, unread: 160 }
-  expect review.forecast(0.5, 0).fresh_sample == 29
-  expect review.save() == saved
-}
-
-test "draws that were judged out of turn cost no reading, and count once they're reached" {
-  var review = small_review()
-  step = review.next(160)
-  expect step.phase is :sampling and step.batch.size == 160
-  (accepted, carrying_on) = each((84, 81), (83, 108))
-  review.judge(step.batch[10 - 1], :irrelevant)
-  review.judge(step.batch[accepted - 1], :relevant)
-  expect review.forecast(0.8, 0) == Forecast { carrying_on, fresh_sample: 94 }
-}
-
-test "a supposed find that allows another miss can shorten the reading" {
-  // At 0.95, 18 finds allow no miss and 19 allow one.
-  var review = Review(like_papers(1000), Settings { seed: 1 })
-  for item in 0..18 { review.judge(item, :relevant) }
-  expect review.forecast(0.95, 0).fresh_sample == 970
-  expect review.forecast(0.95, 1).fresh_sample == 945
-}
-
-test "a pile that has been read needs no more reading" {
-  var review = small_review()
-  has_sample = each(false, true)
-  if has_sample { _ = review.next(0) }
-  for item in 40..200 { review.judge(item, :irrelevant) }
-  carrying_on: Size? = if has_sample { 0 } else { none }
-  expect review.forecast(1, 0) == Forecast { carrying_on, fresh_sample: 0 }
-  expect review.forecast(1, 1) fails TooManyFinds { .. }
-}
-
-test "a target that allows every unread item to be missed takes only the supposed finds" {
-  finds = each(0, 3)
-  expect small_review().forecast(0.0001, finds).fresh_sample == finds
-}
-
 test "no way freezes a pile that has been read" {
   var review = review_after(900)
   review.set_way(each(Way.all))
@@ -918,34 +875,6 @@ test "a fresh sample is the latest again, if the same items are unread as at its
   review.set_way(:fresh_sample)
   step = review.next(1)
   expect step.batch == draws and step.status.sample?.round == 0
-}
-
-test "a forecast for carrying on allows for the items outside the sample" {
-  // The 82 draws that have been read leave just the 5 misses that are allowed, so it takes every
-  // item that's outside.
-  var review = review_told_to_stop()
-  outside = each(1, 5, 6, 20)
-  for item in 20..20 + outside { review.withdraw(item) }
-  expect review.forecast(0.8, 0).carrying_on == outside
-  expect review.forecast(0.8, 78 + outside).carrying_on == 78 + outside
-  expect review.forecast(0.8, 79 + outside) fails TooManyFinds { .. }
-
-  review.set_way(:sampling)
-  _ = review.reject_next(outside - 1)
-  expect review.status().advice is :keep_reading
-  _ = review.reject_next(1)
-  expect review.status().advice is :stop
-}
-
-test "a forecast is short when reading the items outside the sample is enough" {
-  var review = review_told_to_stop()
-  review.withdraw(25)
-  expect [0, 1, 2].map(finds => review.forecast(0.8, finds).carrying_on else -1) == [1, 1, 43]
-  review.set_way(:sampling)
-  expect review.next(3).batch == [25, 165, 149]
-
-  for item in 20..=22 { review.withdraw(item) }
-  expect review.forecast(0.8, each(0, 2)).carrying_on == 4
 }
 
 test "a stalled sample names the draw that it's waiting for" {

@@ -105,116 +105,6 @@ test "resuming after every action changes nothing" (seed: Int, actions: List<Act
   expect resumed.next(size) == review.next(size)
 }
 
-// Chooses a way and a target, reads `count` items, and accepts `finds` of them. Those are the last
-// if it `is_unlucky`, so that as many as can be are draws, and otherwise any. Returns the status.
-fn follow(
-  take review: Review,
-  way: Way,
-  target: Target,
-  count: Size,
-  finds: Size,
-  is_unlucky: Bool,
-) -> Status {
-  review.set_way(way)
-  review.set_target(target)
-  var batch = review.next(count).batch, rng = random.new(count)
-  expect batch.size == count
-  if is_unlucky { batch.reverse() } else { rng.shuffle(edit batch) }
-  for at, item in batch {
-    review.judge(item, if at < finds { :relevant } else { :irrelevant })
-  }
-
-  review.status()
-}
-
-// The reviewer steers, picks, corrects and may withdraw, and follows a forecast from each point
-// along the way.
-test "a forecast is enough to be told to stop, and no smaller count is sure to do" (
-  seed: Int,
-  confidence: Confidence,
-  withdraws: Bool,
-) {
-  var review = Review(List.filled(30, ""), Settings { seed, confidence, patience: 2 })
-  var rng = random.stream(seed, -1)
-  while review.status().unread > 0 {
-    target = Target.units(rng.between(1, 100) * 100)
-    finds = rng.between(0, min(review.status().unread, 3))
-    forecast = review.forecast(target, finds)
-    expect (forecast.carrying_on is none) == (review.status().sample is none)
-
-    counts = [(Way.sampling, forecast.carrying_on), (Way.fresh_sample, some(forecast.fresh_sample))]
-    for (way, needed) in counts {
-      count = needed else continue
-      expect count >= finds
-        and follow(review, way, target, count, finds, is_unlucky: false).advice is :stop
-      for reading in finds..=count {
-        Status { found, sample, .. } = follow(review, way, target, reading, finds, is_unlucky: true)
-        left = sample?.most_left else panic("both ways have a sample")
-        expect (found * 10_000 >= target.units * (found + left)) == (reading == count)
-      }
-    }
-
-    if rng.chance(0.3) { review.set_way(Way.all[rng.below(Way.all.size)]) }
-    for offered in review.next(rng.below(4)).batch {
-      item = if rng.chance(0.4) { rng.below(review.size()) } else { offered }
-      review.judge(item, if rng.chance(0.4) { :relevant } else { :irrelevant })
-    }
-
-    if withdraws and rng.chance(0.4) { review.withdraw(rng.below(review.size())) }
-  }
-}
-
-// Whether the sample in use meets the target after reading these items, whichever `finds` of them
-// are accepted.
-fn is_sure(review: Review, items: [Int], finds: Size) -> Bool {
-  [item, ..] = items else {
-    Status { found, target, sample, .. } = review.status()
-    left = sample?.most_left else panic("there's a sample")
-    return found * 10_000 >= target.units * (found + left)
-  }
-
-  var accepted = copy review, rejected = copy review
-  accepted.judge(item, :relevant)
-  rejected.judge(item, :irrelevant)
-  (finds == 0 or is_sure(accepted, items[1..], finds - 1))
-    and (finds == items.size or is_sure(rejected, items[1..], finds))
-}
-
-// Reading an item outside the sample takes one off its bound, so they're the place to start.
-test "a forecast is the least that's sure to do, starting with the items outside the sample" (
-  seed: Int,
-  confidence: Confidence,
-) {
-  var rng = random.stream(seed, -1)
-  target = Target.units(rng.between(40, 100) * 100)
-  var review = Review(List.filled(26, ""), Settings { seed, target, confidence })
-  for item in 0..12 {
-    review.judge(item, if rng.chance(0.7) { :relevant } else { :irrelevant })
-  }
-
-  review.set_way(:sampling)
-  draws = review.next(14).batch
-  in_turn = rng.below(14)
-  for at, item in draws {
-    if at < in_turn or rng.chance(0.3) {
-      review.judge(item, if rng.chance(0.2) { :relevant } else { :irrelevant })
-    }
-  }
-
-  outside = rng.sample(List.filled_by(12, item => item), rng.between(1, 6)).sorted()
-  for item in outside { review.withdraw(item) }
-  unread = outside + draws.filter(item => review.verdict(item) is none)
-  for finds in 0..=min(unread.size, 3) {
-    count = review.forecast(target, finds).carrying_on else panic("there's a sample")
-    expect count >= finds
-    for reading in finds..=count {
-      expect is_sure(review, unread[..reading], finds) == (reading == count)
-    }
-  }
-
-  expect review.next(26).batch == unread
-}
-
 // A twin records each batch in another order, and takes breaks. They both skip some of its items,
 // correct some, judge others in between, and may choose a way partway through.
 test "the order in which a batch is recorded changes nothing that follows" (
