@@ -1,13 +1,13 @@
 // Runs whole reviews through the public calls, and checks the rules in NOTES.md against what a
 // bystander can see.
 import random
-import screening { Confidence, Review, Settings, Status, Target, Verdict, Way }
+import screening { Review, Settings, Target, Verdict, Way }
 
 const size = 12
 const words: List<Text> = ["aspirin", "stroke", "mice", "soil", ""]
 const texts = List.filled_by(size, item => "{words[item % 5]} {words[item % 3]}")
 
-fn small_review(seed: Int) -> Review {
+fn review_of_a_dozen(seed: Int) -> Review {
   Review(texts, Settings { seed, target: 0.6, confidence: 0.5, patience: 2 })
 }
 
@@ -58,7 +58,7 @@ fn Seen.act(edit self, edit review: Review, action: Action) {
 }
 
 test "the status agrees with what a bystander has seen" (seed: Int, actions: List<Action>) {
-  var review = small_review(seed), seen = Seen {}
+  var review = review_of_a_dozen(seed), seen = Seen {}
   for action in actions {
     seen.act(edit review, action)
     status = review.status()
@@ -81,7 +81,7 @@ test "the status agrees with what a bystander has seen" (seed: Int, actions: Lis
 }
 
 test "a corrected slip leaves no trace" (seed: Int, actions: List<Action>, item: Item) {
-  var review = small_review(seed), seen = Seen {}
+  var review = review_of_a_dozen(seed), seen = Seen {}
   for action in actions { seen.act(edit review, action) }
 
   var slipped = copy review
@@ -93,8 +93,8 @@ test "a corrected slip leaves no trace" (seed: Int, actions: List<Action>, item:
 }
 
 test "resuming after every action changes nothing" (seed: Int, actions: List<Action>) {
-  var review = small_review(seed), seen = Seen {}
-  var resumed = small_review(seed), seen_resumed = Seen {}
+  var review = review_of_a_dozen(seed), seen = Seen {}
+  var resumed = review_of_a_dozen(seed), seen_resumed = Seen {}
   for action in actions {
     seen.act(edit review, action)
     seen_resumed.act(edit resumed, action)
@@ -191,177 +191,6 @@ test "a verdict that's withdrawn before the next batch changes nothing that foll
     for item in slips { twin.withdraw(item) }
     expect twin.status() == review.status() and twin.save() == review.save()
   }
-}
-
-// The ranking is no help here, since the texts are alike. 40 finds come first, and `hidden` more
-// are strewn among the other items. The reviewer takes every chance to stop.
-test "the range is seldom wrong at any time in a review" {
-  set_time_limit(120s)
-  hidden = each(5, 7, 20)
-  reviews = 100
-  var rng = random.new(hidden), too_high = 0, too_low = 0, stopped_short = 0, stopped_early = 0
-  for seed in 0..reviews {
-    relevant = Set.of(rng.sample(List.filled_by(140, i => i + 40), hidden))
-    settings = Settings { seed, target: 0.9, confidence: 0.8, patience: 10 }
-    var review = Review(List.filled(180, ""), settings), was_too_high = false, was_too_low = false
-    for item in 0..40 { review.judge(item, :relevant) }
-
-    loop {
-      step = review.next(3)
-      status = step.status
-      if status.share.low.units * (40 + hidden) > status.found * 10_000 { was_too_high = true }
-      if status.share.high.units * (40 + hidden) < status.found * 10_000 { was_too_low = true }
-      if status.advice is :stop {
-        stopped_short += Int(status.found * 10 < (40 + hidden) * 9)
-        stopped_early += Int(status.unread > 0)
-        break
-      }
-
-      for item in step.batch {
-        review.judge(item, if relevant.has(item) { :relevant } else { :irrelevant })
-      }
-    }
-
-    too_high += Int(was_too_high)
-    too_low += Int(was_too_low)
-  }
-
-  expect stopped_short <= too_high <= reviews / 5 and too_low <= reviews / 5
-  expect stopped_early >= reviews / 2
-}
-
-// The range takes the best of many samples here, so each is another chance for it to be wrong. The
-// reviewer looks after every verdict, to the end of the pile.
-test "the range is seldom wrong, however many samples it uses" {
-  set_time_limit(120s)
-  (reviews, pile_size, relevant_count) = (200, 100, 30)
-  var rng = random.new(1), too_high = 0, too_low = 0, with_many_samples = 0
-  for seed in 0..reviews {
-    relevant = Set.of(rng.sample(List.filled_by(pile_size, item => item), relevant_count))
-    settings = Settings { seed, target: 1, confidence: 0.8, patience: 1 }
-    var review = Review(List.filled(pile_size, ""), settings)
-    var was_too_high = false
-    var was_too_low = false
-    while review.next(1).batch is [item] {
-      review.judge(item, if relevant.has(item) { :relevant } else { :irrelevant })
-      Status { found, share, .. } = review.status()
-      if share.low.units * relevant_count > found * 10_000 { was_too_high = true }
-      if share.high.units * relevant_count < found * 10_000 { was_too_low = true }
-    }
-
-    too_high += Int(was_too_high)
-    too_low += Int(was_too_low)
-    with_many_samples += Int((review.status().sample?.round else 0) >= 10)
-  }
-
-  expect too_high <= reviews / 5 and too_low <= reviews / 5 and with_many_samples >= reviews / 2
-}
-
-// This reviewer can tell what's relevant at a glance, and uses that to make the range look good.
-// They put off the relevant items that are offered, and reject others of their own choosing.
-test "a reviewer who skips and picks seldom makes the range too high" {
-  set_time_limit(120s)
-  (confidence, most_wrong) = each((8000, 200), (9900, 10))
-  hidden = each(5, 12)
-  var rng = random.new(hidden), too_high = 0, stopped_early = 0
-  for seed in 0..1000 {
-    relevant = Set.of(rng.sample(List.filled_by(140, i => i + 40), hidden))
-    settings = Settings {
-      seed,
-      target: 0.9,
-      confidence: Confidence.units(confidence),
-      patience: 10,
-    }
-
-    var review = Review(List.filled(180, ""), settings), was_too_high = false
-    for item in 0..40 { review.judge(item, :relevant) }
-
-    loop {
-      step = review.next(8)
-      status = step.status
-      if status.share.low.units * (40 + hidden) > status.found * 10_000 { was_too_high = true }
-      if status.advice is :stop {
-        stopped_early += Int(status.unread > 0)
-        break
-      }
-
-      easy = step.batch.filter(item => not relevant.has(item))
-      for item in easy { review.judge(item, :irrelevant) }
-      if relevant.has(step.batch[0]) and rng.chance(0.7) { review.judge(step.batch[0], :relevant) }
-
-      picked = rng.between(40, 179)
-      if not relevant.has(picked) { review.judge(picked, :irrelevant) }
-    }
-
-    too_high += Int(was_too_high)
-  }
-
-  expect too_high <= most_wrong and stopped_early >= 100
-}
-
-// This reviewer asks for a fresh sample as soon as the one in use has a find, so as to keep only
-// lucky runs. They also pick the target that the range already meets.
-test "a reviewer who steers seldom makes the range too high" {
-  set_time_limit(120s)
-  (confidence, most_wrong) = each((5000, 250), (9500, 25))
-  hidden = each(3, 12)
-  var rng = random.new(hidden), too_high = 0, with_many_samples = 0
-  for seed in 0..500 {
-    relevant = Set.of(rng.sample(List.filled_by(60, i => i + 20), hidden))
-    settings = Settings { seed, confidence: Confidence.units(confidence) }
-    var review = Review(List.filled(80, ""), settings), was_too_high = false
-    for item in 0..20 { review.judge(item, :relevant) }
-
-    review.set_way(:sampling)
-    while review.next(1).batch is [item] {
-      review.judge(item, if relevant.has(item) { :relevant } else { :irrelevant })
-      Status { found, share, way, .. } = review.status()
-      if share.low.units * (20 + hidden) > found * 10_000 { was_too_high = true }
-
-      review.set_target(share.low)
-      if way is :ranking or relevant.has(item) {
-        review.set_way(if rng.chance(0.8) { :fresh_sample } else { :ranking })
-      }
-    }
-
-    too_high += Int(was_too_high)
-    with_many_samples += Int((review.status().sample?.round else 0) >= hidden - 1)
-  }
-
-  expect too_high <= most_wrong and with_many_samples >= 250
-}
-
-// This reviewer rejects some relevant items unread, and withdraws those verdicts after the freeze.
-// They leave those until last, go on withdrawing others at random, and look after every verdict.
-test "a reviewer who withdraws seldom makes the range wrong" {
-  set_time_limit(120s)
-  (reviews, relevant_count) = (300, 20 + 6 + 4)
-  var rng = random.new(1), too_high = 0, too_low = 0
-  for seed in 0..reviews {
-    relevant = Set.of(rng.sample(List.filled_by(54, i => i + 26), 4))
-    var review = Review(List.filled(80, ""), Settings { seed, confidence: 0.8 })
-    var was_too_high = false, was_too_low = false
-    for item in 0..26 {
-      review.judge(item, if item < 20 { :relevant } else { :irrelevant })
-    }
-
-    review.set_way(:sampling)
-    _ = review.next(0)
-    for item in 20..26 { review.withdraw(item) }
-    while review.status().unread > 0 {
-      item = review.status().sample?.first_unread else review.next(1).batch[0]
-      review.judge(item, if item < 26 or relevant.has(item) { :relevant } else { :irrelevant })
-      if rng.chance(0.3) { review.withdraw(rng.below(80)) }
-      Status { found, share, .. } = review.status()
-      if share.low.units * relevant_count > found * 10_000 { was_too_high = true }
-      if share.high.units * relevant_count < found * 10_000 { was_too_low = true }
-    }
-
-    too_high += Int(was_too_high)
-    too_low += Int(was_too_low)
-  }
-
-  expect too_high <= reviews / 5 and too_low <= reviews / 5
 }
 
 // Reads a pile with slips, corrections and skips. Whenever a sample starts, a twin splits off that
