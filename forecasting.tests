@@ -77,6 +77,19 @@ test "a forecast is short when reading the items outside the sample is enough" {
   expect review.forecast(0.8, each(0, 2)).carrying_on == 4
 }
 
+test "a withdrawn find lowers the allowed misses, until it or a supposed find makes them up" {
+  var review = review_told_to_stop()
+  review.withdraw(3)
+  status = review.status()
+  expect status.found == 19 and status.sample?.most_left == 6 and status.advice is :keep_reading
+  expect status.share == ShareRange { low: 0.76, high: 1 }
+  expect review.forecast(0.8, 0) == Forecast { carrying_on: 12, fresh_sample: 52 }
+  expect review.forecast(0.8, 1) == Forecast { carrying_on: 1, fresh_sample: 58 }
+
+  review.judge(3, :relevant)
+  expect review.status().advice is :stop
+}
+
 // ---- Following a forecast in generated reviews ----
 
 // Chooses a way and a target, reads `count` items, and accepts `finds` of them. Those are the last

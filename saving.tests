@@ -319,6 +319,27 @@ test "a save is refused if its seed or its freeze has been changed" {
   expect Review.resume(like_papers(200), tree.json()) fails :damaged(_)
 }
 
+fn refusal(texts: [Text], saved: Str) -> Text {
+  _ = Review.resume(texts, saved) catch e { return "{e}" }
+  panic("the save was resumed")
+}
+
+test "a missing sample is reported before changed draws" {
+  saved = review_told_to_stop().save().replace(`"seed":"1"`, `"seed":"2"`)
+  expect refusal(like_papers(200), saved)
+    == "the saved review is damaged: its draws aren't those that were saved"
+  expect refusal(like_papers(200), saved.replace(`"current":0`, `"current":1`))
+    == "the saved review is damaged: its current sample is missing"
+}
+
+test "another pile is reported before changed draws, and after settings that aren't valid" {
+  saved = review_told_to_stop().save()
+  expect refusal(like_papers(199), saved.replace(`"seed":"1"`, `"seed":"2"`))
+    == "the saved review is of another pile"
+  expect refusal(like_papers(199), saved.replace(`"target":"0.8000"`, `"target":"1.8000"`))
+    == "the saved review is damaged: its settings aren't valid"
+}
+
 // Changes one value somewhere in the tree, or drops, repeats or moves it.
 fn change_anything(edit tree: Tree, edit rng: random.Rng) {
   match edit tree {

@@ -152,6 +152,19 @@ test "a pile that has been read is finished, even if nothing was found" {
   expect step.batch.is_empty() and step.status.advice is :stop and step.status.share.low == 1
 }
 
+test "a review of no texts is finished, and refuses any verdict or supposed find" {
+  var review = Review([], Settings { seed: 1 }).after_a_break()
+  Step { batch, phase, status } = review.next(10)
+  expect batch.is_empty() and phase is :ranking and status.share == ShareRange { low: 1, high: 1 }
+  expect not status.has_contradiction and status.advice is :stop
+  expect review.forecast(0.95, 0) == Forecast { carrying_on: none, fresh_sample: 0 }
+
+  var errors = List<Text>()
+  _ = review.forecast(0.95, 1) catch e { errors.push("{e}") }
+  review.judge(0, :relevant) catch e { errors.push("{e}") }
+  expect errors == ["can't suppose 1 more finds with only 0 unread", "the pile has no item 0"]
+}
+
 // The claims only cover calls that return, so this looks for one that doesn't.
 test "any pile can be read to its end" (pile: List<(Text, Verdict)>, settings: Settings) {
   var review = Review(pile.map(((text, _)) => text), settings)
@@ -897,6 +910,39 @@ test "a stalled sample names the draw that it's waiting for" {
   expect review.status().sample is some(SampleReport { first_unread: none, waiting: 0, .. })
 }
 
+test "judging the draw that a sample is waiting for moves it on to the next stall" {
+  var review = small_review()
+  for item in review.next(82).batch {
+    if item != 99 and item != 125 { review.judge(item, :irrelevant) }
+  }
+
+  expect review.status().sample is some(SampleReport { first_unread: some(99), waiting: 80, .. })
+
+  review.judge(99, :relevant)
+  status = review.status()
+  expect status.sample is some(SampleReport { drawn: 40, found: 1, most_left: 24, .. })
+  expect status.sample is some(SampleReport { first_unread: some(125), waiting: 41, .. })
+  expect status.share == ShareRange { low: 0.4666, high: 1 }
+}
+
+test "a stall in the tightest sample shows while another is in use" {
+  var review = small_review()
+  for item in review.next(82).batch {
+    if item != 125 { review.judge(item, :irrelevant) }
+  }
+
+  review.set_way(:fresh_sample)
+  stalled = review.next(1).status
+  expect stalled.sample is some(SampleReport { round: 1, frozen: 79, .. })
+  expect stalled.tightest is some(SampleReport { round: 0, most_left: 14, .. })
+  expect stalled.tightest is some(SampleReport { first_unread: some(125), waiting: 41, .. })
+
+  review.judge(125, :irrelevant)
+  status = review.status()
+  expect status.advice is :stop and status.share == ShareRange { low: 0.8, high: 1 }
+  expect status.sample is some(SampleReport { round: 1, drawn: 0, waiting: 1, .. })
+}
+
 // Returns a review whose first ten draws were all finds, so that at least 61 should be left.
 fn review_with_many_left() -> Review {
   var review = small_review()
@@ -932,4 +978,17 @@ test "a sample that says that more are left than are unread is flagged" {
   expect review.status().unread == 61 and not review.status().has_contradiction
   review.judge(draws[60], :irrelevant)
   expect review.status().unread == 60 and review.status().has_contradiction
+}
+
+test "a contradiction outlasts a break, and a withdrawal can end it" {
+  var review = review_with_many_left()
+  review.set_way(:fresh_sample)
+  draws = review.reject_next(11)
+  review = review.after_a_break()
+  expect review.status().has_contradiction
+  expect review.status().share == ShareRange { low: 0.3488, high: 0.3489 }
+
+  review.withdraw(draws[10])
+  expect not review.status().has_contradiction
+  expect review.status().share == ShareRange { low: 0.3296, high: 0.3297 }
 }
