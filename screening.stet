@@ -5,7 +5,7 @@
 
 pub module
 
-part automatic, reports, forecasting, saving, definitions, proofs/screening
+part ways, automatic, reports, forecasting, saving, definitions, proofs/screening
 
 import ./bounds
 import ./pacing
@@ -411,67 +411,6 @@ pub fn Review.next(edit self, batch_size: Size) -> Step {
 }
 
 fn Review.sample(self) -> read Sample? { @samples.get(@current) }
-
-// Whether there's a sample, and the latest froze just the items that are unread. A new one would
-// then be no better, and would have less of the risk.
-fn Review.is_latest_fresh(self) -> Bool {
-  claim result
-    == (@samples.last() is some(latest) and lists_the_unread(latest.order, @size(), @verdicts))
-
-  if @samples.last() is some(latest) {
-    proof verdicts.counts_the_unread(
-      latest.unread(@verdicts) + latest.outside(@verdicts),
-      @size(),
-      @verdicts,
-    )
-  }
-
-  @samples.last() is some(latest)
-    and latest.judged_before(@size()) == @verdicts.size
-    and latest.outside(@verdicts).is_empty()
-}
-
-fn Review.next_round(self) -> Size {
-  claim every earlier in @samples { earlier.round < result }
-
-  if @samples.last() is some(latest) { latest.round + 1 } else { 0 }
-}
-
-fn Review.freeze(edit self, round: Size, withdrawn: [Int] = []) {
-  proved require every earlier in @samples { earlier.round < round }
-  proved require withdrawn.all_distinct(item => item)
-  proved require every item in withdrawn { 0 <= item < @size() and not @verdicts.has(item) }
-
-  sample = Sample.freeze(@size(), @verdicts, @settings.seed, round, withdrawn)
-  proof verdicts.counts_the_unread(sample.order + withdrawn, @size(), @verdicts)
-  @samples.push(sample)
-  @current = @samples.size - 1
-}
-
-// Returns all the unread items, in the order that they're offered.
-fn Review.queue(self) -> (Phase, List<Int>) {
-  claim lists_the_unread(result.1, @size(), @verdicts)
-  claim (result.0 is :sampling) == @is_sampling()
-  claim if result.0 is :sampling and @sample() is some(sample) {
-    result.1 == @sampling_order(sample)
-  }
-
-  if @sample() is some(sample) and @draws_from(sample) {
-    // Reading an item outside the sample takes one off its bound, so those come first.
-    return (:sampling, sample.outside(@verdicts) + sample.unread(@verdicts))
-  }
-
-  (:ranking, ranking.rank(@vectors, @verdicts))
-}
-
-// Whether the way of reading offers the draws of the sample in use.
-fn Review.draws_from(self, sample: Sample) -> Bool {
-  match @way {
-    :automatic => not @has_given_up(sample, count_relevant(@verdicts))
-    :ranking => false
-    :sampling | :fresh_sample => true
-  }
-}
 
 fn Review.unread(self) -> Size {
   claim (result == 0) == every item in 0..@size() { @verdict(item) is not none }

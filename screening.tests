@@ -1,3 +1,8 @@
+// Tests of judging and withdrawing, and the helpers that the tests of every part share. The other
+// subjects are beside their parts, and tests/ has whole reviews that are generated or simulated.
+
+// ---- Shared helpers ----
+
 const papers: List<Text> = [
   "soil bacteria of the tundra",
   "aspirin after a stroke",
@@ -78,6 +83,8 @@ fn review_with_a_batch() -> Review {
   review
 }
 
+// ---- Judging and ranking ----
+
 test "what resembles an accepted item is offered first" {
   var review = Review(papers, Settings { seed: 1 })
   review.judge(1, :relevant)
@@ -120,12 +127,27 @@ test "a correction takes back what was learned" {
   expect review.accepted() == [1] and review.verdict(0) == :irrelevant
 }
 
+test "a withdrawal takes back what was learned" {
+  texts: List<Text> = [
+    "aspirin stroke", "soil bacteria", "liver mice", "tundra soil", "stroke recovery",
+  ]
+  var review = Review(texts, Settings { seed: 1, target: 0.8, patience: 5 })
+  review.judge(1, :relevant)
+  review.judge(2, :irrelevant)
+  expect review.next(1).batch == [3]
+  review.withdraw(1)
+  review.judge(0, :relevant)
+  expect review.next(5).batch == [4, 1, 3]
+}
+
 test "an item outside the pile is refused" {
   var review = Review(papers, Settings { seed: 1 })
   item = each(-1, 5)
   expect review.judge(item, :relevant) fails NoSuchItem { .. }
   expect review.verdict(item) is none
 }
+
+// ---- Reading to the end ----
 
 test "a pile that has been read is finished, even if nothing was found" {
   var review = Review(papers[..each(0, 5)], Settings { seed: 1 })
@@ -159,139 +181,7 @@ test "any pile can be read to its end" (pile: List<(Text, Verdict)>, settings: S
   expect step.batch.is_empty() and step.status.advice is :stop
 }
 
-test "the seed decides the draws" {
-  var review = review_after(10), twin = review_after(10), other = review_after(10, seed: 2)
-  batch = review.next(20).batch
-  expect batch == twin.next(20).batch and batch != other.next(20).batch
-}
-
-test "every bit of the seed matters" {
-  seeds = List.filled_by(63, bit => 1 << bit) + [0, -1, Int.min_value()]
-  batches = seeds.map(seed => {
-    var review = review_after(10, seed)
-    review.next(20).batch
-  })
-
-  expect Set.of(batches).size == seeds.size
-}
-
-test "the ranking way never freezes, and the automatic way takes over where it left off" {
-  var review = small_review()
-  review.set_way(:ranking)
-  for first in [40, 50] {
-    step = review.next(10)
-    expect step.batch == List.filled_by(10, at => first + at) and step.phase is :ranking
-    expect step.status.sample is none and step.status.way is :ranking
-    for item in step.batch { review.judge(item, :irrelevant) }
-    review = review.after_a_break()
-  }
-
-  review.set_way(:automatic)
-  step = review.next(10)
-  expect step.phase is :sampling and step.status.sample?.frozen == 140
-}
-
-test "the sampling way stays with a sample that's given up" {
-  var review = small_review()
-  review.set_way(:sampling)
-  review.judge(review.next(1).batch[0], :relevant)
-
-  expect review.forecast(0.8, 0) == Forecast { carrying_on: 109, fresh_sample: 94 }
-
-  var automatic = copy review
-  automatic.set_way(:automatic)
-  expect automatic.next(108).phase is :ranking and review.next(108).phase is :sampling
-
-  _ = review.reject_next(108)
-  expect review.status().sample?.most_left == 6 and review.status().advice is :keep_reading
-  _ = review.reject_next(1)
-  status = review.status()
-  expect status.sample?.most_left == 5 and status.advice is :stop
-  expect status.share == ShareRange { low: 0.8076, high: 1 }
-}
-
-test "the sampling way freezes even before any verdict" {
-  var review = Review(like_papers(200), Settings { seed: 1, target: 0.8, patience: 5 })
-  review.set_way(:sampling)
-  step = review.next(10)
-  expect step.phase is :sampling and step.batch.size == 10
-  expect step.status.sample is some(SampleReport { round: 0, frozen: 200, .. })
-  review = review.after_a_break()
-  expect review.next(10) == step
-}
-
-test "only the automatic way goes back to a sample that's good again" {
-  var review = review_between_samples(1)
-  _ = review.next(1)
-  review.set_target(0.25)
-  (way, phase, round) =
-    each((Way.automatic, Phase.sampling, 0), (:ranking, :ranking, 1), (:sampling, :sampling, 1))
-  review.set_way(way)
-  step = review.next(1)
-  expect step.phase == phase and step.status.sample?.round == round
-}
-
-test "a fresh sample is the next round, and asking twice wastes no risk" {
-  var review = small_review()
-  expect review.next(40).phase is :sampling
-  _ = review.reject_next(40)
-  share = ShareRange { low: 0.5882, high: 1 }
-  expect review.status().share == share
-  expect review.forecast(0.8, 0) == Forecast { carrying_on: 42, fresh_sample: 71 }
-
-  review.set_way(:fresh_sample)
-  step = review.next(10)
-  expect step.phase is :sampling and step.batch.size == 10
-  expect step.status.sample is some(SampleReport { round: 1, frozen: 120, .. })
-  expect step.status.way is :sampling and step.status.share == share
-  expect step.status.tightest?.round == 0
-
-  review.set_way(:fresh_sample)
-  expect review.next(10) == step
-  expect review.forecast(0.8, 0) == Forecast { carrying_on: 71, fresh_sample: 71 }
-}
-
-test "a fresh sample waits for the next batch, even through a break" {
-  var review = small_review()
-  review.set_way(:ranking)
-  batch = review.next(10).batch
-  for item in batch[..5] { review.judge(item, :irrelevant) }
-  review.set_way(:fresh_sample)
-  expect review.status().sample is none and review.status().way is :fresh_sample
-
-  review = review.after_a_break()
-  for item in batch[5..] { review.judge(item, :irrelevant) }
-  step = review.next(10)
-  expect step.phase is :sampling
-  expect step.status.sample is some(SampleReport { round: 0, frozen: 150, .. })
-}
-
-test "a fresh sample is the latest again after a correction, even if another is in use" {
-  var review = review_between_samples(1)
-  latest = review.next(10)
-  review.judge(review.accepted()[1], :irrelevant)
-  expect review.next(10).status.sample?.round == 0
-
-  review.set_way(:fresh_sample)
-  step = review.next(10)
-  expect step.batch == latest.batch and step.status.sample?.round == 1
-}
-
-test "a fresh sample is frozen even when the advice is to stop" {
-  var review = small_review()
-  _ = review.reject_next(100)
-  expect review.status().advice is :stop
-  review.set_way(:fresh_sample)
-  status = review.next(0).status
-  expect status.sample?.round == 1 and status.advice is :stop and status.tightest?.round == 0
-}
-
-test "no way freezes a pile that has been read" {
-  var review = review_after(900)
-  review.set_way(each(Way.all))
-  step = review.next(10)
-  expect step.batch.is_empty() and step.phase is :ranking and step.status.sample is none
-}
+// ---- Withdrawing ----
 
 test "a withdrawn find is unread, and is the last to be accepted if it's found again" {
   var review = small_review()
@@ -322,6 +212,19 @@ test "withdrawing from an unread item, or from one outside the pile, changes not
   }
 }
 
+test "a withdrawal reopens a pile that had been read" {
+  var review = Review(like_papers(3), Settings { seed: 1, target: 0.8, patience: 5 })
+  review.judge(0, :relevant)
+  for item in [1, 2] { review.judge(item, :irrelevant) }
+  expect review.status().share == ShareRange { low: 1, high: 1 } and review.status().advice is :stop
+
+  review.withdraw(1)
+  expect review.status().share == ShareRange { low: 0.5, high: 1 }
+  expect review.status().advice is :keep_reading
+  step = review.next(10)
+  expect step.batch == [1] and step.phase is :ranking
+}
+
 test "the draws after a withdrawn one wait until it's judged again" {
   var review = small_review()
   expect review.next(82).phase is :sampling
@@ -340,31 +243,7 @@ test "the draws after a withdrawn one wait until it's judged again" {
   expect review.status().sample?.drawn == 82 and review.status().advice is :stop
 }
 
-test "a withdrawal takes back what was learned" {
-  texts: List<Text> = [
-    "aspirin stroke", "soil bacteria", "liver mice", "tundra soil", "stroke recovery",
-  ]
-  var review = Review(texts, Settings { seed: 1, target: 0.8, patience: 5 })
-  review.judge(1, :relevant)
-  review.judge(2, :irrelevant)
-  expect review.next(1).batch == [3]
-  review.withdraw(1)
-  review.judge(0, :relevant)
-  expect review.next(5).batch == [4, 1, 3]
-}
-
-test "a withdrawal reopens a pile that had been read" {
-  var review = Review(like_papers(3), Settings { seed: 1, target: 0.8, patience: 5 })
-  review.judge(0, :relevant)
-  for item in [1, 2] { review.judge(item, :irrelevant) }
-  expect review.status().share == ShareRange { low: 1, high: 1 } and review.status().advice is :stop
-
-  review.withdraw(1)
-  expect review.status().share == ShareRange { low: 0.5, high: 1 }
-  expect review.status().advice is :keep_reading
-  step = review.next(10)
-  expect step.batch == [1] and step.phase is :ranking
-}
+// ---- Withdrawing a verdict from before a freeze ----
 
 test "an item that's withdrawn from before the freeze may be relevant, whatever was drawn" {
   var review = review_told_to_stop()
@@ -389,16 +268,6 @@ test "a sample that's been read to its end doesn't hide the finds that are withd
   expect step.status.advice is :keep_reading and step.status.sample?.round == 0
 }
 
-test "items outside the sample come before its draws, in every way that samples" {
-  var review = review_told_to_stop()
-  draws = review.next(200).batch
-  for item in [30, 3] { review.withdraw(item) }
-  step = review.next(200)
-  expect step.batch == [3, 30] + draws and step.phase is :sampling
-  review.set_way(:sampling)
-  expect review.next(200).batch == [3, 30] + draws
-}
-
 test "a find outside the sample isn't one of those that its draws show are left" {
   var review = review_between_samples(10)
   before = review.status()
@@ -415,25 +284,4 @@ test "an item that's withdrawn from between two freezes is only outside the late
   status = review.status()
   expect status.tightest is some(SampleReport { round: 0, most_left: 32, .. })
   expect status.sample is some(SampleReport { round: 1, drawn: 10, most_left: 53, .. })
-}
-
-test "a fresh sample takes in an item that was withdrawn from before the latest" {
-  var review = small_review()
-  draw = review.next(1).batch[0]
-  review.withdraw(30)
-  has_drawn = each(false, true)
-  if has_drawn { review.judge(draw, :irrelevant) }
-  review.set_way(:fresh_sample)
-  step = review.next(200)
-  expect step.status.sample?.round == 1 and step.status.sample?.frozen == 161 - Int(has_drawn)
-}
-
-test "a fresh sample is the latest again, if the same items are unread as at its freeze" {
-  var review = small_review()
-  draws = review.reject_next(1)
-  for item in draws + [30] { review.withdraw(item) }
-  review.judge(30, :irrelevant)
-  review.set_way(:fresh_sample)
-  step = review.next(1)
-  expect step.batch == draws and step.status.sample?.round == 0
 }
