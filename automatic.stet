@@ -2,6 +2,17 @@
 // the sample is given up.
 part of screening
 
+// Uses the best sample that isn't given up. If there's none, it freezes once the ranking runs dry.
+fn Review.choose_automatically(edit self) {
+  if @status().advice is :stop { return }
+
+  if @best_sample() is some(best) {
+    @current = best
+  } else if @has_run_dry() {
+    @freeze(@next_round())
+  }
+}
+
 // Returns the position of the sample with the tightest bound, of those that aren't given up.
 fn Review.best_sample(self) -> Size? {
   claim if result is some(best) {

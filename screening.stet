@@ -378,24 +378,7 @@ pub fn Review.next(edit self, batch_size: Size) -> Step {
 
   spec before = self
   @counted += pacing.in_batch_order(@verdicts.keys()[@counted.size..], @batch)
-  match @way {
-    :automatic => if @status().advice is not :stop {
-      if @best_sample() is some(best) {
-        @current = best
-      } else if @has_run_dry() {
-        @freeze(@next_round())
-      }
-    }
-    :ranking => {}
-    :sampling => if @samples.is_empty() and @unread() > 0 { @freeze(@next_round()) }
-    :fresh_sample => {
-      @way = :sampling
-      if @unread() > 0 {
-        if @is_latest_fresh() { @current = @samples.size - 1 } else { @freeze(@next_round()) }
-      }
-    }
-  }
-
+  @follow_way()
   prove if was_automatic and (old self).status().advice is not :stop {
     every other in @samples {
       @is_given_up(other) or (@is_sampling() and @bound_of(@samples[@current]) <= @bound_of(other))

@@ -1,6 +1,23 @@
 // Carries out the way of reading, which decides the sample in use and what's offered.
 part of screening
 
+// Freezes the remainder or changes the sample in use, if the way calls for that.
+fn Review.follow_way(edit self) {
+  match @way {
+    :automatic => @choose_automatically()
+    :ranking => {}
+    :sampling => if @samples.is_empty() and @unread() > 0 { @freeze(@next_round()) }
+    :fresh_sample => @turn_to_a_fresh_sample()
+  }
+}
+
+fn Review.turn_to_a_fresh_sample(edit self) {
+  @way = :sampling
+  if @unread() == 0 { return }
+
+  if @is_latest_fresh() { @current = @samples.size - 1 } else { @freeze(@next_round()) }
+}
+
 // Whether there's a sample, and the latest froze just the items that are unread. A new one would
 // then be no better, and would have less of the risk.
 fn Review.is_latest_fresh(self) -> Bool {
