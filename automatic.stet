@@ -62,13 +62,7 @@ fn Review.has_given_up(self, sample: Sample, found: Size) -> Bool {
 
 // Whether the ranking has used up its patience.
 fn Review.has_run_dry(self) -> Bool {
-  var rejections = pacing.rejections_in_a_row(@counted, @verdicts)
-  if not @samples.is_empty() {
-    // What was rejected while sampling says nothing about the ranking.
-    ranked_from = @ranked_from else return false
-    rejections = min(rejections, @verdicts.size - ranked_from)
-  }
-
   allowed = allowed_misses(count_relevant(@verdicts), @settings.target)
-  rejections >= (@settings.patience else pacing.default_patience(@unread(), allowed))
+  patience = @settings.patience else pacing.default_patience(@unread(), allowed)
+  @streak.rejections(@verdicts, has_sampled: not @samples.is_empty()) >= patience
 }

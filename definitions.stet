@@ -73,7 +73,9 @@ spec fn Review.keeps_samples_of(self, before: Review) -> Bool {
   identical(@samples, before.samples) and @current == before.current
 }
 
-spec fn Review.offered_draws(self) -> Bool { not @samples.is_empty() and @ranked_from is none }
+spec fn Review.offered_draws(self) -> Bool {
+  not @samples.is_empty() and @streak.ranked_from is none
+}
 
 spec fn Review.has_drawn(self, item: Int) -> Bool {
   @sample() is some(sample) and sample.has_drawn(item, @verdicts)
@@ -94,8 +96,8 @@ pub spec fn Review.is_same_as(self, other: Review) -> Bool {
 // Whether an item's verdict is later than every freeze, and than all that the ranking has counted.
 pub spec fn Review.is_recent(self, item: Int) -> Bool {
   @verdicts.position(item) is some(place)
-    and place >= (@ranked_from else 0)
-    and not @counted.has(item)
+    and place >= (@streak.ranked_from else 0)
+    and not @streak.counted.has(item)
     and every sample in @samples { place >= @size() - sample.order.size - sample.withdrawn.size }
 }
 

@@ -12,11 +12,3 @@ test suggests_many_left {
   Tally { frozen: 1100, drawn: 100, found: 1 }, 4  => true
   Tally { frozen: 1100, drawn: 1100, found: 9 }, 0 => false
 }
-
-test in_batch_order {
-  [], [3, 1]                 => []
-  [2, 1], []                 => [2, 1]
-  [5, 1, 3], [5, 1, 3]       => [5, 1, 3]
-  [3, 5], [5, 1, 3]          => [5, 3]
-  [3, 9, 1, 8, 5], [5, 1, 3] => [5, 9, 1, 8, 3]
-}

@@ -1,6 +1,6 @@
 // Rules that span several calls. This file is only here for its proofs, and users can't import it.
-import ./pacing { in_batch_order }
 import ./screening { Confidence, Review, Target, Verdict, risk_of_round }
+import ./streaks { in_batch_order }
 import ./verdicts { leaving_out_commutes }
 
 // A verdict that's corrected leaves the review just as if it had been right the first time.

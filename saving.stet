@@ -98,9 +98,9 @@ pub fn Review.save(self) -> Text {
     freeze,
     earlier,
     current: @current,
-    ranked_from: @ranked_from,
-    batch: @batch,
-    counted: @counted,
+    ranked_from: @streak.ranked_from,
+    batch: @streak.batch,
+    counted: @streak.counted,
     way: @way,
     draws: @fingerprint_of_draws(),
   })
@@ -167,9 +167,7 @@ pub fn Review.resume(texts: [Text], saved: Str) -> Review fails ResumeError {
   }
 
   review.current = current
-  review.ranked_from = ranked_from
-  review.batch = batch
-  review.counted = counted
+  review.streak = Streak(counted, batch, ranked_from)
   review.way = way
   review
 }

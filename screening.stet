@@ -12,6 +12,7 @@ import ./pacing
 import ./ranking
 import ./samples { Sample }
 import ./shares { allowed_misses, meets_target, share_range }
+import ./streaks { Streak }
 import ./terms { Vectors }
 import ./verdicts { Verdicts, count_relevant, lists_the_unread, running_finds }
 
@@ -117,20 +118,15 @@ pub type Review {
   // The position of the one that's in use. It stays so after going back to ranking.
   current: Size = 0,
 
-  // How many of the verdicts are from before `next` turned to ranking. It's none while sampling.
-  ranked_from: Size? = none,
-
-  // The latest batch, and the items that were judged before it, in the order that they count toward
-  // rejections in a row. A corrected verdict keeps its place.
-  batch: List<Int> = [],
-  counted: List<Int> = [],
+  // What it takes to count the rejections in a row.
+  streak: Streak = Streak(),
 }
   claim every item, _ in @verdicts { 0 <= item < @vectors.rows.size }
   claim every sample in @samples { sample.covers(@vectors.rows.size, @verdicts) }
   claim every sample in @samples { sample.splits(@vectors.rows.size, @verdicts) }
   claim @current < max(@samples.size, 1)
-  claim (@ranked_from else 0) <= @verdicts.size
-  claim every item in @counted { @verdicts.has(item) }
+  claim (@streak.ranked_from else 0) <= @verdicts.size
+  claim every item in @streak.counted { @verdicts.has(item) }
 
   // No two samples spend the same part of the risk.
   claim every at, sample in @samples {
@@ -239,15 +235,15 @@ pub fn Review.withdraw(edit self, item: Int) fails NoSuchItem {
     (old @verdicts).entry_list().filter(entry => entry.key != item),
   )
 
-  // It keeps the way, the target, every sample's draws and the sample in use.
+  // It keeps the way, the target, every sample's draws, the sample in use and the batch.
   claim identical(self, Review {
     ..old self,
     verdicts: @verdicts,
     samples: @samples,
-    ranked_from: @ranked_from,
-    counted: @counted,
+    streak: @streak,
   })
 
+  claim @streak.batch == (old @streak).batch
   claim @offered_draws() == (old self).offered_draws()
   claim @samples.size == (old @samples).size and every at, sample in @samples {
     sample.order == (old @samples)[at].order and sample.round == (old @samples)[at].round
@@ -258,8 +254,7 @@ pub fn Review.withdraw(edit self, item: Int) fails NoSuchItem {
   pile_size = @size()
   spec before = self
   @verdicts.retain((other, _) => other != item)
-  @counted.retain(other => other != item)
-  if @ranked_from is some(earlier) and place < earlier { @ranked_from = earlier - 1 }
+  @streak.note_withdrawal(item, place)
   for edit sample in @samples { sample.note_withdrawal(pile_size, item, place) }
 
   proof verdicts.closes_up(before.verdicts, @verdicts, item, place)
@@ -309,10 +304,10 @@ pub fn Review.next(edit self, batch_size: Size) -> Step {
     way: if (old @way) is :fresh_sample { :sampling } else { old @way },
     samples: @samples,
     current: @current,
-    ranked_from: @ranked_from,
-    batch: result.batch,
-    counted: @counted,
+    streak: @streak,
   })
+
+  claim @streak.batch == result.batch
 
   // Asking for more never takes back the advice to stop. The automatic way then keeps its sample.
   spec was_automatic = (old @way) is :automatic
@@ -377,7 +372,7 @@ pub fn Review.next(edit self, batch_size: Size) -> Step {
   }
 
   spec before = self
-  @counted += pacing.in_batch_order(@verdicts.keys()[@counted.size..], @batch)
+  @streak.close_batch(@verdicts)
   @follow_way()
   prove if was_automatic and (old self).status().advice is not :stop {
     every other in @samples {
@@ -386,11 +381,10 @@ pub fn Review.next(edit self, batch_size: Size) -> Step {
   }
 
   (phase, queue) = @queue()
-  @ranked_from = if phase is :ranking { @ranked_from else @verdicts.size } else { none }
   proof verdicts.counts_the_unread(queue, @size(), @verdicts)
-  @batch = copy queue.first_items(batch_size)
+  @streak.open_batch(queue.first_items(batch_size), @verdicts, is_ranked: phase is :ranking)
   proof range_is_kept(before, self)
-  Step { batch: @batch, phase, status: @status() }
+  Step { batch: @streak.batch, phase, status: @status() }
 }
 
 fn Review.sample(self) -> read Sample? { @samples.get(@current) }

@@ -1,5 +1,6 @@
-// What the reviewer has decided. Everything that depends on a verdict is worked out from these when
-// it's needed, and never stored, so that a correction leaves nothing stale behind.
+// What the reviewer has decided. Whether an item is relevant is stored only here, so that a
+// correction leaves nothing stale behind. A `Streak` and a `Sample` do store when items were
+// judged, so a withdrawal has to tell them.
 
 pub type Verdict = relevant | irrelevant
 
