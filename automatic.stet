@@ -25,7 +25,7 @@ fn Review.best_sample(self) -> Size? {
 
   found = count_relevant(@verdicts)
   good =
-    List.filled_by(@samples.size, at => at).filter(at => not @has_given_up(@samples[at], found))
+    List.filled_by(@samples.size, at => at).filter(at => not @check_given_up(@samples[at], found))
   prove every at, sample in @samples { good.has(at) == not @is_given_up(sample) }
   most_left = good.map(at => @samples[at].most_left(@verdicts, @risk(@samples[at])))
   prove every i, at in good { most_left[i] == @bound_of(@samples[at]) }
@@ -34,8 +34,9 @@ fn Review.best_sample(self) -> Size? {
   good[best]
 }
 
-// `found` is all the review's finds, which `best_sample` counts once for all the samples.
-fn Review.has_given_up(self, sample: Sample, found: Size) -> Bool {
+// Works out `is_given_up`, which definitions.stet defines, more quickly. `found` is all the
+// review's finds, which `best_sample` counts once for all the samples.
+fn Review.check_given_up(self, sample: Sample, found: Size) -> Bool {
   claim if found == count_relevant(@verdicts) { result == @is_given_up(sample) }
 
   tally = sample.tally(@verdicts)

@@ -11,24 +11,24 @@ pub data Tally { frozen: Size, drawn: Size, found: Size } where found <= drawn <
 
 // Returns an upper bound on the relevant items that haven't been drawn. The chance that it's ever
 // too low, as the sample grows, is at most `risk`.
-pub fn Tally.most_left(self, risk: F64) -> Size {
+pub fn Tally.most_undrawn(self, risk: F64) -> Size {
   claim result <= @frozen - @drawn
   claim if @drawn == 0 { result == @frozen }
 
-  most_undrawn(self, ration(risk, @found))
+  most_plausible(self, ration(risk, @found))
 }
 
-// Whether `most_left` is within a limit. A forecast asks this thousands of times, and one chance is
-// enough to show that it isn't, where the bound takes a search.
+// Whether `most_undrawn` is within a limit. A forecast asks this thousands of times, and one chance
+// is enough to show that it isn't, where the bound takes a search.
 pub fn Tally.leaves_at_most(self, limit: Size, risk: F64) -> Bool {
-  claim if result { @most_left(risk) <= limit }
+  claim if result { @most_undrawn(risk) <= limit }
   claim if limit >= @frozen - @drawn { result }
 
   if limit < @frozen - @drawn and is_plausible(self, limit + 1, ration(risk, @found)) {
     return false
   }
 
-  @most_left(risk) <= limit
+  @most_undrawn(risk) <= limit
 }
 
 // Whether that's so for any number of further finds among the draws, from `fewest` to `most`. The
@@ -47,13 +47,13 @@ pub fn Tally.surely_leaves_at_most(self, fewest: Size, most: Size, limit: Size, 
   true
 }
 
-// Returns the lower bound that matches `most_left`. There are few relevant items only if there are
-// many others.
-pub fn Tally.fewest_left(self, risk: F64) -> Size {
+// Returns the lower bound that matches `most_undrawn`. There are few relevant items only if there
+// are many others.
+pub fn Tally.fewest_undrawn(self, risk: F64) -> Size {
   claim if @drawn == 0 { result == 0 }
 
   others = Tally { ..self, found: @drawn - @found }
-  @frozen - @drawn - most_undrawn(others, ration(risk, @found))
+  @frozen - @drawn - most_plausible(others, ration(risk, @found))
 }
 
 // Splits a risk among any number of turns, which count from 0. They get 1/2, 1/6, 1/12 and so on.
@@ -68,7 +68,7 @@ const negligible_weight = 1e-60
 
 // Returns the most finds that could be undrawn, if so few drawn ones are to have a chance of
 // `risk`.
-fn most_undrawn(tally: Tally, risk: F64) -> Size {
+fn most_plausible(tally: Tally, risk: F64) -> Size {
   claim result <= tally.frozen - tally.drawn
   claim if tally.drawn == 0 { result == tally.frozen }
 

@@ -3,7 +3,7 @@ import random
 
 fn bounds_of(frozen: Size, drawn: Size, found: Size, risk: F64 = 0.05) -> (Int, Int) {
   tally = Tally { frozen, drawn, found }
-  (tally.fewest_left(risk), tally.most_left(risk))
+  (tally.fewest_undrawn(risk), tally.most_undrawn(risk))
 }
 
 // These were worked out separately, with exact fractions.
@@ -63,7 +63,7 @@ test "every small tally has the bounds that counting the samples gives" {
 }
 
 fn expect_the_quick_test_agrees(tally: Tally, risk: F64) {
-  most = tally.most_left(risk)
+  most = tally.most_undrawn(risk)
   for limit in [0, most / 2, max(most - 1, 0), most, most + 1, tally.frozen] {
     expect tally.leaves_at_most(limit, risk) == (most <= limit)
   }
@@ -127,8 +127,8 @@ test "looking after every draw keeps within the risk, however many items are rel
     List.filled_by(drawn + 1, found => Tally { frozen, drawn, found })
   })
 
-  most = tallies.map(row => row.map(tally => tally.found + tally.most_left(risk)))
-  fewest = tallies.map(row => row.map(tally => tally.found + tally.fewest_left(risk)))
+  most = tallies.map(row => row.map(tally => tally.found + tally.most_undrawn(risk)))
+  fewest = tallies.map(row => row.map(tally => tally.found + tally.fewest_undrawn(risk)))
   for relevant in 0..=frozen {
     expect chance_of_a_wrong_look(frozen, relevant, (n, k) => most[n][k] < relevant) <= risk
     expect chance_of_a_wrong_look(frozen, relevant, (n, k) => fewest[n][k] > relevant) <= risk

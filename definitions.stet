@@ -1,5 +1,6 @@
-// The terms that a review's claims are written in. None of this is ever run. The code works the
-// same things out in its own way, and has to stay separate, or one slip would change both.
+// The terms that a review's claims are written in. None of this is ever run. Where the code needs
+// the same thing, it has a function whose name starts with a verb, as `check_given_up` does for
+// `is_given_up`. The two have to stay separate, or one slip would change both.
 part of screening
 
 // ---- Bounds and reports ----
@@ -9,8 +10,9 @@ pub spec fn risk_of_round(confidence: Confidence, round: Size) -> F64 {
   F64(10_000 - confidence.units) / 10_000.0 / (F64(round + 1) * F64(round + 2))
 }
 
+// A sample's upper bound, which its report gives as `most_left`.
 spec fn Review.bound_of(self, sample: Sample) -> Int {
-  sample.tally(@verdicts).most_left(risk_of_round(@settings.confidence, sample.round))
+  sample.tally(@verdicts).most_undrawn(risk_of_round(@settings.confidence, sample.round))
     + sample.withdrawn.count(item => not @verdicts.has(item))
 }
 
@@ -18,7 +20,7 @@ spec fn Review.bound_of(self, sample: Sample) -> Int {
 spec fn Review.lower_bound_of(self, sample: Sample) -> Int {
   tally = sample.tally(@verdicts)
   picked = sample.order[tally.drawn..].count(item => @verdicts.get(item) == :relevant)
-  max(tally.fewest_left(risk_of_round(@settings.confidence, sample.round)) - picked, 0)
+  max(tally.fewest_undrawn(risk_of_round(@settings.confidence, sample.round)) - picked, 0)
 }
 
 spec fn Review.is_report_of(self, report: SampleReport, sample: Sample) -> Bool {
@@ -33,12 +35,13 @@ spec fn Review.is_report_of(self, report: SampleReport, sample: Sample) -> Bool 
     and report.drawn + report.waiting == sample.order.count(item => @verdicts.has(item))
 }
 
-spec fn Review.most_left(self) -> Int {
+// The bounds that the range goes by, from all the samples and the number unread.
+spec fn Review.overall_bound(self) -> Int {
   min(@samples.map(sample => @bound_of(sample)).min() else @unread(), @unread())
 }
 
-spec fn Review.fewest_left(self) -> Int {
-  min(@samples.map(sample => @lower_bound_of(sample)).max() else 0, @most_left())
+spec fn Review.overall_lower_bound(self) -> Int {
+  min(@samples.map(sample => @lower_bound_of(sample)).max() else 0, @overall_bound())
 }
 
 // Whether no sample's lower bound is over `left`.

@@ -17,7 +17,7 @@ fn Review.reports(self) -> List<SampleReport> {
   }
 
   @samples.map(sample => {
-    later = finds[@verdicts.size] - finds[sample.standing(@size())]
+    later = finds[@verdicts.size] - finds[sample.count_standing(@size())]
     @report(sample, later - sample.withdrawn.count(item => @verdicts.get(item) == :relevant))
   })
 }
@@ -38,8 +38,8 @@ fn Review.report(self, sample: Sample, accepted: Size) -> SampleReport {
     frozen: tally.frozen,
     drawn: tally.drawn,
     found: tally.found,
-    fewest_left: max(tally.fewest_left(risk) - undrawn_finds, 0),
-    most_left: tally.most_left(risk) + sample.outside(@verdicts).size,
+    fewest_left: max(tally.fewest_undrawn(risk) - undrawn_finds, 0),
+    most_left: tally.most_undrawn(risk) + sample.list_outside(@verdicts).size,
     first_unread: sample.order.get(tally.drawn),
     waiting: @count_waiting(sample, tally.drawn),
   }
@@ -54,8 +54,8 @@ fn Review.count_waiting(self, sample: Sample, drawn: Size) -> Size {
   claim drawn + result == sample.order.count(item => @verdicts.has(item))
   claim never panics
 
-  outside = sample.outside(@verdicts)
-  proof verdicts.counts_the_unread(sample.unread(@verdicts) + outside, @size(), @verdicts)
+  outside = sample.list_outside(@verdicts)
+  proof verdicts.counts_the_unread(sample.list_unread(@verdicts) + outside, @size(), @verdicts)
   proof count_join(sample.order[..drawn], sample.order[drawn..], item => @verdicts.has(item))
   unread_draws = @unread() - outside.size
   sample.order.size - drawn - unread_draws

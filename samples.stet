@@ -42,7 +42,7 @@ pub fn Sample.freeze(
 pub fn Sample.judged_before(self, pile_size: Size) -> Size { pile_size - @order.size }
 
 // Returns how many of the verdicts from before the freeze still stand.
-pub fn Sample.standing(self, pile_size: Size) -> Size {
+pub fn Sample.count_standing(self, pile_size: Size) -> Size {
   @judged_before(pile_size) - @withdrawn.size
 }
 
@@ -50,7 +50,7 @@ pub fn Sample.standing(self, pile_size: Size) -> Size {
 pub fn Sample.note_withdrawal(edit self, pile_size: Size, item: Int, place: Int) {
   claim @follows_withdrawal(old self, pile_size, item, place)
 
-  if place < @standing(pile_size) {
+  if place < @count_standing(pile_size) {
     @withdrawn.insert(@withdrawn.partition_point(other => other < item), item)
   }
 }
@@ -104,19 +104,19 @@ pub fn Sample.tally(self, verdicts: Verdicts) -> Tally {
 }
 
 // Returns the frozen items that have no verdict, in the order that they're drawn.
-pub fn Sample.unread(self, verdicts: Verdicts) -> List<Int> {
+pub fn Sample.list_unread(self, verdicts: Verdicts) -> List<Int> {
   @order.filter(item => not verdicts.has(item))
 }
 
 // Returns the unread items that weren't frozen, in the pile's order.
-pub fn Sample.outside(self, verdicts: Verdicts) -> List<Int> {
+pub fn Sample.list_outside(self, verdicts: Verdicts) -> List<Int> {
   @withdrawn.filter(item => not verdicts.has(item))
 }
 
 // Returns an upper bound on the relevant items that are unread. The draws say nothing about those
 // outside the sample, so any of them may be relevant.
 pub fn Sample.most_left(self, verdicts: Verdicts, risk: F64) -> Size {
-  @tally(verdicts).most_left(risk) + @outside(verdicts).size
+  @tally(verdicts).most_undrawn(risk) + @list_outside(verdicts).size
 }
 
 // Returns the fewest unread items that are sure to bring the upper bound down to `allowed`, if any
@@ -128,12 +128,12 @@ pub fn Sample.reading_needed(
   allowed: Size,
   risk: F64,
 ) -> Size {
-  claim if finds <= @unread(verdicts).size + @outside(verdicts).size {
+  claim if finds <= @list_unread(verdicts).size + @list_outside(verdicts).size {
     @needs(result, verdicts, finds, allowed, risk)
   }
 
   // Each item outside the sample takes one off the bound, whatever its verdict.
-  outside = @outside(verdicts).size
+  outside = @list_outside(verdicts).size
   without_draws = max(finds, @most_left(verdicts, risk) - allowed)
   if without_draws < outside { return without_draws }
 
@@ -151,7 +151,7 @@ fn Sample.draws_needed(
   allowed: Size,
   risk: F64,
 ) -> Size {
-  claim if fewest <= @unread(verdicts).size {
+  claim if fewest <= @list_unread(verdicts).size {
     @needs_draws(result, verdicts, fewest, most, allowed, risk)
   }
 
@@ -205,7 +205,7 @@ pub spec fn Sample.needs(
   risk: F64,
 ) -> Bool {
   outside = @withdrawn.count(item => not verdicts.has(item))
-  bound = @tally(verdicts).most_left(risk) + outside
+  bound = @tally(verdicts).most_undrawn(risk) + outside
   (every fewer in finds..min(reading, outside) { bound - fewer > allowed })
     and if reading < outside {
       finds <= reading and bound - reading <= allowed
@@ -363,7 +363,7 @@ pub proof fn reading_is_enough(
   risk: F64,
 ) {
   require (sample.order + sample.withdrawn).all_distinct(item => item)
-  require batch.is_prefix_of(sample.outside(before) + sample.unread(before))
+  require batch.is_prefix_of(sample.list_outside(before) + sample.list_unread(before))
   require every item in batch { after.has(item) }
   require every other: Int { batch.has(other) or after.get(other) == before.get(other) }
   require sample.needs(
@@ -374,11 +374,11 @@ pub proof fn reading_is_enough(
     risk,
   )
 
-  claim sample.tally(after).most_left(risk) + sample.withdrawn.count(item => not after.has(item))
+  claim sample.tally(after).most_undrawn(risk) + sample.withdrawn.count(item => not after.has(item))
     <= allowed
 
-  spec draws = sample.unread(before)
-  spec outside = sample.outside(before)
+  spec draws = sample.list_unread(before)
+  spec outside = sample.list_outside(before)
   spec reached = min(batch.size, outside.size)
   prove every at, item in outside[..reached] { batch[at] == item }
   spec left = sample.withdrawn.filter(item => not after.has(item))

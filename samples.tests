@@ -2,7 +2,7 @@ test "a skipped draw holds back the ones after it" {
   sample = Sample { order: [3, 0, 2, 1], round: 0 }
   var verdicts: Verdicts = Map.of_pairs([(3, :relevant), (2, :relevant), (9, :relevant)])
   expect sample.tally(verdicts) == Tally { frozen: 4, drawn: 1, found: 1 }
-  expect sample.unread(verdicts) == [0, 1]
+  expect sample.list_unread(verdicts) == [0, 1]
   verdicts[0] = :irrelevant
   expect sample.tally(verdicts) == Tally { frozen: 4, drawn: 3, found: 2 }
 }

@@ -420,7 +420,7 @@ pub fn Review.status(self) -> Status {
   }
 
   // The range follows from all the samples' bounds. Only the count of unread items can narrow them.
-  claim result.share == share_range(result.found, @fewest_left(), @most_left())
+  claim result.share == share_range(result.found, @overall_lower_bound(), @overall_bound())
 
   claim (result.advice is :stop)
     == (result.unread == 0 or any sample in @samples {
@@ -441,7 +441,7 @@ pub fn Review.status(self) -> Status {
   (sample, tightest) = (reports.get(@current), reports.min_by(report => report.most_left))
   most_left = min(tightest?.most_left else unread, unread)
   fewest_left = reports.map(report => report.fewest_left).max() else 0
-  prove most_left == @most_left() and min(fewest_left, most_left) == @fewest_left()
+  prove most_left == @overall_bound() and min(fewest_left, most_left) == @overall_lower_bound()
   is_enough =
     tightest is some(report) and report.most_left <= allowed_misses(found, @settings.target)
   advice: Advice = if is_enough or unread == 0 { :stop } else { :keep_reading }

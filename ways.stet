@@ -26,7 +26,7 @@ fn Review.is_latest_fresh(self) -> Bool {
 
   if @samples.last() is some(latest) {
     proof verdicts.counts_the_unread(
-      latest.unread(@verdicts) + latest.outside(@verdicts),
+      latest.list_unread(@verdicts) + latest.list_outside(@verdicts),
       @size(),
       @verdicts,
     )
@@ -34,7 +34,7 @@ fn Review.is_latest_fresh(self) -> Bool {
 
   @samples.last() is some(latest)
     and latest.judged_before(@size()) == @verdicts.size
-    and latest.outside(@verdicts).is_empty()
+    and latest.list_outside(@verdicts).is_empty()
 }
 
 fn Review.next_round(self) -> Size {
@@ -64,7 +64,7 @@ fn Review.queue(self) -> (Phase, List<Int>) {
 
   if @sample() is some(sample) and @draws_from(sample) {
     // Reading an item outside the sample takes one off its bound, so those come first.
-    return (:sampling, sample.outside(@verdicts) + sample.unread(@verdicts))
+    return (:sampling, sample.list_outside(@verdicts) + sample.list_unread(@verdicts))
   }
 
   (:ranking, ranking.rank(@vectors, @verdicts))
@@ -73,7 +73,7 @@ fn Review.queue(self) -> (Phase, List<Int>) {
 // Whether the way of reading offers the draws of the sample in use.
 fn Review.draws_from(self, sample: Sample) -> Bool {
   match @way {
-    :automatic => not @has_given_up(sample, count_relevant(@verdicts))
+    :automatic => not @check_given_up(sample, count_relevant(@verdicts))
     :ranking => false
     :sampling | :fresh_sample => true
   }

@@ -12,7 +12,8 @@ proof fn range_is_kept(before: Review, after: Review) {
       and sample.withdrawn.is_empty()
       and lists_the_unread(sample.order, after.size(), after.verdicts))
 
-  claim after.most_left() == before.most_left() and after.fewest_left() == before.fewest_left()
+  claim after.overall_bound() == before.overall_bound()
+    and after.overall_lower_bound() == before.overall_lower_bound()
 
   prove every sample in before.samples {
     after.bound_of(sample) == before.bound_of(sample)
@@ -35,8 +36,8 @@ pub proof fn no_unread_item_is_overlooked(review: Review, at: Size) {
   spec risk = risk_of_round(review.settings.confidence, sample.round)
   spec unread_draws = sample.order.count(item => review.verdict(item) is none)
   claim review.bound_of(sample)
-    == sample.tally(review.verdicts).most_left(risk) + review.unread() - unread_draws
+    == sample.tally(review.verdicts).most_undrawn(risk) + review.unread() - unread_draws
 
-  spec unread = sample.unread(review.verdicts) + sample.outside(review.verdicts)
+  spec unread = sample.list_unread(review.verdicts) + sample.list_outside(review.verdicts)
   verdicts.counts_the_unread(unread, review.size(), review.verdicts)
 }
