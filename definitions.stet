@@ -13,7 +13,7 @@ pub spec fn risk_of_round(confidence: Confidence, round: Size) -> F64 {
 // A sample's upper bound, which its report gives as `most_left`.
 spec fn Review.bound_of(self, sample: Sample) -> Int {
   sample.tally(@verdicts).most_undrawn(risk_of_round(@settings.confidence, sample.round))
-    + sample.withdrawn.count(item => not @verdicts.has(item))
+    + sample.outside(@verdicts).size
 }
 
 // A find that wasn't drawn comes off the lower bound, though not off the upper one.
@@ -66,9 +66,7 @@ spec fn Review.is_sampling(self) -> Bool {
 }
 
 spec fn Review.sampling_order(self, sample: Sample) -> [Int] {
-  draws = sample.order.filter(item => not @verdicts.has(item))
-  outside = sample.withdrawn.filter(item => not @verdicts.has(item))
-  outside + draws
+  sample.outside(@verdicts) + sample.order.filter(item => not @verdicts.has(item))
 }
 
 // Whether it has the same samples as `before`, and uses the same one.
@@ -101,7 +99,7 @@ pub spec fn Review.is_recent(self, item: Int) -> Bool {
   @verdicts.position(item) is some(place)
     and place >= (@streak.ranked_from else 0)
     and not @streak.counted.has(item)
-    and every sample in @samples { place >= @size() - sample.order.size - sample.withdrawn.size }
+    and every sample in @samples { place >= sample.standing(@size()) }
 }
 
 // Whether it would hold just the same as `other`, but for having a verdict on one more item.

@@ -45,7 +45,7 @@ fn Review.reading_needed(self, sample: Sample, target: Target, finds: Size) -> S
   claim @needs(result, sample, target, finds) and result <= @unread()
 
   proof verdicts.counts_the_unread(
-    sample.list_unread(@verdicts) + sample.list_outside(@verdicts),
+    sample.list_unread(@verdicts) + sample.outside(@verdicts),
     @size(),
     @verdicts,
   )

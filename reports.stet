@@ -11,7 +11,7 @@ fn Review.reports(self) -> List<SampleReport> {
   prove every sample in @samples {
     sample.count_accepted(@verdicts)
         + sample.withdrawn.count(item => @verdicts.get(item) == :relevant)
-      == finds[@verdicts.size] - finds[@size() - sample.order.size - sample.withdrawn.size]
+      == finds[@verdicts.size] - finds[sample.standing(@size())]
   } by {
     samples.accepts_the_later_finds(sample, @size(), @verdicts)
   }

@@ -41,8 +41,14 @@ pub fn Sample.freeze(
 // Returns how many items had been judged at the freeze.
 pub fn Sample.judged_before(self, pile_size: Size) -> Size { pile_size - @order.size }
 
-// Returns how many of the verdicts from before the freeze still stand.
+// How many of the verdicts from before the freeze still stand. They're the first of the verdicts.
+pub spec fn Sample.standing(self, pile_size: Int) -> Int {
+  pile_size - @order.size - @withdrawn.size
+}
+
 pub fn Sample.count_standing(self, pile_size: Size) -> Size {
+  claim result == @standing(pile_size)
+
   @judged_before(pile_size) - @withdrawn.size
 }
 
@@ -64,7 +70,7 @@ pub spec fn Sample.follows_withdrawal(
 ) -> Bool {
   @order == before.order
     and @round == before.round
-    and if place < pile_size - before.order.size - before.withdrawn.size {
+    and if place < before.standing(pile_size) {
       is_permutation(@withdrawn, before.withdrawn + [item])
     } else {
       @withdrawn == before.withdrawn
@@ -84,7 +90,7 @@ pub spec fn Sample.covers(self, pile_size: Int, verdicts: Verdicts) -> Bool {
 
 // Whether the judged items that it has are just those that were first judged after its freeze.
 pub spec fn Sample.splits(self, pile_size: Int, verdicts: Verdicts) -> Bool {
-  standing = pile_size - @order.size - @withdrawn.size
+  standing = @standing(pile_size)
   0 <= standing <= verdicts.size and every at, item in verdicts.keys() {
     (@order.has(item) or @withdrawn.has(item)) == (at >= standing)
   }
@@ -108,8 +114,14 @@ pub fn Sample.list_unread(self, verdicts: Verdicts) -> List<Int> {
   @order.filter(item => not verdicts.has(item))
 }
 
-// Returns the unread items that weren't frozen, in the pile's order.
+// The items outside the sample, which are unread but weren't frozen, in the pile's order.
+pub spec fn Sample.outside(self, verdicts: Verdicts) -> [Int] {
+  @withdrawn.filter(item => not verdicts.has(item))
+}
+
 pub fn Sample.list_outside(self, verdicts: Verdicts) -> List<Int> {
+  claim result == @outside(verdicts)
+
   @withdrawn.filter(item => not verdicts.has(item))
 }
 
@@ -128,7 +140,7 @@ pub fn Sample.reading_needed(
   allowed: Size,
   risk: F64,
 ) -> Size {
-  claim if finds <= @list_unread(verdicts).size + @list_outside(verdicts).size {
+  claim if finds <= @list_unread(verdicts).size + @outside(verdicts).size {
     @needs(result, verdicts, finds, allowed, risk)
   }
 
@@ -204,7 +216,7 @@ pub spec fn Sample.needs(
   allowed: Size,
   risk: F64,
 ) -> Bool {
-  outside = @withdrawn.count(item => not verdicts.has(item))
+  outside = @outside(verdicts).size
   bound = @tally(verdicts).most_undrawn(risk) + outside
   (every fewer in finds..min(reading, outside) { bound - fewer > allowed })
     and if reading < outside {
@@ -288,9 +300,8 @@ pub proof fn outside_item_counts_once(
   require sample.withdrawn.all_distinct(each => each), after.has(item)
   require every other: Int { other == item or after.get(other) == before.get(other) }
 
-  claim sample.withdrawn.count(each => not after.has(each))
-    == sample.withdrawn.count(each => not before.has(each))
-      - Int(sample.withdrawn.has(item) and not before.has(item))
+  claim sample.outside(after).size
+    == sample.outside(before).size - Int(sample.outside(before).has(item))
 }
 
 pub proof fn fits_after_withdrawal(
@@ -315,7 +326,7 @@ pub proof fn fits_after_withdrawal(
 pub proof fn accepts_the_later_finds(sample: Sample, pile_size: Size, verdicts: Verdicts) {
   require sample.covers(pile_size, verdicts), sample.splits(pile_size, verdicts)
 
-  spec standing = pile_size - sample.order.size - sample.withdrawn.size
+  spec standing = sample.standing(pile_size)
   claim sample.count_accepted(verdicts)
       + sample.withdrawn.count(item => verdicts.get(item) == :relevant)
     == verdicts.keys().count(item => verdicts.get(item) == :relevant)
@@ -363,7 +374,7 @@ pub proof fn reading_is_enough(
   risk: F64,
 ) {
   require (sample.order + sample.withdrawn).all_distinct(item => item)
-  require batch.is_prefix_of(sample.list_outside(before) + sample.list_unread(before))
+  require batch.is_prefix_of(sample.outside(before) + sample.list_unread(before))
   require every item in batch { after.has(item) }
   require every other: Int { batch.has(other) or after.get(other) == before.get(other) }
   require sample.needs(
@@ -374,14 +385,13 @@ pub proof fn reading_is_enough(
     risk,
   )
 
-  claim sample.tally(after).most_undrawn(risk) + sample.withdrawn.count(item => not after.has(item))
-    <= allowed
+  claim sample.tally(after).most_undrawn(risk) + sample.outside(after).size <= allowed
 
   spec draws = sample.list_unread(before)
-  spec outside = sample.list_outside(before)
+  spec outside = sample.outside(before)
   spec reached = min(batch.size, outside.size)
   prove every at, item in outside[..reached] { batch[at] == item }
-  spec left = sample.withdrawn.filter(item => not after.has(item))
+  spec left = sample.outside(after)
   prove every item in left { outside.has(item) and not outside[..reached].has(item) }
   pigeonhole(left, item => item, outside[reached..])
 

@@ -174,7 +174,7 @@ pub fn Review.judge(edit self, item: Int, verdict: Verdict) fails NoSuchItem {
   // Only an item that was drawn at random can move the bound on what's left. One that's outside the
   // sample just takes back what withdrawing it added.
   claim every sample in @samples {
-    was_outside = sample.withdrawn.has(item) and not (old @verdicts).has(item)
+    was_outside = sample.outside(old @verdicts).has(item)
     sample.has_drawn(item, old @verdicts)
       or @bound_of(sample) == (old self).bound_of(sample) - Int(was_outside)
   }
@@ -196,9 +196,8 @@ pub fn Review.judge(edit self, item: Int, verdict: Verdict) fails NoSuchItem {
   }
 
   prove every sample in @samples {
-    sample.withdrawn.count(each => not @verdicts.has(each))
-      == sample.withdrawn.count(each => not before.has(each))
-        - Int(sample.withdrawn.has(item) and not before.has(item))
+    sample.outside(@verdicts).size
+      == sample.outside(before).size - Int(sample.outside(before).has(item))
   } by {
     samples.outside_item_counts_once(sample, item, before, @verdicts)
   }

@@ -26,7 +26,7 @@ fn Review.is_latest_fresh(self) -> Bool {
 
   if @samples.last() is some(latest) {
     proof verdicts.counts_the_unread(
-      latest.list_unread(@verdicts) + latest.list_outside(@verdicts),
+      latest.list_unread(@verdicts) + latest.outside(@verdicts),
       @size(),
       @verdicts,
     )

@@ -38,6 +38,6 @@ pub proof fn no_unread_item_is_overlooked(review: Review, at: Size) {
   claim review.bound_of(sample)
     == sample.tally(review.verdicts).most_undrawn(risk) + review.unread() - unread_draws
 
-  spec unread = sample.list_unread(review.verdicts) + sample.list_outside(review.verdicts)
+  spec unread = sample.list_unread(review.verdicts) + sample.outside(review.verdicts)
   verdicts.counts_the_unread(unread, review.size(), review.verdicts)
 }
