@@ -31,22 +31,6 @@ pub fn Tally.leaves_at_most(self, limit: Size, risk: F64) -> Bool {
   @most_undrawn(risk) <= limit
 }
 
-// Whether that's so for any number of further finds among the draws, from `fewest` to `most`. The
-// most are tried first, since they give the highest bound.
-pub fn Tally.surely_leaves_at_most(self, fewest: Size, most: Size, limit: Size, risk: F64) -> Bool {
-  require @found + most <= @drawn
-
-  claim result == every more in fewest..=most {
-    Tally { ..self, found: @found + more }.leaves_at_most(limit, risk)
-  }
-
-  for more in reverse fewest..most + 1 {
-    if not Tally { ..self, found: @found + more }.leaves_at_most(limit, risk) { return false }
-  }
-
-  true
-}
-
 // Returns the lower bound that matches `most_undrawn`. There are few relevant items only if there
 // are many others.
 pub fn Tally.fewest_undrawn(self, risk: F64) -> Size {

@@ -118,3 +118,14 @@ pub spec fn Review.differs_only_on(self, item: Int, other: Review) -> Bool {
     })
     and identical(self, Review { ..other, verdicts: @verdicts })
 }
+
+// Whether it's `before` with verdicts on just these items, of which `finds` are new finds.
+pub spec fn Review.has_only_judged(self, before: Review, items: [Int], finds: Int) -> Bool {
+  identical(self, Review { ..before, verdicts: @verdicts })
+    and (every item in items { @verdicts.has(item) })
+    and (every other: Int {
+      items.has(other) or @verdicts.get(other) == before.verdicts.get(other)
+    })
+    and items.count(item => @verdicts.get(item) == :relevant) == finds
+    and count_relevant(@verdicts) == count_relevant(before.verdicts) + finds
+}

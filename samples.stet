@@ -131,135 +131,6 @@ pub fn Sample.most_left(self, verdicts: Verdicts, risk: F64) -> Size {
   @tally(verdicts).most_undrawn(risk) + @list_outside(verdicts).size
 }
 
-// Returns the fewest unread items that are sure to bring the upper bound down to `allowed`, if any
-// `finds` of them are relevant. Those outside the sample are read first.
-pub fn Sample.reading_needed(
-  self,
-  verdicts: Verdicts,
-  finds: Size,
-  allowed: Size,
-  risk: F64,
-) -> Size {
-  claim if finds <= @list_unread(verdicts).size + @outside(verdicts).size {
-    @needs(result, verdicts, finds, allowed, risk)
-  }
-
-  // Each item outside the sample takes one off the bound, whatever its verdict.
-  outside = @list_outside(verdicts).size
-  without_draws = max(finds, @most_left(verdicts, risk) - allowed)
-  if without_draws < outside { return without_draws }
-
-  outside + @draws_needed(verdicts, max(finds - outside, 0), finds, allowed, risk)
-}
-
-// Returns the fewest unread draws that bring their own bound down to `allowed`, if from `fewest` to
-// `most` of them are relevant. Every count is tried in turn, since the bound goes back up whenever
-// the draws reach a find that was judged out of turn.
-fn Sample.draws_needed(
-  self,
-  verdicts: Verdicts,
-  fewest: Size,
-  most: Size,
-  allowed: Size,
-  risk: F64,
-) -> Size {
-  claim if fewest <= @list_unread(verdicts).size {
-    @needs_draws(result, verdicts, fewest, most, allowed, risk)
-  }
-
-  var reading = 0, found = 0
-  for drawn, item in @order {
-    invariant reading == @order[..drawn].count(each => not verdicts.has(each))
-    invariant found == @order[..drawn].count(each => verdicts.get(each) == :relevant)
-    invariant found + reading <= drawn
-    invariant every fewer in fewest..reading {
-      not @is_sure(fewer, verdicts, fewest, most, allowed, risk)
-    }
-
-    if verdicts.get(item) is some(verdict) {
-      found += Int(verdict is :relevant)
-      continue
-    }
-
-    tally = Tally { frozen: @order.size, drawn, found }
-    if reading >= fewest
-        and tally.surely_leaves_at_most(fewest, min(most, reading), allowed, risk) {
-      break
-    }
-
-    reading += 1
-  }
-
-  reading
-}
-
-// Whether judging `reading` unread draws in order, and accepting `finds` of them, gives this tally.
-pub spec fn Sample.leads_to(
-  self,
-  tally: Tally,
-  verdicts: Verdicts,
-  reading: Int,
-  finds: Int,
-) -> Bool {
-  tally.frozen == @order.size
-    and (tally.drawn == @order.size or not verdicts.has(@order[tally.drawn]))
-    and reading == @order[..tally.drawn].count(item => not verdicts.has(item))
-    and tally.found == finds + @order[..tally.drawn].count(item => verdicts.get(item) == :relevant)
-}
-
-// Whether that much reading is sure to bring the upper bound down to `allowed`, and no less is.
-pub spec fn Sample.needs(
-  self,
-  reading: Int,
-  verdicts: Verdicts,
-  finds: Int,
-  allowed: Size,
-  risk: F64,
-) -> Bool {
-  outside = @outside(verdicts).size
-  bound = @tally(verdicts).most_undrawn(risk) + outside
-  (every fewer in finds..min(reading, outside) { bound - fewer > allowed })
-    and if reading < outside {
-      finds <= reading and bound - reading <= allowed
-    } else {
-      @needs_draws(reading - outside, verdicts, max(finds - outside, 0), finds, allowed, risk)
-    }
-}
-
-// The same, for just the draws and the bound that they give.
-spec fn Sample.needs_draws(
-  self,
-  reading: Int,
-  verdicts: Verdicts,
-  fewest: Int,
-  most: Int,
-  allowed: Size,
-  risk: F64,
-) -> Bool {
-  fewest <= reading <= @order.count(item => not verdicts.has(item))
-    and @is_sure(reading, verdicts, fewest, most, allowed, risk)
-    and every fewer in fewest..reading {
-      not @is_sure(fewer, verdicts, fewest, most, allowed, risk)
-    }
-}
-
-// Whether that many draws do it, however many are finds, from `fewest` to `most`.
-spec fn Sample.is_sure(
-  self,
-  reading: Int,
-  verdicts: Verdicts,
-  fewest: Int,
-  most: Int,
-  allowed: Size,
-  risk: F64,
-) -> Bool {
-  every tally: Tally {
-    every finds in fewest..=min(most, reading) {
-      not @leads_to(tally, verdicts, reading, finds) or tally.leaves_at_most(allowed, risk)
-    }
-  }
-}
-
 // Counts the frozen items that have been accepted, whether or not they've been drawn.
 pub fn Sample.count_accepted(self, verdicts: Verdicts) -> Size {
   @order.count(item => verdicts.get(item) == :relevant)
@@ -337,77 +208,4 @@ pub proof fn accepts_the_later_finds(sample: Sample, pile_size: Size, verdicts: 
   spec later = verdicts.keys()[standing..].filter(item => verdicts.get(item) == :relevant)
   pigeonhole(accepted, item => item, later)
   pigeonhole(later, item => item, accepted)
-}
-
-// Judging a sample's next draws gives the tally that a forecast supposes.
-proof fn reading_on(sample: Sample, before: Verdicts, after: Verdicts, batch: [Int]) {
-  require sample.order.all_distinct(item => item)
-  require batch.is_prefix_of(sample.order.filter(item => not before.has(item)))
-  require every item in batch { after.has(item) }
-  require every other in sample.order { batch.has(other) or after.get(other) == before.get(other) }
-
-  spec finds = batch.count(item => after.get(item) == :relevant)
-  claim sample.leads_to(sample.tally(after), before, batch.size, finds)
-
-  spec drawn = sample.tally(after).drawn
-  spec reached = sample.order[..drawn].filter(item => not before.has(item))
-  spec unread = sample.order.filter(item => not before.has(item))
-
-  // The draws can't get past the first unread item after the batch, nor stop short of it.
-  prove unread.all_distinct(item => item)
-  prove if batch.size < unread.size { not after.has(unread[batch.size]) }
-  prove if drawn < sample.order.size {
-    reached.size < unread.size and unread[reached.size] == sample.order[drawn]
-  }
-
-  prove reached == batch
-  finds_add_up(sample.order[..drawn], before, after)
-}
-
-// Following a forecast brings the upper bound down as far as it says.
-pub proof fn reading_is_enough(
-  sample: Sample,
-  before: Verdicts,
-  after: Verdicts,
-  batch: [Int],
-  allowed: Size,
-  risk: F64,
-) {
-  require (sample.order + sample.withdrawn).all_distinct(item => item)
-  require batch.is_prefix_of(sample.outside(before) + sample.list_unread(before))
-  require every item in batch { after.has(item) }
-  require every other: Int { batch.has(other) or after.get(other) == before.get(other) }
-  require sample.needs(
-    batch.size,
-    before,
-    batch.count(item => after.get(item) == :relevant),
-    allowed,
-    risk,
-  )
-
-  claim sample.tally(after).most_undrawn(risk) + sample.outside(after).size <= allowed
-
-  spec draws = sample.list_unread(before)
-  spec outside = sample.outside(before)
-  spec reached = min(batch.size, outside.size)
-  prove every at, item in outside[..reached] { batch[at] == item }
-  spec left = sample.outside(after)
-  prove every item in left { outside.has(item) and not outside[..reached].has(item) }
-  pigeonhole(left, item => item, outside[reached..])
-
-  spec drawn = batch[reached..]
-  prove drawn.is_prefix_of(draws)
-  prove every item in sample.order { batch.has(item) == drawn.has(item) }
-  reading_on(sample, before, after, drawn)
-  count_join(batch[..reached], drawn, item => after.get(item) == :relevant)
-}
-
-proof fn finds_add_up(items: [Int], before: Verdicts, after: Verdicts) {
-  require every item in items { not before.has(item) or after.get(item) == before.get(item) }
-
-  claim items.count(item => after.get(item) == :relevant)
-    == items.count(item => before.get(item) == :relevant)
-      + items.filter(item => not before.has(item)).count(item => after.get(item) == :relevant)
-
-  if not items.is_empty() { finds_add_up(items[..items.size - 1], before, after) }
 }

@@ -5,9 +5,10 @@
 
 pub module
 
-part ways, automatic, reports, forecasting, saving, definitions, proofs/screening
+part ways, automatic, reports, forecasting, saving
+part definitions, proofs/screening, proofs/forecasting
 
-import ./bounds
+import ./bounds { Tally }
 import ./pacing
 import ./ranking
 import ./samples { Sample }
