@@ -16,18 +16,20 @@ ResumeError is Shown {
   }
 }
 
+// Changing this changes what's saved. The older forms that must still open are listed at the end.
 data Saved {
   pile: Text,
   settings: SavedSettings,
   verdicts: Verdicts,
 
   // The latest freeze, those before it, and the position among them all of the one that's in use.
+  // The latest is apart because the oldest saves have only that one.
   freeze: Freeze?,
   earlier: List<Freeze> = [],
   current: Size = 0,
-  ranked_from: Size? = none,
 
-  // A save without these has no batch to go by, so its verdicts count as they were recorded.
+  // The fields of the review's `Streak`.
+  ranked_from: Size? = none,
   batch: List<Int> = [],
   counted: List<Int> = [],
 
@@ -108,68 +110,57 @@ pub fn Review.save(self) -> Text {
 
 // Carries on from what `save` returned, with the same draws. It needs the same texts, in order.
 pub fn Review.resume(texts: [Text], saved: Str) -> Review fails ResumeError {
-  Saved {
-    pile,
-    settings,
-    verdicts,
-    freeze,
-    earlier,
-    current,
-    ranked_from,
-    batch,
-    counted,
-    way,
-    draws,
-  } = json.decode<Saved>(saved) catch e { fail :damaged("{e}") }
+  decoded = json.decode<Saved>(saved) catch e { fail :damaged("{e}") }
+  settings = decoded.settings.unquoted() else fail :damaged("its settings aren't valid")
+  var review = Review(texts, settings)
+  if review.fingerprint != decoded.pile { fail :other_pile }
 
-  unquoted = settings.unquoted() else fail :damaged("its settings aren't valid")
-  var review = Review(texts, unquoted)
-  if review.fingerprint != pile { fail :other_pile }
+  review.replay(decoded)
+  review.check_the_rest(decoded)
+  review.current = decoded.current
+  review.streak = Streak(decoded.counted, decoded.batch, decoded.ranked_from)
+  review.way = decoded.way
+  review
+}
 
-  judged = verdicts.into_list()
-  var freezes = earlier, replayed = 0
-  if freeze is some(latest) { freezes.push(latest) }
-  for Freeze { round, judged: before, withdrawn: listed } in freezes {
-    withdrawn = listed else []
-    standing = before - withdrawn.size
-
-    // No freeze has the same items as the one before it. Only the oldest saves leave rounds out,
-    // and those never froze before the first verdict.
-    is_in_turn = round == review.next_round() or review.next_round() < round < before
-    is_repeated =
-      standing == replayed and review.samples.last() is some(last) and last.withdrawn == withdrawn
-    if not is_in_turn or is_repeated or not (replayed <= standing <= judged.size) {
+// Gives the saved verdicts again, in order, and repeats each freeze at its place among them.
+fn Review.replay(edit self, saved: Saved) fails ResumeError {
+  judged = saved.verdicts.entry_list()
+  var freezes = saved.earlier
+  if saved.freeze is some(latest) { freezes.push(latest) }
+  for freeze in freezes {
+    withdrawn = freeze.withdrawn else []
+    standing = freeze.judged - withdrawn.size
+    if not @is_next_round(freeze)
+        or @repeats_latest_freeze(standing, withdrawn)
+        or not (@verdicts.size <= standing <= judged.size) {
       fail :damaged("its samples don't fit its verdicts")
     }
 
-    review.replay(judged[replayed..standing])
-    if not review.could_have_withdrawn(withdrawn) {
+    @judge_all(judged[@verdicts.size..standing])
+    if not @could_have_withdrawn(withdrawn) {
       fail :damaged("its withdrawals don't fit its verdicts")
     }
 
-    review.freeze(round, withdrawn)
-    replayed = standing
+    @freeze(freeze.round, withdrawn)
   }
 
-  review.replay(judged[replayed..])
-  if current >= max(review.samples.size, 1) { fail :damaged("its current sample is missing") }
-  if (ranked_from else 0) > review.verdicts.size {
-    fail :damaged("its ranking doesn't fit its verdicts")
-  }
+  @judge_all(judged[@verdicts.size..])
+}
 
-  if not review.could_have_offered(batch, counted) {
-    fail :damaged("its batch doesn't fit its verdicts")
+fn Review.judge_all(edit self, judged: [verdicts.Entry]) fails ResumeError {
+  for entry in judged {
+    @judge(entry.key, entry.value) catch e { fail :damaged("{e}") }
   }
+}
 
-  is_unchecked = settings.is_older and draws is none
-  if not is_unchecked and draws != review.fingerprint_of_draws() {
-    fail :damaged("its draws aren't those that were saved")
-  }
+fn Review.is_next_round(self, freeze: Freeze) -> Bool {
+  freeze.round == @next_round() or freeze.follows_lost_rounds(@next_round())
+}
 
-  review.current = current
-  review.streak = Streak(counted, batch, ranked_from)
-  review.way = way
-  review
+// A review never freezes the same items twice running.
+fn Review.repeats_latest_freeze(self, standing: Int, withdrawn: [Int]) -> Bool {
+  standing == @verdicts.size and @samples.last() is some(latest) and latest.withdrawn == withdrawn
 }
 
 // Whether these are unread items of the pile, once each and in its order.
@@ -179,18 +170,28 @@ fn Review.could_have_withdrawn(self, items: [Int]) -> Bool {
     and items.all(item => 0 <= item < @size() and not @verdicts.has(item))
 }
 
+// Refuses a save whose other fields don't fit the verdicts and samples that were replayed.
+fn Review.check_the_rest(self, saved: Saved) fails ResumeError {
+  if saved.current >= max(@samples.size, 1) { fail :damaged("its current sample is missing") }
+  if (saved.ranked_from else 0) > @verdicts.size {
+    fail :damaged("its ranking doesn't fit its verdicts")
+  }
+
+  if not @could_have_offered(saved.batch, saved.counted) {
+    fail :damaged("its batch doesn't fit its verdicts")
+  }
+
+  if not saved.predates_fingerprint() and saved.draws != @fingerprint_of_draws() {
+    fail :damaged("its draws aren't those that were saved")
+  }
+}
+
 // Whether `counted` has the first items to be judged, in any order, and `batch` has other items of
 // the pile, once each.
 fn Review.could_have_offered(self, batch: [Int], counted: [Int]) -> Bool {
   counted.sorted() == @verdicts.keys().first_items(counted.size).sorted()
     and batch.all(item => 0 <= item < @size())
     and Set.of(counted + batch).size == counted.size + batch.size
-}
-
-fn Review.replay(edit self, judged: [(Int, Verdict)]) fails ResumeError {
-  for (item, verdict) in judged {
-    @judge(item, verdict) catch e { fail :damaged("{e}") }
-  }
 }
 
 // Verdicts name items by position, so in another pile they would silently go to the wrong ones.
@@ -215,3 +216,24 @@ fn Review.fingerprint_of_draws(self) -> Text {
 
   hash.digest().hex(16)
 }
+
+// ---- Older saves ----
+//
+// Every form that was ever written must still resume, with the same draws. Starting with the
+// oldest, a save may have:
+// - No `earlier` or `current`. Its one `freeze` is in use, and the samples before that are lost.
+// - No `ranked_from`. If it has a sample, the ranking's patience starts again.
+// - No `batch` or `counted`. Its verdicts count in the order that they were recorded.
+// - No `way`. It resumes as automatic.
+// - No `withdrawn` in its freezes, which is also how an empty list is saved today.
+// - Plain numbers in its `settings`, which `SavedSettings.upgrade` reads, and no `draws`.
+//
+// The fields' defaults see to most of that, and these two allowances see to the rest.
+
+// Whether the rounds from `next_round` up to this one could have been lost by the oldest form.
+// Their risk stays spent, so the gap lasts through every later save. That version never froze
+// without a new verdict, so a round is less than the number judged.
+fn Freeze.follows_lost_rounds(self, next_round: Size) -> Bool { next_round < @round < @judged }
+
+// Whether it's too old to have a fingerprint of its draws. A newer save that lacks one is damaged.
+fn Saved.predates_fingerprint(self) -> Bool { @settings.is_older and @draws is none }
