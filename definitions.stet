@@ -36,11 +36,11 @@ spec fn Review.is_report_of(self, report: SampleReport, sample: Sample) -> Bool 
 }
 
 // The bounds that the range goes by, from all the samples and the number unread.
-spec fn Review.overall_bound(self) -> Int {
+internal spec fn Review.overall_bound(self) -> Int {
   min(@samples.map(sample => @bound_of(sample)).min() else @unread(), @unread())
 }
 
-spec fn Review.overall_lower_bound(self) -> Int {
+internal spec fn Review.overall_lower_bound(self) -> Int {
   min(@samples.map(sample => @lower_bound_of(sample)).max() else 0, @overall_bound())
 }
 

@@ -65,7 +65,8 @@ fn Review.reading_needed(self, sample: Sample, target: Target, finds: Size) -> S
     @size(),
     @verdicts,
   )
-  (allowed, risk) = (allowed_misses(count_relevant(@verdicts) + finds, target), @risk(sample))
+  allowed: Size = allowed_misses(count_relevant(@verdicts) + finds, target)
+  risk = @risk(sample)
 
   // Each item outside the sample takes one off the bound, whatever its verdict. So no draw is
   // needed if there are enough of them to close the gap, and to hold all the supposed finds.

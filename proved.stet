@@ -1,5 +1,6 @@
 // Rules that span several calls. This file is only here for its proofs, and users can't import it.
 import ./screening { Confidence, Review, Target, Verdict, risk_of_round }
+import ./shares
 import ./streaks { in_batch_order }
 import ./verdicts { leaving_out_commutes }
 
@@ -193,6 +194,8 @@ pub proof fn only_a_wrong_bound_misleads(review: Review, left: Size) {
   claim if review.meets_lower_bounds(left) {
     status.found * 10_000 <= status.share.high.units * relevant
   }
+
+  shares.range_allows_for(status.found, review.overall_lower_bound(), review.overall_bound(), left)
 }
 
 // A contradiction is flagged just when no number of relevant items left would fit every bound.

@@ -33,6 +33,15 @@ pub fn share_range(found: Size, fewest_left: Size, most_left: Size) -> ShareRang
   ShareRange { low: Share.units(low), high: Share.units(high) }
 }
 
+// Each end of the range is right so long as its own bound is, even if the other is wrong.
+pub proof fn range_allows_for(found: Size, fewest_left: Size, most_left: Size, left: Size) {
+  require fewest_left <= most_left
+
+  spec range = share_range(found, fewest_left, most_left)
+  claim if left <= most_left { range.low.units * (found + left) <= found * 10_000 }
+  claim if left >= fewest_left { found * 10_000 <= range.high.units * (found + left) }
+}
+
 // Returns how many relevant items can be missed while still meeting the target.
 pub fn allowed_misses(found: Size, target: Target) -> Int {
   claim result >= 0
