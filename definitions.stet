@@ -60,6 +60,16 @@ spec fn Review.is_given_up(self, sample: Sample) -> Bool {
   tally.found * (tally.frozen - tally.drawn) > 2 * allowed * tally.drawn
 }
 
+// Whether the sample in use is the tightest of those that aren't given up, if there are any.
+spec fn Review.uses_the_best_sample(self) -> Bool {
+  every other in @samples {
+    @is_given_up(other)
+      or (@sample() is some(sample)
+        and not @is_given_up(sample)
+        and @bound_of(sample) <= @bound_of(other))
+  }
+}
+
 spec fn Review.is_sampling(self) -> Bool {
   @sample() is some(sample)
     and (@way is :sampling | :fresh_sample or (@way is :automatic and not @is_given_up(sample)))
@@ -72,6 +82,17 @@ spec fn Review.sampling_order(self, sample: Sample) -> [Int] {
 // Whether it has the same samples as `before`, and uses the same one.
 spec fn Review.keeps_samples_of(self, before: Review) -> Bool {
   identical(@samples, before.samples) and @current == before.current
+}
+
+// Whether it has the same samples as `before`, and perhaps one more. That one is then in use, is
+// the next round, and has all that's unread.
+spec fn Review.adds_at_most_a_fresh_sample(self, before: Review) -> Bool {
+  identical(@samples, before.samples)
+    or (@sample() is some(sample)
+      and identical(@samples, before.samples + [sample])
+      and sample.round == (before.samples.last()?.round else -1) + 1
+      and sample.withdrawn.is_empty()
+      and lists_the_unread(sample.order, @size(), @verdicts))
 }
 
 spec fn Review.offered_draws(self) -> Bool {

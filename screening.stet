@@ -1,7 +1,14 @@
 // Orders a large pile for review by resemblance to the items accepted so far, and uses random
 // sampling to judge when nearly everything relevant has been found.
 //
-// An item is known by its position in the pile, counting from 0.
+// An item is known by its position in the pile, counting from 0. README.md explains the other
+// words, such as "freeze", "draw" and "given up".
+//
+// This file has the calls that run a review. Its parts have the rest:
+// - forecasting.stet has the call `forecast`, and saving.stet has `save` and `resume`.
+// - ways.stet and automatic.stet choose the sample in use, and what's offered.
+// - reports.stet works out what each sample shows.
+// - definitions.stet and proofs/ have the terms and the lemmas for the claims.
 
 pub module
 
@@ -186,31 +193,9 @@ pub fn Review.judge(edit self, item: Int, verdict: Verdict) fails NoSuchItem {
   }
 
   if not (0 <= item < @size()) { fail NoSuchItem { item } }
-  spec before = @verdicts
+  spec before = self
   @verdicts[item] = verdict
-  prove every sample in @samples {
-    sample.has_drawn(item, before) or sample.tally(@verdicts) == sample.tally(before)
-  } by {
-    if not sample.has_drawn(item, before) {
-      samples.undrawn_item_is_ignored(sample, item, before, @verdicts)
-    }
-  }
-
-  prove every sample in @samples {
-    sample.outside(@verdicts).size
-      == sample.outside(before).size - Int(sample.outside(before).has(item))
-  } by {
-    samples.outside_item_counts_once(sample, item, before, @verdicts)
-  }
-
-  prove if @sample() is some(sample) and sample.order.has(item) {
-    sample.count_accepted(@verdicts) - sample.count_accepted(before)
-      == count_relevant(@verdicts) - count_relevant(before)
-  } by {
-    if @sample() is some(sample) {
-      samples.frozen_item_counts_once(sample, item, before, @verdicts)
-    }
-  }
+  proof one_verdict_counts_once(before, @verdicts, item)
 }
 
 // Takes back an item's verdict, if it has one. The item is then unread, and its next verdict is a
@@ -258,19 +243,7 @@ pub fn Review.withdraw(edit self, item: Int) fails NoSuchItem {
   for edit sample in @samples { sample.note_withdrawal(pile_size, item, place) }
 
   proof verdicts.closes_up(before.verdicts, @verdicts, item, place)
-  prove every at, sample in @samples {
-    sample.covers(pile_size, @verdicts) and sample.splits(pile_size, @verdicts)
-  } by {
-    samples.fits_after_withdrawal(
-      before.samples[at],
-      sample,
-      pile_size,
-      before.verdicts,
-      @verdicts,
-      item,
-      place,
-    )
-  }
+  proof samples_still_fit(before, @samples, @verdicts, item, place)
 }
 
 // Changes the target. The advice, which samples are given up and the default patience all follow
@@ -318,15 +291,11 @@ pub fn Review.next(edit self, batch_size: Size) -> Step {
   // Nor does it ever change the range, whether it starts a new sample or returns to an old one.
   claim result.status.share == (old self).status().share
 
-  // No sample is ever lost. The automatic way only draws a new one once all are given up. A new one
-  // is the next round, and has all that's unread.
-  claim identical(@samples, old @samples)
-    or (@sample() is some(sample)
-      and identical(@samples, old @samples + [sample])
-      and (not was_automatic or every earlier in old @samples { @is_given_up(earlier) })
-      and sample.round == ((old @samples).last()?.round else -1) + 1
-      and sample.withdrawn.is_empty()
-      and lists_the_unread(sample.order, @size(), @verdicts))
+  // No sample is ever lost, and the automatic way only starts a new one once all are given up.
+  claim @adds_at_most_a_fresh_sample(old self)
+  claim if was_automatic and @samples.size > (old @samples).size {
+    every earlier in old @samples { @is_given_up(earlier) }
+  }
 
   // No sample is started straight after a batch of draws, unless the reviewer asks for one.
   // proved.stet puts these two together.
@@ -374,30 +343,11 @@ pub fn Review.next(edit self, batch_size: Size) -> Step {
   spec before = self
   @streak.close_batch(@verdicts)
   @follow_way()
-  prove if was_automatic and (old self).status().advice is not :stop {
-    every other in @samples {
-      @is_given_up(other) or (@is_sampling() and @bound_of(@samples[@current]) <= @bound_of(other))
-    }
-  }
-
   (phase, queue) = @queue()
   proof verdicts.counts_the_unread(queue, @size(), @verdicts)
   @streak.open_batch(queue.first_items(batch_size), @verdicts, is_ranked: phase is :ranking)
   proof range_is_kept(before, self)
   Step { batch: @streak.batch, phase, status: @status() }
-}
-
-fn Review.sample(self) -> read Sample? { @samples.get(@current) }
-
-fn Review.unread(self) -> Size {
-  claim (result == 0) == every item in 0..@size() { @verdict(item) is not none }
-
-  proof pigeonhole_in_range(@verdicts.keys(), item => item, 0, @size())
-  prove if every item in 0..@size() { @verdicts.has(item) } { @verdicts.size >= @size() } by {
-    pigeonhole(range_list(0, @size()), item => item, @verdicts.keys())
-  }
-
-  @size() - @verdicts.size
 }
 
 // Says how far the review has got, without choosing a batch.
@@ -457,4 +407,17 @@ pub fn Review.status(self) -> Status {
     sample,
     tightest,
   }
+}
+
+fn Review.sample(self) -> read Sample? { @samples.get(@current) }
+
+fn Review.unread(self) -> Size {
+  claim (result == 0) == every item in 0..@size() { @verdict(item) is not none }
+
+  proof pigeonhole_in_range(@verdicts.keys(), item => item, 0, @size())
+  prove if every item in 0..@size() { @verdicts.has(item) } { @verdicts.size >= @size() } by {
+    pigeonhole(range_list(0, @size()), item => item, @verdicts.keys())
+  }
+
+  @size() - @verdicts.size
 }

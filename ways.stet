@@ -3,6 +3,21 @@ part of screening
 
 // Freezes the remainder or changes the sample in use, if the way calls for that.
 fn Review.follow_way(edit self) {
+  claim identical(self, Review { ..old self, way: @way, samples: @samples, current: @current })
+  claim @way == if (old @way) is :fresh_sample { :sampling } else { old @way }
+  claim @adds_at_most_a_fresh_sample(old self)
+  claim if @way is :automatic and @samples.size > (old @samples).size {
+    every earlier in old @samples { @is_given_up(earlier) }
+  }
+
+  claim if @way is :automatic {
+    if (old self).status().advice is :stop {
+      @keeps_samples_of(old self)
+    } else {
+      @uses_the_best_sample()
+    }
+  }
+
   match @way {
     :automatic => @choose_automatically()
     :ranking => {}
