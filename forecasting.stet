@@ -95,8 +95,8 @@ fn DrawGoal.draws_needed(self, sample: Sample, verdicts: Verdicts) -> Size {
   for drawn, item in sample.order {
     invariant reading == sample.order[..drawn].count(each => not verdicts.has(each))
     invariant found == sample.order[..drawn].count(each => verdicts.get(each) == :relevant)
-    invariant found + reading <= drawn
     invariant every fewer in @min_finds..reading { not @is_met_after(fewer, sample, verdicts) }
+    invariant found + reading <= drawn  // So the tally has room for the supposed finds.
 
     if verdicts.get(item) is some(verdict) {
       found += Int(verdict is :relevant)
