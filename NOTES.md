@@ -72,6 +72,8 @@ README.md explains the words that these use.
 - `next` offers items even after advising to stop, and a later verdict can change the advice.
 - A forecast is about one sample's bound, so another sample may bring the advice to stop sooner. Reading
   more than it says can undo that advice, if the draws then reach a find that was judged out of turn.
+- A forecast allows for the supposed finds falling on draws or outside the sample, so the advice to stop
+  may come sooner than it says. One more supposed find can shorten it, by allowing another miss.
 
 ### Saves
 - A save that has no way resumes as automatic. One that has no batch counts its verdicts as they were

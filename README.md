@@ -1,9 +1,30 @@
 # screening
-Finds nearly all the relevant items in a large pile, such as the papers for a literature review,
-without reading every one. It offers the items most like those that you've accepted. When finds
-become scarce, it freezes the remainder and draws from it at random, to bound how many are left.
+This package helps a reviewer find nearly all the relevant items in a large pile, such as the papers for
+a literature review, without reading every one. It offers batches to read, gives a range for the share
+of the relevant items that you've found, and advises you when to stop.
 
-Add it to a Stet project with `stet add DIR lab/screening`.
+At first it offers the items most like your *finds*, which are those that you've accepted. When finds
+become scarce, it *freezes* the unread items: it fixes them in a random order, called a *sample*. The
+items in that order are its *draws*, and the finds among them bound how many relevant items are left. If
+they suggest that many are, the sample is *given up*. It's kept, but the package goes back to ranking,
+and later freezes another.
+
+## What you must do
+- **Choose the seed once.** Trying another seed for a better answer voids the confidence, and so does
+  going back to an older save to draw again.
+- **Judge every draw.** The draws after one that you skip don't count until it's judged, so you may read
+  everything else and never be told to stop. If you can't decide a paper, accept it, and correct that if
+  you learn more. It counts as a find, which can lengthen the sample, but that costs far less.
+- **Record a batch's verdicts, in any order, before you ask for the next.** Only the latest batch is
+  remembered, so use `status()` for a look in between.
+- **Save after `next` too,** since that's what starts a sample and notes the batch's order.
+- **If `has_contradiction` is true, recheck your verdicts before you stop.** The bounds then can't all be
+  right, which can happen if you've grown stricter. The range shrinks to about a point, and the advice
+  may still be to stop. The flag clears once the bounds agree, as they do when everything has been read.
+
+## Running a review
+Add the package to a Stet project with `stet add DIR lab/screening`, where DIR is this folder. An item is
+known by its position in `texts`.
 
 ```stet
 import lab/screening { Review, Settings }
@@ -39,222 +60,139 @@ fn main() {
 }
 ```
 
-An item is known by its position in `texts`. demo/main.stet screens 20,000 made-up papers.
-
-| Call | What it does |
-|-|-|
-| `Review(texts, settings)` | Starts a review. |
-| `judge(item, verdict)` | Records or corrects a verdict, on any item. |
-| `withdraw(item)` | Takes back a verdict, so that the item is unread again. It does nothing if there's none, and fails for an item outside the pile. |
-| `next(batch_size)` | Returns the items to read, whether they were ranked or drawn, and the status. |
-| `forecast(target, finds)` | Returns how many more you'd have to read, with the sample in use and with a fresh one. It changes nothing, and fails if `finds` is more than are unread. |
-| `set_way(way)` | Chooses how to read, from the next batch on. |
-| `set_target(target)` | Changes the target. The samples and the range stay as they are. |
-| `status()` | Returns the counts, a range for the share found, the advice, `has_contradiction`, the `target` and `way`, the `sample` in use and the `tightest` one. |
-| `verdict(item)`, `accepted()`, `size()` | Read the verdicts and the pile's size. |
-| `save()`, `Review.resume(texts, saved)` | Write the progress as JSON, and carry on from it. Save after `next` too, since that's what starts a sample and notes the batch's order. |
+`step.phase` says whether a batch was ranked or drawn, `verdict(item)` reads a verdict back, and `size()`
+is the pile's size. demo/main.stet screens 20,000 made-up papers.
 
 | Setting | Default | Meaning |
 |-|-|-|
-| `seed` | | Decides the draws. Choose it once, and don't try others for a better answer. |
-| `target` | 0.95 | The share of the relevant items that has to be found. It's the only setting that can be changed later. |
-| `confidence` | 0.95 | The chance that the range's low end is never too high, in the whole review. The same goes for its high end being too low. |
-| `patience` | 30 or more | How many rejections in a row freeze the remainder. By default, the unread items divided by 20 more than the misses that the target allows. |
+| `seed` | | It decides the draws. |
+| `target` | 0.95 | This share of the relevant items has to be found. Only this setting can be changed later, by `set_target`. |
+| `confidence` | 0.95 | This is the chance that the range's low end is never too high, however often you look. The same goes for its high end being too low. |
+| `patience` | 30 or more | This many rejections in a row bring a freeze. The default is the unread items divided by 20 more than the misses that the target allows. |
 
-## Planning and steering
-A forecast says how many more items you'd read before being told to stop, for any target and a number
-of further finds that you suppose. It gives one count for carrying on with the sample in use, which is
-none before the first freeze, and one for a fresh sample. Compare a few, and then choose.
+### The status
+`status()` has the counts, the range and the advice, which use every sample, given up or not. It reports
+on the `sample` in use, and on the `tightest`, which is the one to cite when you stop. A report shows a
+*stall*: `first_unread` is the first draw without a verdict, and `waiting` counts the verdicts behind it.
 
-```stet
-fn plan(edit review: Review) {
-  unread = review.status().unread
-  for finds in 0..=min(3, unread) {
-    forecast = review.forecast(0.9, finds)
-    Console.print("With {finds} more finds, a fresh sample takes {forecast.fresh_sample}")
-    if forecast.carrying_on is some(count) { Console.print("and carrying on takes {count}") }
-  }
+### Correcting and withdrawing
+To correct a verdict, `judge` the item again. `withdraw(item)` makes it unread, which can take back the
+advice to stop. Both calls fail, and change nothing, for an item outside the pile.
 
-  // Plan for two more finds, and take the shorter way.
-  forecast = review.forecast(0.9, min(2, unread))
-  should_carry_on = forecast.carrying_on is some(count) and count <= forecast.fresh_sample
-  review.set_target(0.9)
-  review.set_way(if should_carry_on { :sampling } else { :fresh_sample })
-}
-```
+A withdrawn draw is like one that you skipped. If the verdict was from before a freeze, the item is
+*outside* that sample, and adds one to its upper bound until it's judged again. While sampling, such items
+are offered first, in the pile's order.
 
-**Supposing no finds is the hopeful case.** With 20 found, 160 unread and a target of 0.8, a first
-sample takes 82 if it finds nothing, 110 if it finds one and 124 if it finds two. A forecast doesn't
-say how many finds are likely, so ask again after each. To get just the count that it gave, choose
-its way too, since the automatic way may leave the sample. With few finds so far, one more can even
-shorten the reading a little, if it makes the target allow another miss.
+### Taking a break
+`save()` returns your progress as JSON, and `Review.resume(texts, saved)` carries on from it, given the same
+texts in the same order. A save can go through other JSON tools, even those that round numbers. If a
+change to it would alter any draws, resuming fails.
 
-| Way | What `next` offers |
+### Steering
+`set_way(way)` chooses what `next` offers, whatever the advice, until you choose again.
+
+| Way | What it does |
 |-|-|
-| `:automatic` | The default. It ranks until finds are scarce, then samples, and goes back to ranking if much is left. |
-| `:ranking` | Ranked batches. It never freezes, or changes the sample in use. Use it to hold off a freeze. |
-| `:sampling` | The draws of the sample in use, even if it's given up. If there's no sample yet, it freezes one. |
-| `:fresh_sample` | The draws of a new sample of what's unread, and the way then becomes `:sampling`. If the latest sample froze just the items that are unread now, it uses that one, so asking twice wastes no risk. |
+| `:automatic` | This is the default, described above. It returns to an old sample that's good again, if that's the tightest. |
+| `:ranking` | It only ranks, and never freezes or changes the sample in use. Use it to hold off a freeze. |
+| `:sampling` | It draws from the sample in use, even if that's given up, and freezes one if there's none. |
+| `:fresh_sample` | It freezes a new sample of what's unread, and then becomes `:sampling`. |
 
-A way takes effect at the next call of `next`, whatever the advice, and lasts until you choose again.
-However you steer, the range and the advice keep their rules. But each new sample gets a smaller part
-of the risk, so it has to be longer than the last would have been.
+The samples share the *risk* of a wrong range that your confidence allows. Each new one gets a smaller
+part, so it has to be longer.
 
-## A paper that you can't decide
-**Accept it, and correct that if you learn more.** The price is that it counts as a find, which can
-lengthen the sample. Leaving it unjudged costs far more. If it's a draw, the draws after it don't count
-until it's judged, so you may read everything else and never be told to stop.
+`forecast(target, finds)` says how many more items you'd read before being told to stop, supposing that
+many further finds. `carrying_on` is the count for `:sampling`, or none before the first freeze, and
+`fresh_sample` is the count for that way. Asking changes nothing, so to get just that count, choose its
+way and its target.
 
-Each sample's report shows such a stall. `first_unread` is its first unread draw, or none, and `waiting`
-counts the later draws that already have verdicts.
+Supposing no finds is the hopeful case, so compare a few, and ask again after each find. With 20 found,
+160 unread and a target of 0.8, a first sample takes 82 with no find, 110 with one and 124 with two.
 
-```stet
-fn warn_of_a_stall(review: Review) {
-  sample = review.status().sample else return
-  if sample.waiting > 0 and sample.first_unread is some(item) {
-    Console.print("{sample.waiting} of your verdicts won't count until you judge item {item}")
-  }
-}
-```
+## Limits
+- **Being sure takes more reading than finding does.** With 200 finds and the default settings, a sample
+  needs a third of what's frozen if it finds nothing, and half if it finds one. With some 60 relevant
+  papers among 20,000, most of the pile is still read. With under 19 finds, a target of 0.95 allows no
+  miss, and you'll read nearly everything.
+- **The bound assumes that your final verdicts are right.** A forecast doesn't say how many finds are likely.
+- **The automatic way doesn't follow up papers that you accept by hand while it's sampling.** The ranking
+  way does.
+- **The pile can't be mended or added to.** That takes a new review, with the verdicts copied and a new sample.
+- **A stall shows only for the sample in use and the tightest.**
+- **Words match in any case, however their accents are encoded, but not in other spellings.** I, i, İ and ı
+  are one letter, and soft hyphens are ignored. "Sjogren" doesn't match "Sjögren", nor "stroke¹" "stroke".
+  A letter such as ῃ, followed by a loose accent, doesn't match its upper case. Some scripts without
+  spaces, such as Yi, aren't split into characters.
+- **The check on a save guards against accidents, and not forgery.** A save from before that check isn't
+  checked until it's saved again, and the versions that wrote those can't read a new one.
 
-## Withdrawing a verdict
-If you judged the wrong paper, call `review.withdraw(item)`. The item is unread again, and is offered in
-its turn. The verdict counts for nothing in the ranking or among the rejections in a row, and the item's
-next verdict is a first verdict.
+## Speed
+These times are for 20,000 abstracts.
 
-The status and the forecasts follow at once, so advice to stop can turn back into advice to keep
-reading. Withdrawing doesn't freeze anything or undo a freeze, and keeps your way, your target and the
-sample in use.
-
-| The verdict was given | What withdrawing it does to a sample |
+| Job | Cost |
 |-|-|
-| After the freeze | The item is like a draw that you skipped. It keeps its place, and the draws after it wait until it's judged again. |
-| Before the freeze | The item is *outside* the sample, whose draws say nothing about it. It adds one to the sample's `most_left` until it's judged again. |
-
-Every way that samples offers the items outside the sample first, in the pile's order. A fresh sample
-takes them in. The forecast for carrying on counts them, and is enough whether the supposed finds fall
-on them or on draws, so you may be told to stop sooner than it says.
-
-## What to expect
-- **Ranking** uses a linear support vector machine on TF-IDF vectors. With 20,000 abstracts, starting
-  takes about half a second and 100 MB, and a batch takes from a millisecond to a fifth of a second.
-- **A word matches its upper and lower case,** however its accents are encoded. I, i, İ and ı are one
-  letter, and soft hyphens are ignored. Other spellings stay different: a missing accent, as in "Sjogren"
-  for "Sjögren", or an attached footnote number, as in "stroke¹", makes another word.
-- **A forecast** with 20,000 items usually takes a few milliseconds, and about a tenth of a second if
-  thousands of finds are supposed. That's up to three tenths if thousands of items are outside the sample.
-- **A withdrawal** with 20,000 verdicts takes about a tenth of a millisecond. A sample, and its part of a
-  save, lists each item that's been withdrawn from before its freeze.
-- **Every status works out every sample's bounds.** That's quick with the usual few. A `patience` of 1
-  can leave thousands, and a batch then takes about 10 ms, or up to 2 s once nearly all is read.
-- **The bound** is an exact hypergeometric one. Its risk is shared among all the looks that you might
-  take, so you can check after every verdict. It assumes that your final verdicts are right.
-- **Judge every drawn item.** The draws after one that you skip don't count until it's judged. It
-  stays at the head of the batch for as long as its sample is being drawn from.
-- **Record a batch's verdicts in any order, before you ask for the next.** Rejections in a row are
-  counted in the order that the batch was offered. Only the latest batch is remembered, and every
-  call of `next` replaces it, so use `status()` for a look in between. A verdict that's withdrawn before
-  the next batch was never recorded.
-- **Being sure takes more reading than finding does.** With 200 finds and the default settings, a
-  sample that finds nothing needs a third of the remainder, and one with a single find needs half.
-  With under 19 finds, a target of 0.95 allows no miss, and you'll read nearly everything.
-- **If a sample suggests that much is left,** the automatic way goes back to ranking with what it has
-  learned, and later draws a new sample. The old sample is kept, at 8 bytes for each frozen item. If a
-  correction, a skipped draw's verdict or a lower target makes it good again, and its bound is tighter,
-  the automatic way returns to it, unless the advice is to stop.
-- **A save can go through other JSON tools,** even those that round numbers. If a change to it would
-  alter any sample's draws, `resume` fails with `:damaged`. That guards against accidents, and not
-  forgery. A save from an earlier version isn't checked until it's saved again, and those versions can't
-  read a new one. With 20,000 items, saving takes about a millisecond, or 30 ms with 500 samples.
-- **The range and the advice use every sample,** given up or not, so a new one never widens the range.
-  `status().tightest` is the sample with the least upper bound, and the oldest in a tie. Cite that one
-  for what advice to stop rests on.
-- **If `has_contradiction` is true, recheck your verdicts before you stop.** Some sample's `fewest_left`
-  is then more than another's `most_left`, or more than the number unread, so a bound is wrong. That's
-  rare with right verdicts, but can follow if you've grown stricter. The range shrinks to about a point,
-  such as 0.8333 to 0.8334, which looks very sure, and the advice may still be to stop. The flag clears
-  once the bounds agree, as they always do when everything has been read.
+| Starting | It takes about half a second and 100 MB. |
+| A batch | It takes from 1 ms to 0.2 s. A `patience` of 1 can leave thousands of samples, and then it takes about 10 ms, or up to 2 s once nearly all is read. |
+| A forecast | It takes a few milliseconds. That's 0.1 s if thousands of finds are supposed, and up to 0.3 s if thousands of items are also outside the sample. |
+| A withdrawal | It takes about 0.1 ms. |
+| Saving | It takes about 1 ms, or 30 ms with 500 samples. |
+| Keeping a sample | It takes 8 bytes for each frozen item. The sample and the save also list each item withdrawn from before its freeze. |
 
 ## What's proved
-These hold for every call that returns. Three gaps apply to them all:
-- **How often the range is wrong isn't proved.** That rests on the bound's arithmetic and on the draws
-  being random, which are only tested, and on your verdicts being right.
-- **Nothing is proved about what a save keeps.** That resuming gives back your verdicts, your samples and
-  the risk that they've spent is only tested.
-- **The order of a ranked batch isn't proved.** That the most promising items come first is only tested.
+These hold for every call that returns. **How often the range is wrong isn't proved,** and nor is what a
+save keeps, or the order of a ranked batch.
 
-### Batches and verdicts
-- A batch has no judged item and no item twice. It's as large as you asked, if that many are unread.
-- While sampling, a batch has the sample's unjudged draws in order. Unread items outside the sample come
-  before them.
-- Judging or withdrawing an item changes no other item's verdict, and `next` changes none.
-- Withdrawing leaves the item unread. It keeps the order of the other verdicts, the way, the target, every
-  sample's draws and the sample in use. It fails just for an item outside the pile, and changes nothing
-  for an item that has no verdict.
-- A slip leaves no trace if all that you did since was to give other verdicts. Correcting it is just like
-  being right the first time, and withdrawing a first verdict is just like never giving it.
-- The order in which you record a batch's verdicts changes no later batch, range or advice. Only the
-  step that puts them back in the batch's order is proved, and the rest is tested.
+**Batches and verdicts**
+- A batch has no judged item and no item twice, and is as large as you asked if that many are unread.
+  While sampling, it has the items outside the sample, and then the unjudged draws in order.
+- Judging or withdrawing an item changes no other verdict, and fails just for one outside the pile.
+  `next` changes no verdict.
+- Withdrawing leaves the item unread, and changes nothing if it already was. It keeps the order of the
+  other verdicts, the way, the target, every sample's draws and the sample in use.
+- If you've only given other verdicts since a slip, correcting it is like being right the first time, and
+  withdrawing a first verdict is like never giving it.
 
-### The range and the advice
-- A sample counts just the draws ahead of its first unjudged one, by their current verdicts. Its report
-  names that draw, and counts the later draws that have verdicts.
-- A sample's upper bound is what those draws give, plus one for each unread item outside it.
-- Judging an item that a sample's draws haven't reached doesn't move its upper bound, except to take back
-  the one that an item outside it added. If it's a frozen item of the sample in use, it doesn't change
-  whether that sample is given up either.
-- Each of a review's samples has its own part of the risk that your `confidence` allows. The parts add up
-  to no more than the whole, for up to 65,535 samples.
-- The range follows from your finds, every sample's bounds and the number unread, rounded outward. So the
-  range, or advice to stop, can only be wrong if one of those bounds is.
+**The range and the advice**
+- A sample counts just the draws ahead of its first unjudged one, and reports its stall. Its upper bound
+  is what those draws give, plus one for each item outside it.
+- Judging one of a sample's frozen items before its draws reach it doesn't move that bound. If it's the
+  sample in use, that doesn't change whether it's given up either.
+- The samples' parts of the risk add up to no more than the whole, for up to 65,535 samples.
+- The range follows from your finds, the samples' bounds and the number unread. So the range, or advice
+  to stop, can only be wrong if one of those bounds is.
 - The advice is to stop exactly when everything has been read or some sample's upper bound meets the
-  target. The range's low end then meets the target too.
-- A contradiction is flagged exactly when some sample's lower bound is over any sample's upper bound, or
-  over the number unread. That a sample never contradicts itself is only tested.
-- Calling `next` never changes the range or takes back advice to stop, even if it changes samples.
-- The status's `tightest` is the sample with the least upper bound, and the oldest in a tie.
+  target. The range's low end then meets it too.
+- A contradiction is flagged exactly when some sample's lower bound is over any upper bound, or over the
+  number unread.
+- The `tightest` sample has the least upper bound, and is the oldest in a tie.
 
-### Samples and ways
-- `next` never drops a sample. A new one has just the unread items, and takes the next part of the risk.
-- The automatic way only starts a new sample once all are given up, by the rule in NOTES.md.
-- If any sample isn't given up, the automatic way draws from the tightest of those, unless the advice is
-  to stop.
-- After a batch of draws, the next call never starts a new sample unless you chose a fresh one,
-  whatever was judged or withdrawn in between.
-- Choosing a way or a target leaves the verdicts, the samples and the range as they are.
-- The ranking way never samples, freezes or changes the sample in use.
-- The sampling way draws from the sample in use. It only freezes if there's no sample yet and something
-  is unread.
-- Choosing a fresh sample starts a new one, unless nothing is unread or the latest sample froze exactly
-  the items that are unread now.
+**Samples and ways**
+- `next` never drops a sample, changes the range or takes back advice to stop. Choosing a way or a target
+  leaves the verdicts, the samples and the range as they are.
+- A new sample has just the unread items. None starts straight after a batch of draws, unless you ask.
+- The automatic way only starts one once all are given up, by the rule in NOTES.md. If some aren't, it
+  draws from the tightest of those, unless the advice is to stop.
+- The other ways do as the table says. But they freeze nothing when nothing is unread, and a fresh sample
+  is the latest again if that froze exactly the unread items.
 
-### Forecasts
-- Following a forecast brings the advice to stop. That means choosing its way and target, judging that
-  many of the items offered without skipping any, and accepting the supposed number of them, wherever
-  those come.
-- No smaller count is sure to do for that sample. That's proved for the counts that end before the last
-  item outside it. For each of the others, it's only proved that a quick test of the bound turns it down
-  for some placing of the finds. That the quick test agrees with the bound is only tested.
+**Forecasts**
+- Following a forecast, without skipping, brings the advice to stop, wherever the supposed finds come.
+- No smaller count is sure to do for that sample. Where the count reaches the draws, it's only proved that
+  a quick test of the bound turns it down.
 - A forecast fails just when it supposes more finds than are unread.
 
 ## What's only tested
-- That the bound itself is right. It's compared with exact counting, and the chance of any wrong look
-  is added up over every order of 80 items. Simulated reviews count how often the range is wrong, also
-  with ten or more samples, and for reviewers who skip and pick items, or keep starting fresh samples,
-  to make it look good, and for those who withdraw verdicts.
-- That no smaller count than a forecast is sure to do. Generated reviews follow every smaller count, and
-  the quick test is compared with the bound. A script times forecasts with 20,000 items.
-- That the draws are evenly random, and independent from one sample to the next.
-- Just when the automatic way freezes the remainder. tests/model.tests compares every status and phase
-  of whole reviews with a plain model, under generated settings, ways, targets and withdrawals. That
-  covers how the rejections in a row close up, and the order of the items outside a sample.
-- That a verdict that's withdrawn before the next batch leaves no trace if you also withdraw others,
-  steer or take a break in between. Twin reviews compare their batches, statuses and saves.
-- That the order of recording a batch changes no later batch, range or advice. Twin reviews record
-  each batch in different orders, among skips, picks, corrections and breaks.
-- The ranking, including that it forgets a verdict that's corrected or withdrawn after a call of `next`.
-- That words match. Every character, and generated words, are tried in each case and encoding.
-- Saving and resuming. Generated saves go through tools that round numbers, and have any part changed,
-  dropped or moved. A 64-bit fingerprint of the draws is checked whenever a new save is resumed. A script
-  withdraws all of 20,000 verdicts, and resumes.
-- That every call returns. Some indexes and sums are checked at run time, and would panic if wrong.
+- The bound, an exact hypergeometric one, is compared with exact counting, and the quick test with the
+  bound. Tests also check that a sample never contradicts itself, and that the draws are evenly random
+  and independent.
+- Simulated reviews count how often the range is wrong, also for reviewers who skip, pick, steer or withdraw.
+- Whole reviews are compared with a plain model. That covers just when the automatic way freezes, and the
+  order of the items outside a sample.
+- Twin reviews check that the order of recording a batch changes nothing later. Only the step that puts
+  the verdicts back in order is proved. They also withdraw slips among steering, breaks and other withdrawals.
+- Generated reviews follow every count that's smaller than a forecast.
+- The ranking, a linear support vector machine on TF-IDF vectors, is tested, including that it forgets
+  old verdicts. So is matching words, in each case and encoding.
+- Saves are resumed after their numbers are rounded, and after any part is changed, dropped or moved.
+- Tests look for a call that doesn't return. Some indexes and sums are checked at run time, and would
+  panic if wrong.
