@@ -30,6 +30,9 @@ pub fn Streak.new(
 
 // Gives their places to the items that were first judged since the latest batch.
 pub fn Streak.close_batch(edit self, verdicts: Verdicts) {
+  claim @batch == old @batch and @ranked_from == old @ranked_from
+  claim every item in @counted { (old @counted).has(item) or verdicts.has(item) }
+
   @counted += in_batch_order(verdicts.keys()[@counted.size..], @batch)
 }
 

@@ -18,6 +18,11 @@ fn Review.follow_way(edit self) {
     }
   }
 
+  claim if (old @way) is :fresh_sample and @unread() > 0 {
+    @samples.size == (old @samples).size + Int(not (old self).is_latest_fresh())
+      and @current == @samples.size - 1
+  }
+
   match @way {
     :automatic => @choose_automatically()
     :ranking => {}
